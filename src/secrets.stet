@@ -1,0 +1,22 @@
+// Codes that nobody can guess. Each is derived from a key that lasts as long as the process, so a
+// request that arrives twice gets the same code both times, with nothing to remember.
+import addr { Endpoint }
+import codec
+import sha256
+
+pub type Secrets { key: List<u8> }
+
+// What a request to join is given: a viewer's token, and a code to use if it opens a party.
+pub data Ticket { token: Text, party: Text }
+
+pub fn Secrets.random() -> Secrets { Secrets { key: Random.bytes(32) } }
+
+fn Secrets.code(self, purpose: Str, sender: Endpoint, request: [u8]) -> Text {
+  codec.hex(sha256.hmac_bytes(@key, concat(["{purpose} {sender} ", request]))[..16])
+}
+
+pub fn Secrets.ticket(self, sender: Endpoint, request: [u8]) -> Ticket {
+  Ticket { token: @code("token", sender, request), party: @code("party", sender, request) }
+}
+
+pub fn is_same(given: Str, secret: Str) -> Bool { sha256.constant_time_eq(given, secret) }

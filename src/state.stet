@@ -1,0 +1,21 @@
+// All the parties. A change runs on a draft, so if it's refused or panics, nothing has changed.
+import shared_state { SharedState, Table, Visitor }
+import ./party { Party }
+import ./secrets { Ticket }
+import ./wire { Join, Refusal, Welcome }
+
+pub shared port Shared = SharedState<State>
+
+pub type State { parties: Table<Text, Party> = Table() }
+
+fn State.visit_tables(edit self, edit visitor: Visitor) { @parties.visit(edit visitor) }
+
+pub fn new() -> SharedState<State> { shared_state.new(State {}, State.visit_tables) }
+
+pub fn State.join(edit self, join: Join, ticket: Ticket) -> Welcome {
+  code = join.party else ticket.party
+  if join.party is none and not @parties.has(code) { @parties.put(code, Party()) }
+  edit party = @parties.get_to_edit(code) else fail Refusal.no_such_party
+  party.join(ticket.token, join.name)
+  Welcome { party: code, token: ticket.token }
+}

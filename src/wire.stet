@@ -1,0 +1,27 @@
+// The messages. Each datagram is one JSON object, whose "type" says which it is.
+import json { Json }
+
+const max_name_size = 24
+
+fn is_printable(text: Str) -> Bool { not text.chars.any(c => c.is_unsafe_to_print()) }
+
+pub type Name = Text
+  where 1 <= it.size <= max_name_size and is_printable(it),
+    "must be 1 to 24 bytes of printable text"
+
+pub type Request = join(Join)
+
+pub Request is Json { tag = :member("type") }
+
+// Without a party's code, this opens a new party.
+pub data Join { party: Text?, name: Name }
+
+pub type Reply = welcome(Welcome) | refused(Refused)
+
+pub Reply is Json { tag = :member("type") }
+
+pub data Welcome { party: Text, token: Text }
+
+pub data Refused { reason: Refusal }
+
+pub type Refusal = no_such_party | party_full
