@@ -16,31 +16,73 @@ fn send(socket: Str, datagram: Str) -> Text {
 
 fn text_at(reply: Str, name: Str) -> Text { json.parse(reply).at(name).text() }
 
-fn join_request(name: Str, party: Str?) -> Text {
-  json.object().put("type", "join").put("name", name).put("party", party).finish()
+const cookie_request = `{"cookie":"0000000000000000","type":"join","name":"Ann"}`
+
+// A socket that has its cookie.
+type Client { socket: Text, cookie: Text }
+
+fn Client.new(socket: Str) -> Client {
+  Client { socket, cookie: text_at(send(socket, cookie_request), "cookie") }
+}
+
+// `fields` is the inside of a JSON object.
+fn Client.ask(self, fields: Str) -> Text { send(@socket, "\{\"cookie\":\"{@cookie}\",{fields}}") }
+
+fn Client.join(self, name: Str, party: Str? = none) -> Text {
+  @ask(
+    `"type":"join","name":` + json.quote(name) + `,"party":` + json.encode(party.map(p => Text(p)))
+  )
 }
 
 test "a friend joins by the party's code, and gets a token of their own" {
   with_server(() => {
-    ann = send("ann", join_request("Ann", none))
-    bob = send("bob", join_request("Bob", text_at(ann, "party")))
+    ann = Client("ann").join("Ann")
+    bob = Client("bob").join("Bob", text_at(ann, "party"))
     expect text_at(bob, "party") == text_at(ann, "party")
     expect text_at(bob, "token") != text_at(ann, "token")
-    expect text_at(send("eve", join_request("Eve", "guess")), "reason") == "no_such_party"
+    expect text_at(Client("eve").join("Eve", "guess"), "reason") == "no_such_party"
   })
 }
 
 test "a repeated join gets the same seat, and a party has 16" {
   with_server(() => {
-    welcome = send("ann", join_request("Ann", none))
+    ann = Client("ann")
+    bob = Client("bob")
+    welcome = ann.join("Ann")
     party = text_at(welcome, "party")
-    for i in 1..16 {
-      expect text_at(send("bob", join_request("{i}", party)), "type") == "welcome"
+    for i in 1..16 { expect text_at(bob.join("{i}", party), "type") == "welcome" }
+
+    expect text_at(bob.join("Bob", party), "reason") == "party_full"
+    expect ann.join("Ann") == welcome
+    expect text_at(bob.join("Ann"), "party") != party
+  })
+}
+
+test "a cookie works only at the address that it was sent to" {
+  with_server(() => {
+    forger = Client { ..Client("ann"), socket: "victim" }
+    expect text_at(forger.join("Ann"), "type") == "retry"
+  })
+}
+
+test "without a cookie, only a request that's as large as the reply gets one" {
+  with_server(() => {
+    retry = send("ann", cookie_request)
+    expect text_at(retry, "type") == "retry"
+    for datagram in [retry[..], `{"type":"join","name":"A"}`, "hello ".repeat(20)[..], "\0"] {
+      expect send("stranger", datagram) == ""
+    }
+  })
+}
+
+test "a bad request is told what's wrong with it" {
+  with_server(() => {
+    ann = Client("ann")
+    for name in ["", "\u{1b}[2J", "x".repeat(25)[..]] {
+      expect text_at(ann.join(name), "detail").contains("1 to 24 bytes of printable text")
     }
 
-    expect text_at(send("bob", join_request("Bob", party)), "reason") == "party_full"
-    expect send("ann", join_request("Ann", none)) == welcome
-    expect text_at(send("cat", join_request("Ann", none)), "party") != party
+    expect text_at(ann.ask(`"type":"dance"`), "type") == "invalid"
   })
 }
 

@@ -19,4 +19,13 @@ pub fn Secrets.ticket(self, sender: Endpoint, request: [u8]) -> Ticket {
   Ticket { token: @code("token", sender, request), party: @code("party", sender, request) }
 }
 
+// It's half as long as a token, so that the reply that offers it is smaller than a request.
+pub fn Secrets.cookie(self, sender: Endpoint) -> Text {
+  @code("cookie", sender, []).first_bytes(16)
+}
+
+pub fn Secrets.is_cookie(self, sender: Endpoint, given: Str) -> Bool {
+  is_same(given, @cookie(sender))
+}
+
 pub fn is_same(given: Str, secret: Str) -> Bool { sha256.constant_time_eq(given, secret) }

@@ -1,16 +1,56 @@
 // Turns one datagram into its reply.
+//
+// A sender's address can be forged. So a request has to carry the cookie for its address, which
+// only someone who receives datagrams there can know.
 import addr { Endpoint }
 import json
 import shared_state
+import server/rate
 import ./secrets { Secrets }
 import ./state { Shared }
-import ./wire { Refused, Reply, Request }
+import ./wire { Envelope, Invalid, Refused, Reply, Request, Retry }
+
+// A player sends about four a second, and many may share an address.
+const requests = rate.Rate { name: "requests", n: 2000, burst: 2000 }
+
+const max_detail_size = 160
+
+fn has_cookie(secrets: Secrets, sender: Endpoint, datagram: [u8]) -> Bool {
+  envelope = json.decode<Envelope>(datagram) catch _ { return false }
+  secrets.is_cookie(sender, envelope.cookie)
+}
+
+// The unit that quotas apply to: an IPv4 address, or the IPv6 network that one household gets.
+fn household(sender: Endpoint) -> addr.Addr {
+  match sender.address.unmapped() {
+    :v4(address) => :v4(address)
+    :v6(network, _) => :v6(network, 0)
+  }
+}
 
 // Returns none if the datagram gets no reply.
 pub fn answer(secrets: Secrets, sender: Endpoint, datagram: [u8]) -> Text? {
-  request = json.decode<Request>(datagram) catch _ { return none }
+  // A forged request is never carried out, and its victim gets no more bytes than the forger sent.
+  claim if not has_cookie(secrets, sender, datagram) {
+    run never called and (if result is some(reply) { reply.size <= datagram.size })
+  }
+
+  if not has_cookie(secrets, sender, datagram) { return offer_cookie(secrets, sender, datagram) }
+  if not rate.spend(requests, "{household(sender)}", 1) { return none }
+
+  request = json.decode<Request>(datagram) catch e {
+    return json.encode(Reply.invalid(Invalid { detail: "{e}".first_bytes(max_detail_size) }))
+  }
+
   reply = run(request, secrets, sender, datagram) catch reason { :refused(Refused { reason }) }
   json.encode(reply)
+}
+
+fn offer_cookie(secrets: Secrets, sender: Endpoint, datagram: [u8]) -> Text? {
+  // Answer only requests. Two servers that answered each other's replies would never stop.
+  _ = json.decode<Request>(datagram) catch _ { return none }
+  reply = json.encode(Reply.retry(Retry { cookie: secrets.cookie(sender) }))
+  if reply.size <= datagram.size { reply } else { none }
 }
 
 fn run(request: Request, secrets: Secrets, sender: Endpoint, datagram: [u8]) -> Reply {

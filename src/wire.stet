@@ -9,6 +9,9 @@ pub type Name = Text
   where 1 <= it.size <= max_name_size and is_printable(it),
     "must be 1 to 24 bytes of printable text"
 
+// What every request has, beside its own fields.
+pub data Envelope is Json { cookie: Text }
+
 pub type Request = join(Join)
 
 pub Request is Json { tag = :member("type") }
@@ -16,11 +19,16 @@ pub Request is Json { tag = :member("type") }
 // Without a party's code, this opens a new party.
 pub data Join { party: Text?, name: Name }
 
-pub type Reply = welcome(Welcome) | refused(Refused)
+pub type Reply = welcome(Welcome) | refused(Refused) | retry(Retry) | invalid(Invalid)
 
 pub Reply is Json { tag = :member("type") }
 
 pub data Welcome { party: Text, token: Text }
+
+// The request has to be sent again with this cookie.
+pub data Retry { cookie: Text }
+
+pub data Invalid { detail: Text }
 
 pub data Refused { reason: Refusal }
 
