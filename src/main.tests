@@ -16,7 +16,7 @@ fn send(socket: Str, datagram: Str) -> Text {
 
 fn text_at(reply: Str, name: Str) -> Text { json.parse(reply).at(name).text() }
 
-const cookie_request = `{"cookie":"0000000000000000","type":"join","name":"Ann"}`
+const cookie_request = `{"cookie":"0000000000000000","type":"join","name":"Ann","length":1}`
 
 // A socket that has its cookie.
 type Client { socket: Text, cookie: Text }
@@ -28,10 +28,16 @@ fn Client.new(socket: Str) -> Client {
 // `fields` is the inside of a JSON object.
 fn Client.ask(self, fields: Str) -> Text { send(@socket, "\{\"cookie\":\"{@cookie}\",{fields}}") }
 
-fn Client.join(self, name: Str, party: Str? = none) -> Text {
-  @ask(
-    `"type":"join","name":` + json.quote(name) + `,"party":` + json.encode(party.map(p => Text(p)))
-  )
+// Two copies of one story, which is ten minutes long.
+const plain_copy = `"length":600000`
+
+const broadcast_copy = `"length":690000,"inserts":[{"from":0,"to":30000,"skippable":true},`
+  + `{"from":90000,"to":150000,"skippable":false}]`
+
+fn Client.join(self, name: Str, party: Text? = none, film: Str = plain_copy) -> Text {
+  @ask("""
+    "type":"join","name":{json.quote(name)},"party":{json.encode(party)},{film}
+    """)
 }
 
 test "a friend joins by the party's code, and gets a token of their own" {
@@ -58,6 +64,18 @@ test "a repeated join gets the same seat, and a party has 16" {
   })
 }
 
+test "a copy has to hold the party's story" {
+  with_server(() => {
+    party = text_at(Client("ann").join("Ann"), "party")
+    bob = Client("bob")
+    expect text_at(bob.join("Bob", party, broadcast_copy), "type") == "welcome"
+    expect text_at(bob.join("Bob", party, `"length":601000`), "type") == "welcome"
+    expect text_at(bob.join("Bob", party, `"length":598999`), "reason") == "different_story"
+    expect text_at(bob.join("Bob", party, broadcast_copy.replace("90000,\"to", "9,\"to")), "reason")
+      == "bad_inserts"
+  })
+}
+
 test "a cookie works only at the address that it was sent to" {
   with_server(() => {
     forger = Client { ..Client("ann"), socket: "victim" }
@@ -69,7 +87,12 @@ test "without a cookie, only a request that's as large as the reply gets one" {
   with_server(() => {
     retry = send("ann", cookie_request)
     expect text_at(retry, "type") == "retry"
-    for datagram in [retry[..], `{"type":"join","name":"A"}`, "hello ".repeat(20)[..], "\0"] {
+    for datagram in [
+      retry[..],
+      `{"type":"join","name":"A","length":1}`,
+      "hello ".repeat(20)[..],
+      "\0",
+    ] {
       expect send("stranger", datagram) == ""
     }
   })

@@ -1,5 +1,6 @@
 // All the parties. A change runs on a draft, so if it's refused or panics, nothing has changed.
 import shared_state { SharedState, Table, Visitor }
+import ./edition { Edition }
 import ./party { Party }
 import ./secrets { Ticket }
 import ./wire { Join, Refusal, Welcome }
@@ -13,9 +14,13 @@ fn State.visit_tables(edit self, edit visitor: Visitor) { @parties.visit(edit vi
 pub fn new() -> SharedState<State> { shared_state.new(State {}, State.visit_tables) }
 
 pub fn State.join(edit self, join: Join, ticket: Ticket) -> Welcome {
+  edition = Edition.of(join.length, join.inserts) else fail Refusal.bad_inserts
   code = join.party else ticket.party
-  if join.party is none and not @parties.has(code) { @parties.put(code, Party()) }
+  if join.party is none and not @parties.has(code) {
+    @parties.put(code, Party(edition.story_length()))
+  }
+
   edit party = @parties.get_to_edit(code) else fail Refusal.no_such_party
-  party.join(ticket.token, join.name)
+  party.join(ticket.token, join.name, edition)
   Welcome { party: code, token: ticket.token }
 }

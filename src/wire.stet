@@ -1,7 +1,9 @@
 // The messages. Each datagram is one JSON object, whose "type" says which it is.
 import json { Json }
+import ./edition { Insert, Position }
 
 const max_name_size = 24
+const max_inserts = 64
 
 fn is_printable(text: Str) -> Bool { not text.chars.any(c => c.is_unsafe_to_print()) }
 
@@ -17,7 +19,9 @@ pub type Request = join(Join)
 pub Request is Json { tag = :member("type") }
 
 // Without a party's code, this opens a new party.
-pub data Join { party: Text?, name: Name }
+pub data Join { party: Text?, name: Name, length: Position, inserts: Inserts = [] }
+
+pub type Inserts = List<Insert> where it.size <= max_inserts
 
 pub type Reply = welcome(Welcome) | refused(Refused) | retry(Retry) | invalid(Invalid)
 
@@ -32,4 +36,4 @@ pub data Invalid { detail: Text }
 
 pub data Refused { reason: Refusal }
 
-pub type Refusal = no_such_party | party_full
+pub type Refusal = no_such_party | party_full | bad_inserts | different_story

@@ -1,0 +1,111 @@
+// Maps one viewer's copy of the film onto the story that all the copies share.
+//
+// A *position* counts milliseconds of a copy, and a *moment* counts milliseconds of the story. They
+// differ by the recaps and breaks that have been inserted before that point.
+
+const day = 86_400_000
+
+pub type Position = Int where 0 <= it <= day
+
+// A recap or a break, which takes up the positions `from..to`.
+pub data Insert { from: Position, to: Position, skippable: Bool }
+
+pub type Edition { pub readonly length: Position, inserts: List<Insert> }
+  claim are_in_order(@inserts), every insert in @inserts { insert.to <= @length }
+
+spec fn are_in_order(inserts: [Insert]) -> Bool {
+  (every insert in inserts { insert.from < insert.to }) and every i in 0..inserts.size {
+    every j in i + 1..inserts.size { inserts[i].to <= inserts[j].from }
+  }
+}
+
+// Returns none unless the inserts are in order, apart, not empty and inside the copy.
+pub fn Edition.of(length: Position, inserts: [Insert]) -> Edition? {
+  var end = 0
+  for at, insert in inserts {
+    invariant are_in_order(inserts[..at]), every done in inserts[..at] { done.to <= end <= length }
+
+    if not (end <= insert.from < insert.to <= length) { return none }
+    end = insert.to
+  }
+
+  Edition { length, inserts: copy inserts }
+}
+
+pub fn Edition.insert_at(self, position: Int) -> Insert? {
+  claim (result is none) == @is_story(position)
+
+  @inserts.first_where(insert => insert.from <= position < insert.to)
+}
+
+pub spec fn Edition.is_story(self, position: Int) -> Bool {
+  every insert in @inserts { not (insert.from <= position < insert.to) }
+}
+
+spec fn inserted_before(inserts: [Insert], position: Int) -> Int {
+  last = inserts.last() else return 0
+  inserted_before(inserts[..inserts.size - 1], position)
+    + max(min(position, last.to) - last.from, 0)
+}
+
+// How much of the story comes before this position. It stands still during an insert.
+pub fn Edition.moment_at(self, position: Position) -> Int {
+  claim result == position - inserted_before(@inserts, position)
+
+  var moment = Int(position)
+  for at, insert in @inserts {
+    invariant moment == position - inserted_before(@inserts[..at], position)
+
+    if insert.from < position { moment -= min(position, insert.to) - insert.from }
+  }
+
+  moment
+}
+
+pub fn Edition.story_length(self) -> Int { @moment_at(@length) }
+
+// Where the copy shows this moment, which is after any insert that comes just before it.
+pub fn Edition.position_of(self, moment: Int) -> Int {
+  claim @is_story(result) and result - inserted_before(@inserts, result) == moment
+
+  var position = moment
+  for at, insert in @inserts {
+    invariant position - inserted_before(@inserts[..at], position) == moment
+    invariant every done in @inserts[..at] { done.to <= position or position < done.from }
+    invariant every done in @inserts[..at] { done.to <= position }
+      or (at > 0 and position < @inserts[at - 1].from)
+
+    if insert.from <= position {
+      proof same_when_past(@inserts[..at], position, position + insert.to - insert.from)
+      position += insert.to - insert.from
+    }
+  }
+
+  position
+}
+
+proof fn same_when_past(inserts: [Insert], a: Int, b: Int) {
+  require every insert in inserts { insert.to <= a and insert.to <= b }
+  claim inserted_before(inserts, a) == inserted_before(inserts, b)
+
+  if inserts.size > 0 { same_when_past(inserts[..inserts.size - 1], a, b) }
+}
+
+// Each millisecond of a copy moves the story on by one, unless it's part of an insert.
+pub proof fn only_story_counts(edition: Edition, position: Position) {
+  require position < day
+  claim edition.moment_at(0) == 0
+  claim edition.moment_at(position + 1) - edition.moment_at(position)
+    == if edition.is_story(position) { 1 } else { 0 }
+
+  count_one_more(edition.inserts, position)
+}
+
+proof fn count_one_more(inserts: [Insert], position: Int) {
+  require are_in_order(inserts)
+  claim inserted_before(inserts, 0) == 0
+  claim inserted_before(inserts, position + 1) - inserted_before(inserts, position)
+    == if any insert in inserts { insert.from <= position < insert.to } { 1 } else { 0 }
+
+  if inserts.size > 0 { count_one_more(inserts[..inserts.size - 1], position) }
+}
