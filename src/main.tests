@@ -40,6 +40,21 @@ fn Client.join(self, name: Str, party: Text? = none, film: Str = plain_copy) -> 
     """)
 }
 
+// A client that has joined a party.
+type Player { client: Client, party: Text, token: Text }
+
+fn Player.new(name: Str, party: Text? = none, film: Str = plain_copy) -> Player {
+  client = Client(name)
+  welcome = client.join(name, party, film)
+  Player { client, party: text_at(welcome, "party"), token: text_at(welcome, "token") }
+}
+
+fn Player.ask(self, kind: Str, seq: Int, more_fields: Str = "") -> Text {
+  @client.ask("""
+    "type":"{kind}","party":"{@party}","token":"{@token}","seq":{seq}{more_fields}
+    """)
+}
+
 test "a friend joins by the party's code, and gets a token of their own" {
   with_server(() => {
     ann = Client("ann").join("Ann")
@@ -73,6 +88,17 @@ test "a copy has to hold the party's story" {
     expect text_at(bob.join("Bob", party, `"length":598999`), "reason") == "different_story"
     expect text_at(bob.join("Bob", party, broadcast_copy.replace("90000,\"to", "9,\"to")), "reason")
       == "bad_inserts"
+  })
+}
+
+test "only a viewer's own token works the buttons" {
+  with_server(() => {
+    ann = Player("Ann")
+    expect ann.ask("play", 1) == `{"type":"done","seq":1}`
+    for token in ["", ann.party[..], Player("Eve").token[..]] {
+      expect Player { ..ann, token }.ask("pause", 2)
+        == `{"type":"refused","reason":"not_joined","seq":2}`
+    }
   })
 }
 

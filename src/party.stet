@@ -1,7 +1,8 @@
 // One group of friends, and the rules that involve all of them.
 import ./edition { Edition }
+import ./playhead { Playhead }
 import ./secrets
-import ./wire { Name, Refusal }
+import ./wire { Name, Refusal, Seq }
 
 const max_viewers = 16
 
@@ -9,11 +10,23 @@ const max_viewers = 16
 // insert that wasn't declared.
 const max_length_difference = 1000
 
-type Viewer { token: Text, name: Name, edition: Edition }
+type Viewer { token: Text, name: Name, edition: Edition, last_action: Int = 0 }
 
-pub type Party { story_length: Int, viewers: List<Viewer> = [] }
+pub type Action = play | pause
 
-pub fn Party.new(story_length: Int) -> Party { Party { story_length } }
+// A party has no timer. Each request first brings it up to the present, by `advance_to`.
+pub type Party { now: Size, playhead: Playhead, viewers: List<Viewer> = [] }
+
+pub fn Party.new(story_length: Size, now: Size) -> Party {
+  Party { now, playhead: Playhead(story_length) }
+}
+
+pub fn Party.advance_to(edit self, now: Size) {
+  require now >= @now
+
+  @playhead.advance(now - @now)
+  @now = now
+}
 
 fn Party.find(self, token: Str) -> Int? {
   @viewers.find_where(viewer => secrets.is_same(token, viewer.token))
@@ -23,9 +36,30 @@ fn Party.find(self, token: Str) -> Int? {
 pub fn Party.join(edit self, token: Str, name: Name, edition: Edition) {
   if @find(token) is not none { return }
   if @viewers.size >= max_viewers { fail Refusal.party_full }
-  if (edition.story_length() - @story_length).abs() > max_length_difference {
+  if (edition.story_length() - @playhead.length).abs() > max_length_difference {
     fail Refusal.different_story
   }
 
   @viewers.push(Viewer { token, name, edition })
+}
+
+pub fn Party.act(edit self, token: Str, seq: Seq, action: Action) {
+  // An action that arrives again changes nothing.
+  claim if (old self).has_done(token, seq) { identical(self, old self) }
+  claim if succeeds { @has_done(token, seq) }
+
+  seat = @find(token) else fail Refusal.not_joined
+  if seq < @viewers[seat].last_action { fail Refusal.stale }
+  if seq == @viewers[seat].last_action { return }
+
+  match action {
+    :play => @playhead.play()
+    :pause => @playhead.pause()
+  }
+
+  @viewers[seat].last_action = seq
+}
+
+spec fn Party.has_done(self, token: Str, seq: Seq) -> Bool {
+  @find(token) is some(seat) and seq <= @viewers[seat].last_action
 }

@@ -1,9 +1,9 @@
 // All the parties. A change runs on a draft, so if it's refused or panics, nothing has changed.
 import shared_state { SharedState, Table, Visitor }
 import ./edition { Edition }
-import ./party { Party }
+import ./party { Action, Party }
 import ./secrets { Ticket }
-import ./wire { Join, Refusal, Welcome }
+import ./wire { Caller, Done, Join, Refusal, Welcome }
 
 pub shared port Shared = SharedState<State>
 
@@ -13,14 +13,25 @@ fn State.visit_tables(edit self, edit visitor: Visitor) { @parties.visit(edit vi
 
 pub fn new() -> SharedState<State> { shared_state.new(State {}, State.visit_tables) }
 
-pub fn State.join(edit self, join: Join, ticket: Ticket) -> Welcome {
+// The party with this code, as it is at `now`.
+fn State.party(edit self, code: Str, now: Size) -> edit Party fails Refusal {
+  edit party = @parties.get_to_edit(code) else fail Refusal.no_such_party
+  party.advance_to(now)
+  party
+}
+
+pub fn State.join(edit self, join: Join, ticket: Ticket, now: Size) -> Welcome {
   edition = Edition.of(join.length, join.inserts) else fail Refusal.bad_inserts
   code = join.party else ticket.party
   if join.party is none and not @parties.has(code) {
-    @parties.put(code, Party(edition.story_length()))
+    @parties.put(code, Party(edition.story_length(), now))
   }
 
-  edit party = @parties.get_to_edit(code) else fail Refusal.no_such_party
-  party.join(ticket.token, join.name, edition)
+  @party(code, now).join(ticket.token, join.name, edition)
   Welcome { party: code, token: ticket.token }
+}
+
+pub fn State.act(edit self, caller: Caller, action: Action, now: Size) -> Done {
+  @party(caller.party, now).act(caller.token, caller.seq, action)
+  Done { seq: caller.seq }
 }

@@ -6,9 +6,10 @@ import addr { Endpoint }
 import json
 import shared_state
 import server/rate
+import ./party { Action }
 import ./secrets { Secrets }
 import ./state { Shared }
-import ./wire { Envelope, Invalid, Refused, Reply, Request, Retry }
+import ./wire { Caller, Envelope, Invalid, Refused, Reply, Request, Retry }
 
 // A player sends about four a second, and many may share an address.
 const requests = rate.Rate { name: "requests", n: 2000, burst: 2000 }
@@ -42,7 +43,10 @@ pub fn answer(secrets: Secrets, sender: Endpoint, datagram: [u8]) -> Text? {
     return json.encode(Reply.invalid(Invalid { detail: "{e}".first_bytes(max_detail_size) }))
   }
 
-  reply = run(request, secrets, sender, datagram) catch reason { :refused(Refused { reason }) }
+  reply = run(request, secrets, sender, datagram) catch reason {
+    :refused(Refused { reason, seq: request.seq() })
+  }
+
   json.encode(reply)
 }
 
@@ -57,7 +61,16 @@ fn run(request: Request, secrets: Secrets, sender: Endpoint, datagram: [u8]) -> 
   match request {
     :join(join) => {
       ticket = secrets.ticket(sender, datagram)
-      :welcome(shared_state.change(Shared, (state, _) => state.join(join, ticket)))
+      :welcome(shared_state.change(Shared, (state, _) => state.join(join, ticket, now())))
     }
+    :play(caller) => act(caller, :play)
+    :pause(caller) => act(caller, :pause)
   }
 }
+
+fn act(caller: Caller, action: Action) -> Reply {
+  :done(shared_state.change(Shared, (state, _) => state.act(caller, action, now())))
+}
+
+// The server's clock, in milliseconds. Read it inside a change, so that changes see it in order.
+fn now() -> Size { Clock.monotonic_micros() / 1000 }

@@ -14,7 +14,7 @@ pub type Name = Text
 // What every request has, beside its own fields.
 pub data Envelope is Json { cookie: Text }
 
-pub type Request = join(Join)
+pub type Request = join(Join) | play(Caller) | pause(Caller)
 
 pub Request is Json { tag = :member("type") }
 
@@ -23,17 +23,31 @@ pub data Join { party: Text?, name: Name, length: Position, inserts: Inserts = [
 
 pub type Inserts = List<Insert> where it.size <= max_inserts
 
-pub type Reply = welcome(Welcome) | refused(Refused) | retry(Retry) | invalid(Invalid)
+// Who is asking. A player counts its actions in `seq`, so that a repeated one is recognized.
+pub data Caller { party: Text, token: Text, seq: Seq }
+
+pub type Seq = Int where 1 <= it <= 1 << 53
+
+pub type Reply = welcome(Welcome) | done(Done) | refused(Refused) | retry(Retry) | invalid(Invalid)
 
 pub Reply is Json { tag = :member("type") }
 
 pub data Welcome { party: Text, token: Text }
+
+pub data Done { seq: Seq }
 
 // The request has to be sent again with this cookie.
 pub data Retry { cookie: Text }
 
 pub data Invalid { detail: Text }
 
-pub data Refused { reason: Refusal }
+pub data Refused { reason: Refusal, seq: Seq? }
 
-pub type Refusal = no_such_party | party_full | bad_inserts | different_story
+pub type Refusal = no_such_party | party_full | bad_inserts | different_story | not_joined | stale
+
+pub fn Request.seq(self) -> Seq? {
+  match self {
+    :join(_) => none
+    :play(caller) | :pause(caller) => caller.seq
+  }
+}

@@ -1,0 +1,28 @@
+// Where the group is in the story. Times and lengths are in milliseconds.
+
+// A start is announced this far ahead, so that every player hears of it in time.
+pub const start_notice = 500
+
+pub type Playhead {
+  pub readonly length: Size,
+  pub readonly moment: Size = 0,
+  pub readonly is_paused: Bool = true,
+  pub readonly countdown: Size = 0,  // how much of the notice is left
+}
+  claim @moment <= @length, @countdown <= start_notice
+
+pub fn Playhead.new(length: Size) -> Playhead { Playhead { length } }
+
+pub fn Playhead.pause(edit self) { @is_paused = true }
+
+// Two people who both press play start the film once.
+pub fn Playhead.play(edit self) {
+  if @is_paused { @countdown = start_notice }
+  @is_paused = false
+}
+
+pub fn Playhead.advance(edit self, elapsed: Size) {
+  if @is_paused { return }
+  @moment = min(@moment + max(elapsed - @countdown, 0), @length)
+  @countdown = max(@countdown - elapsed, 0)
+}
