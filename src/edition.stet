@@ -48,9 +48,13 @@ spec fn inserted_before(inserts: [Insert], position: Int) -> Int {
     + max(min(position, last.to) - last.from, 0)
 }
 
+pub spec fn Edition.story_before(self, position: Int) -> Int {
+  position - inserted_before(@inserts, position)
+}
+
 // How much of the story comes before this position. It stands still during an insert.
 pub fn Edition.moment_at(self, position: Position) -> Int {
-  claim result == position - inserted_before(@inserts, position)
+  claim result == @story_before(position)
 
   var moment = Int(position)
   for at, insert in @inserts {
@@ -66,7 +70,7 @@ pub fn Edition.story_length(self) -> Int { @moment_at(@length) }
 
 // Where the copy shows this moment, which is after any insert that comes just before it.
 pub fn Edition.position_of(self, moment: Int) -> Int {
-  claim @is_story(result) and result - inserted_before(@inserts, result) == moment
+  claim @is_story(result) and @story_before(result) == moment
 
   var position = moment
   for at, insert in @inserts {
@@ -94,8 +98,8 @@ proof fn same_when_past(inserts: [Insert], a: Int, b: Int) {
 // Each millisecond of a copy moves the story on by one, unless it's part of an insert.
 pub proof fn only_story_counts(edition: Edition, position: Position) {
   require position < day
-  claim edition.moment_at(0) == 0
-  claim edition.moment_at(position + 1) - edition.moment_at(position)
+  claim edition.story_before(0) == 0
+  claim edition.story_before(position + 1) - edition.story_before(position)
     == if edition.is_story(position) { 1 } else { 0 }
 
   count_one_more(edition.inserts, position)

@@ -1,0 +1,120 @@
+// Decides what one player should do to be at the group's moment. Times are in milliseconds, and
+// speeds in thousandths.
+import json { Json }
+import ./edition { Edition, Position }
+
+const normal_speed = 1000
+const max_speed_change = 50
+const ignored_gap = 20      // A smaller gap may be only an error in the clocks.
+const catch_up_time = 4000  // A change of speed aims to close the gap in this time.
+const max_lead = 250        // A player that's further ahead stops for a moment.
+const max_gap = 1000        // A player that's further away jumps.
+const jump_time = 500       // A jump aims this far ahead of a moving group.
+
+// A jump empties the buffer. So a player that's at most this far behind first loads what it missed,
+// or on a slow line it would jump again and again, and never play.
+const max_lag_while_loading = 10_000
+
+// It takes more buffer to start than to keep going, so that a slow line doesn't stutter.
+const buffer_to_start = 2000
+const buffer_to_continue = 500
+
+// What a player is doing now.
+pub data Player { position: Position, buffered: Size, is_moving: Bool, clock: Int }
+
+// The group will move on from `moment` in `starts_in`, which is none in a pause.
+pub data Group { moment: Size, starts_in: Size?, has_ended: Bool = false }
+
+pub type Order = play(Play) | wait(Wait) | jump(Jump)
+
+pub Order is Json { tag = :member("do") }
+
+pub data Play { speed: Int }
+
+// Stop. If there's an `until`, play at normal speed once the player's own clock reads that.
+pub data Wait { until: Int? }
+
+// Go to this position in the player's own copy, and then wait in the same way.
+pub data Jump { to: Int, until: Int? }
+
+// The group's moment, unless this copy is a few frames shorter and has run out.
+fn goal(edition: Edition, group: Group) -> Int { min(group.moment, edition.story_length()) }
+
+// How far the player is ahead of the group.
+fn gap(edition: Edition, player: Player, group: Group) -> Int {
+  edition.moment_at(player.position) - goal(edition, group)
+}
+
+fn can_play_from(position: Int, edition: Edition, player: Player) -> Bool {
+  needed = if player.is_moving { buffer_to_continue } else { buffer_to_start }
+  player.position + player.buffered >= min(position + needed, edition.length)
+}
+
+// `lead` is how far the player is ahead, and is negative if it's behind.
+fn speed_for(lead: Int) -> Int {
+  if lead.abs() <= ignored_gap { return normal_speed }
+  normal_speed - (lead * normal_speed / catch_up_time).clamp(-max_speed_change, max_speed_change)
+}
+
+// Sends the player to `moment`, to start when the group gets there.
+fn jump_to(moment: Int, edition: Edition, player: Player, group: Group) -> Order {
+  until = group.starts_in.map(delay => player.clock + delay + moment - goal(edition, group))
+  :jump(Jump { to: edition.position_of(moment), until })
+}
+
+fn rejoin(edition: Edition, player: Player, group: Group) -> Order {
+  lead = max(jump_time - (group.starts_in else jump_time), 0)
+  target = min(goal(edition, group) + lead, edition.story_length())
+  is_lagging = group.starts_in == 0 and -max_lag_while_loading <= gap(edition, player, group) < 0
+  if is_lagging and not can_play_from(edition.position_of(target), edition, player) {
+    return :wait(Wait { until: none })
+  }
+
+  jump_to(target, edition, player, group)
+}
+
+pub fn steer(edition: Edition, player: Player, group: Group) -> Order {
+  spec moment = min(group.moment, edition.story_before(edition.length))
+
+  // A change of speed is slight.
+  claim if result is :play(play) { 950 <= play.speed <= 1050 }
+
+  // Nobody is told to go on with the story while more than a second away from the group.
+  claim if result is :play(_) and edition.is_story(player.position) {
+    (edition.story_before(player.position) - moment).abs() <= 1000
+  }
+
+  // A jump lands in the story, within a second of the group.
+  claim if result is :jump(jump) {
+    edition.is_story(jump.to) and (edition.story_before(jump.to) - moment).abs() <= 1000
+  }
+
+  // A pause stops everyone.
+  claim if group.starts_in is none {
+    result is :wait(Wait { until: none }) | :jump(Jump { until: none, .. })
+  }
+
+  stop = Order.wait(Wait { until: none })
+  insert = edition.insert_at(player.position)
+  if insert?.skippable == false {
+    return if group.starts_in is none { stop } else { :play(Play { speed: normal_speed }) }
+  }
+
+  ahead = gap(edition, player, group)
+  if ahead.abs() > max_gap { return rejoin(edition, player, group) }
+
+  // Go to the end of the insert and not to the group, so that none of the story is missed.
+  if insert is not none {
+    return jump_to(edition.moment_at(player.position), edition, player, group)
+  }
+
+  if not can_play_from(player.position, edition, player) { return stop }
+  if group.has_ended and ahead >= 0 { return stop }
+
+  lead = ahead + (group.starts_in else return stop)
+  if lead > if player.is_moving { max_lead } else { 0 } {
+    return :wait(Wait { until: player.clock + lead })
+  }
+
+  :play(Play { speed: speed_for(lead) })
+}
