@@ -16,6 +16,10 @@ fn send(socket: Str, datagram: Str) -> Text {
 
 fn text_at(reply: Str, name: Str) -> Text { json.parse(reply).at(name).text() }
 
+fn int_at(reply: Str, name: Str) -> Int { json.parse(reply).at(name).int() }
+
+fn order_in(status: Str) -> Text { json.parse(status).at("order").json() }
+
 const cookie_request = `{"cookie":"0000000000000000","type":"join","name":"Ann","length":1}`
 
 // A socket that has its cookie.
@@ -41,12 +45,44 @@ fn Client.join(self, name: Str, party: Text? = none, film: Str = plain_copy) -> 
 }
 
 // A client that has joined a party.
-type Player { client: Client, party: Text, token: Text }
+type Player {
+  client: Client,
+  party: Text,
+  token: Text,
+  stamp: Int,
+  heard_at: Int,
+  clock_ahead: Int,
+  reports: Int = 0,
+}
 
-fn Player.new(name: Str, party: Text? = none, film: Str = plain_copy) -> Player {
+fn Player.new(
+  name: Str,
+  party: Text? = none,
+  film: Str = plain_copy,
+  clock_ahead: Int = 0,
+) -> Player {
   client = Client(name)
   welcome = client.join(name, party, film)
-  Player { client, party: text_at(welcome, "party"), token: text_at(welcome, "token") }
+  stamp = int_at(welcome, "stamp")
+  Player {
+    client,
+    party: text_at(welcome, "party"),
+    token: text_at(welcome, "token"),
+    stamp,
+    heard_at: stamp + clock_ahead,
+    clock_ahead,
+  }
+}
+
+// The simulated network takes no time, but each `send` returns 100 ms after its reply came.
+fn Player.clock(self) -> Int { Clock.monotonic_micros() / 1000 + @clock_ahead }
+
+fn Player.report(edit self, position: Int, speed: Int = 0, buffered: Int = 30_000) -> Text {
+  @reports += 1
+  @ask("report", @reports, """
+    ,"clock":{@clock()},"position":{position},"speed":{speed},"buffered":{buffered},
+    "stamp":{@stamp},"heard_at":{@heard_at}
+    """)
 }
 
 fn Player.ask(self, kind: Str, seq: Int, more_fields: Str = "") -> Text {
@@ -74,7 +110,7 @@ test "a repeated join gets the same seat, and a party has 16" {
     for i in 1..16 { expect text_at(bob.join("{i}", party), "type") == "welcome" }
 
     expect text_at(bob.join("Bob", party), "reason") == "party_full"
-    expect ann.join("Ann") == welcome
+    expect text_at(ann.join("Ann"), "token") == text_at(welcome, "token")
     expect text_at(bob.join("Ann"), "party") != party
   })
 }
@@ -99,6 +135,36 @@ test "only a viewer's own token works the buttons" {
       expect Player { ..ann, token }.ask("pause", 2)
         == `{"type":"refused","reason":"not_joined","seq":2}`
     }
+  })
+}
+
+test "players start at the same instant, each by its own clock and in its own copy" {
+  with_server(() => {
+    var ann = Player("Ann", clock_ahead: 1_000_000)
+    var bob = Player("Bob", ann.party, broadcast_copy, clock_ahead: 77)
+    expect order_in(ann.report(0)) == `{"do":"wait"}`
+    expect order_in(bob.report(0)) == `{"do":"jump","to":30000}`
+    expect text_at(bob.report(30_000), "group") == "paused"
+
+    (ann_start, bob_start) = (ann.clock() + 500, bob.clock() + 500)
+    _ = ann.ask("play", 1)
+    expect order_in(ann.report(0)) == "\{\"do\":\"wait\",\"until\":{ann_start}}"
+    expect order_in(bob.report(30_000)) == "\{\"do\":\"wait\",\"until\":{bob_start}}"
+  })
+}
+
+test "a report that's repeated or impossible is refused" {
+  with_server(() => {
+    var ann = Player("Ann")
+    expect text_at(ann.report(600_000), "type") == "status"
+    expect text_at(ann.report(600_001), "reason") == "bad_position"
+    expect text_at(ann.report(-1), "type") == "invalid"
+
+    ann.reports = 0
+    expect text_at(ann.report(0), "reason") == "stale"
+
+    ann.stamp += 60_000
+    expect text_at(ann.report(0), "reason") == "bad_stamp"
   })
 }
 

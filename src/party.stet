@@ -2,15 +2,15 @@
 import ./edition { Edition }
 import ./playhead { Playhead }
 import ./secrets
-import ./wire { Name, Refusal, Seq }
+import ./steering { Group }
+import ./viewer { Viewer }
+import ./wire { GroupState, Name, Refusal, Report, Seq, Status }
 
 const max_viewers = 16
 
 // Two encodings of one film may differ by a few frames. More than this means another film, or an
 // insert that wasn't declared.
 const max_length_difference = 1000
-
-type Viewer { token: Text, name: Name, edition: Edition, last_action: Int = 0 }
 
 pub type Action = play | pause
 
@@ -62,4 +62,24 @@ pub fn Party.act(edit self, token: Str, seq: Seq, action: Action) {
 
 spec fn Party.has_done(self, token: Str, seq: Seq) -> Bool {
   @find(token) is some(seat) and seq <= @viewers[seat].last_action
+}
+
+fn Party.group(self) -> Group {
+  Group {
+    moment: @playhead.moment,
+    starts_in: if @playhead.is_paused { none } else { @playhead.countdown },
+    has_ended: @playhead.moment == @playhead.length,
+  }
+}
+
+fn state_of(group: Group) -> GroupState {
+  if group.starts_in is none { :paused } else if group.has_ended { :ended } else { :playing }
+}
+
+pub fn Party.report(edit self, token: Str, seq: Seq, report: Report) -> Status {
+  seat = @find(token) else fail Refusal.not_joined
+  player = @viewers[seat].hear(seq, report, @now)
+  group = @group()
+  order = steering.steer(@viewers[seat].edition, player, group)
+  Status { seq, stamp: @now, group: state_of(group), moment: group.moment, order }
 }

@@ -3,7 +3,7 @@ import shared_state { SharedState, Table, Visitor }
 import ./edition { Edition }
 import ./party { Action, Party }
 import ./secrets { Ticket }
-import ./wire { Caller, Done, Join, Refusal, Welcome }
+import ./wire { Caller, Done, Join, Refusal, Report, Status, Welcome }
 
 pub shared port Shared = SharedState<State>
 
@@ -28,10 +28,14 @@ pub fn State.join(edit self, join: Join, ticket: Ticket, now: Size) -> Welcome {
   }
 
   @party(code, now).join(ticket.token, join.name, edition)
-  Welcome { party: code, token: ticket.token }
+  Welcome { party: code, token: ticket.token, stamp: now }
 }
 
 pub fn State.act(edit self, caller: Caller, action: Action, now: Size) -> Done {
   @party(caller.party, now).act(caller.token, caller.seq, action)
   Done { seq: caller.seq }
+}
+
+pub fn State.report(edit self, caller: Caller, report: Report, now: Size) -> Status {
+  @party(caller.party, now).report(caller.token, caller.seq, report)
 }

@@ -63,6 +63,9 @@ fn run(request: Request, secrets: Secrets, sender: Endpoint, datagram: [u8]) -> 
       ticket = secrets.ticket(sender, datagram)
       :welcome(shared_state.change(Shared, (state, _) => state.join(join, ticket, now())))
     }
+    :report(report) => :status(shared_state.change(Shared, (state, _) => {
+      state.report(report.caller.value, report.body.value, now())
+    }))
     :play(caller) => act(caller, :play)
     :pause(caller) => act(caller, :pause)
   }

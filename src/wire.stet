@@ -1,6 +1,9 @@
 // The messages. Each datagram is one JSON object, whose "type" says which it is.
+import format { Flat }
 import json { Json }
+import ./clock_offset { Reading }
 import ./edition { Insert, Position }
+import ./steering { Order }
 
 const max_name_size = 24
 const max_inserts = 64
@@ -14,7 +17,7 @@ pub type Name = Text
 // What every request has, beside its own fields.
 pub data Envelope is Json { cookie: Text }
 
-pub type Request = join(Join) | play(Caller) | pause(Caller)
+pub type Request = join(Join) | report(FromViewer<Report>) | play(Caller) | pause(Caller)
 
 pub Request is Json { tag = :member("type") }
 
@@ -23,16 +26,40 @@ pub data Join { party: Text?, name: Name, length: Position, inserts: Inserts = [
 
 pub type Inserts = List<Insert> where it.size <= max_inserts
 
-// Who is asking. A player counts its actions in `seq`, so that a repeated one is recognized.
+// Who is asking. A player numbers its requests in `seq`, so that a repeated one is recognized.
 pub data Caller { party: Text, token: Text, seq: Seq }
 
 pub type Seq = Int where 1 <= it <= 1 << 53
 
-pub type Reply = welcome(Welcome) | done(Done) | refused(Refused) | retry(Retry) | invalid(Invalid)
+pub data FromViewer<T> { caller: Flat<Caller>, body: Flat<T> }
+
+pub type Speed = Int where 0 <= it <= 4000  // in thousandths, and 0 when stopped
+
+pub data Report {
+  clock: Reading,
+  position: Position,
+  speed: Speed,
+  buffered: Position,  // how much is loaded after the position
+  stamp: Reading,      // from the latest reply that had one
+  heard_at: Reading,   // the player's clock when that reply arrived
+}
+
+pub type Reply =
+  | welcome(Welcome)
+  | status(Status)
+  | done(Done)
+  | refused(Refused)
+  | retry(Retry)
+  | invalid(Invalid)
 
 pub Reply is Json { tag = :member("type") }
 
-pub data Welcome { party: Text, token: Text }
+// A stamp is a reading of the server's clock.
+pub data Welcome { party: Text, token: Text, stamp: Int }
+
+pub data Status { seq: Seq, stamp: Int, group: GroupState, moment: Int, order: Order }
+
+pub type GroupState = paused | playing | ended
 
 pub data Done { seq: Seq }
 
@@ -43,11 +70,20 @@ pub data Invalid { detail: Text }
 
 pub data Refused { reason: Refusal, seq: Seq? }
 
-pub type Refusal = no_such_party | party_full | bad_inserts | different_story | not_joined | stale
+pub type Refusal =
+  | no_such_party
+  | party_full
+  | bad_inserts
+  | different_story
+  | not_joined
+  | stale
+  | bad_stamp
+  | bad_position
 
 pub fn Request.seq(self) -> Seq? {
   match self {
     :join(_) => none
+    :report(request) => request.caller.value.seq
     :play(caller) | :pause(caller) => caller.seq
   }
 }

@@ -1,0 +1,42 @@
+// What the server knows about one person and their player.
+import ./clock_offset { ClockOffset, Exchange }
+import ./edition { Edition }
+import ./steering { Player }
+import ./wire { Name, Refusal, Report, Seq }
+
+pub data Viewer {
+  token: Text,
+  name: Name,
+  edition: Edition,
+  clock: ClockOffset? = none,
+  last_report: Int = 0,
+  last_action: Int = 0,
+}
+
+// Takes in a report, and returns what the player should be doing by now.
+pub fn Viewer.hear(edit self, seq: Seq, report: Report, now: Size) -> Player {
+  if seq <= @last_report { fail Refusal.stale }
+  if report.stamp > now { fail Refusal.bad_stamp }
+  if report.position > @edition.length { fail Refusal.bad_position }
+  @last_report = seq
+
+  exchange = Exchange {
+    replied: report.stamp,
+    heard: report.heard_at,
+    reported: report.clock,
+    received: now,
+  }
+
+  clock = if @clock is some(known) { known.refined(exchange) } else { ClockOffset(exchange) }
+  @clock = clock
+
+  // The player went on while its report was on the way, as far as it could.
+  age = now - clock.to_server(report.clock)
+  played = min(age * report.speed / 1000, min(report.buffered, @edition.length - report.position))
+  Player {
+    position: report.position + played,
+    buffered: report.buffered - played,
+    is_moving: report.speed > 0,
+    clock: clock.to_player(now),
+  }
+}
