@@ -3,7 +3,7 @@
 // A *position* counts milliseconds of a copy, and a *moment* counts milliseconds of the story. They
 // differ by the recaps and breaks that have been inserted before that point.
 
-const day = 86_400_000
+pub const day = 86_400_000
 
 pub type Position = Int where 0 <= it <= day
 

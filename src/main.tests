@@ -1,6 +1,7 @@
 // These tests run the real main on a simulated network and clock, and speak JSON as a player would.
 import json
-import server/scenarios { checkpoint, send_sigterm, udp_connect_to, write_bytes }
+import tasks
+import server/scenarios { checkpoint, send_sigterm, udp_connect_to, wait, write_bytes }
 
 with scenarios
 
@@ -165,6 +166,36 @@ test "a report that's repeated or impossible is refused" {
 
     ann.stamp += 60_000
     expect text_at(ann.report(0), "reason") == "bad_stamp"
+  })
+}
+
+test "a seek names a position in the seeker's copy, and moves everyone" {
+  with_server(() => {
+    var ann = Player("Ann")
+    bob = Player("Bob", ann.party, broadcast_copy)
+    expect text_at(bob.ask("seek", 1, `,"position":690001,"seen":0`), "reason") == "bad_position"
+    expect text_at(bob.ask("seek", 2, `,"position":200000,"seen":0`), "type") == "done"
+    expect order_in(ann.report(0)) == `{"do":"jump","to":110000}`
+  })
+}
+
+// `simulate` runs this many times, with the server's tasks in different orders.
+test "three people who skip back at once cause one skip" {
+  with_server(() => {
+    var ann = Player("Ann")
+    players = [ann, Player("Bob", ann.party), Player("Cat", ann.party)]
+    _ = ann.ask("seek", 1, `,"position":100000,"seen":0`)
+    wait(1s)
+    seen = int_at(ann.report(100_000), "stamp")
+
+    replies = simulate(only: [], () => {
+      tasks.map(players, player => player.ask("skip", 2, ",\"by\":-10000,\"seen\":{seen}"))
+    })
+
+    done = `{"type":"done","seq":2}`
+    overtaken = `{"type":"refused","reason":"overtaken","seq":2}`
+    expect replies.sorted() == [done, overtaken, overtaken]
+    expect int_at(ann.report(100_000), "moment") == 90_000
   })
 }
 

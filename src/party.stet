@@ -2,9 +2,10 @@
 import ./edition { Edition }
 import ./playhead { Playhead }
 import ./secrets
+import ./seeks { Seeks }
 import ./steering { Group }
 import ./viewer { Viewer }
-import ./wire { GroupState, Name, Refusal, Report, Seq, Status }
+import ./wire { GroupState, Name, Refusal, Report, Seek, Seq, Skip, Status }
 
 const max_viewers = 16
 
@@ -12,10 +13,10 @@ const max_viewers = 16
 // insert that wasn't declared.
 const max_length_difference = 1000
 
-pub type Action = play | pause
+pub type Action = play | pause | seek(Seek) | skip(Skip)
 
 // A party has no timer. Each request first brings it up to the present, by `advance_to`.
-pub type Party { now: Size, playhead: Playhead, viewers: List<Viewer> = [] }
+pub type Party { now: Size, playhead: Playhead, seeks: Seeks = Seeks(), viewers: List<Viewer> = [] }
 
 pub fn Party.new(story_length: Size, now: Size) -> Party {
   Party { now, playhead: Playhead(story_length) }
@@ -48,6 +49,18 @@ pub fn Party.act(edit self, token: Str, seq: Seq, action: Action) {
   claim if (old self).has_done(token, seq) { identical(self, old self) }
   claim if succeeds { @has_done(token, seq) }
 
+  // A skip moves the group by its distance, unless it's overtaken. Then it overtakes any that
+  // someone else pressed before hearing of it.
+  claim if action is :skip(skip) and not (old self).has_done(token, seq) {
+    if (old @seeks).is_overtaken(token, skip.seen) {
+      fails and identical(self, old self)
+    } else if @find(token) is not none and skip.seen <= @now {
+      succeeds
+        and @playhead.moment == max(min(old @playhead.moment + skip.by, @playhead.length), 0)
+        and every other: Text { other == token or @seeks.is_overtaken(other, @now + 999) }
+    }
+  }
+
   seat = @find(token) else fail Refusal.not_joined
   if seq < @viewers[seat].last_action { fail Refusal.stale }
   if seq == @viewers[seat].last_action { return }
@@ -55,9 +68,18 @@ pub fn Party.act(edit self, token: Str, seq: Seq, action: Action) {
   match action {
     :play => @playhead.play()
     :pause => @playhead.pause()
+    :seek(seek) => @move_to(@viewers[seat].moment_at(seek.position), token, seek.seen)
+    :skip(skip) => @move_to(@playhead.moment + skip.by, token, skip.seen)
   }
 
   @viewers[seat].last_action = seq
+}
+
+fn Party.move_to(edit self, moment: Int, token: Str, seen: Int) {
+  if seen > @now { fail Refusal.bad_stamp }
+  if @seeks.is_overtaken(token, seen) { fail Refusal.overtaken }
+  @seeks.record(token, @now)
+  @playhead.seek(moment)
 }
 
 spec fn Party.has_done(self, token: Str, seq: Seq) -> Bool {

@@ -21,6 +21,12 @@ pub fn Playhead.play(edit self) {
   @is_paused = false
 }
 
+// A seek past either end of the story stops there.
+pub fn Playhead.seek(edit self, moment: Int) {
+  @moment = moment.clamp(0, @length)
+  @countdown = start_notice
+}
+
 pub fn Playhead.advance(edit self, elapsed: Size) {
   if @is_paused { return }
   @moment = min(@moment + max(elapsed - @countdown, 0), @length)

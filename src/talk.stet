@@ -68,6 +68,8 @@ fn run(request: Request, secrets: Secrets, sender: Endpoint, datagram: [u8]) -> 
     }))
     :play(caller) => act(caller, :play)
     :pause(caller) => act(caller, :pause)
+    :seek(seek) => act(seek.caller.value, :seek(seek.body.value))
+    :skip(skip) => act(skip.caller.value, :skip(skip.body.value))
   }
 }
 

@@ -1,6 +1,6 @@
 // What the server knows about one person and their player.
 import ./clock_offset { ClockOffset, Exchange }
-import ./edition { Edition }
+import ./edition { Edition, Position }
 import ./steering { Player }
 import ./wire { Name, Refusal, Report, Seq }
 
@@ -11,6 +11,11 @@ pub data Viewer {
   clock: ClockOffset? = none,
   last_report: Int = 0,
   last_action: Int = 0,
+}
+
+pub fn Viewer.moment_at(self, position: Position) -> Int {
+  if position > @edition.length { fail Refusal.bad_position }
+  @edition.moment_at(position)
 }
 
 // Takes in a report, and returns what the player should be doing by now.

@@ -2,7 +2,7 @@
 import format { Flat }
 import json { Json }
 import ./clock_offset { Reading }
-import ./edition { Insert, Position }
+import ./edition { Insert, Position, day }
 import ./steering { Order }
 
 const max_name_size = 24
@@ -17,7 +17,13 @@ pub type Name = Text
 // What every request has, beside its own fields.
 pub data Envelope is Json { cookie: Text }
 
-pub type Request = join(Join) | report(FromViewer<Report>) | play(Caller) | pause(Caller)
+pub type Request =
+  | join(Join)
+  | report(FromViewer<Report>)
+  | play(Caller)
+  | pause(Caller)
+  | seek(FromViewer<Seek>)
+  | skip(FromViewer<Skip>)
 
 pub Request is Json { tag = :member("type") }
 
@@ -43,6 +49,13 @@ pub data Report {
   stamp: Reading,      // from the latest reply that had one
   heard_at: Reading,   // the player's clock when that reply arrived
 }
+
+// `seen` is the latest stamp that the player had when the button was pressed.
+pub data Seek { position: Position, seen: Reading }
+
+pub data Skip { by: Distance, seen: Reading }
+
+pub type Distance = Int where -day <= it <= day  // in the story, and negative to go back
 
 pub type Reply =
   | welcome(Welcome)
@@ -79,11 +92,14 @@ pub type Refusal =
   | stale
   | bad_stamp
   | bad_position
+  | overtaken
 
 pub fn Request.seq(self) -> Seq? {
   match self {
     :join(_) => none
     :report(request) => request.caller.value.seq
+    :seek(request) => request.caller.value.seq
+    :skip(request) => request.caller.value.seq
     :play(caller) | :pause(caller) => caller.seq
   }
 }
