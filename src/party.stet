@@ -1,6 +1,7 @@
 // One group of friends, and the rules that involve all of them.
 import ./edition { Edition }
-import ./playhead { Playhead }
+import ./patience { Patience }
+import ./playhead { Playhead, start_notice }
 import ./secrets
 import ./seeks { Seeks }
 import ./steering { Group }
@@ -25,8 +26,38 @@ pub fn Party.new(story_length: Size, now: Size) -> Party {
 pub fn Party.advance_to(edit self, now: Size) {
   require now >= @now
 
-  @playhead.advance(now - @now)
+  start = @playhead.moment
+  @pass_time(now - @now)
   @now = now
+  for edit viewer in @viewers {
+    if viewer.has_gone_silent(now) { viewer.patience.observe(:stalled) }
+    viewer.patience.earn(@playhead.moment - start)
+  }
+}
+
+fn Party.pass_time(edit self, elapsed: Size) {
+  // If the story loses more time than the countdown, some viewer pays for all of it.
+  claim if not @playhead.is_paused and @playhead.moment < @playhead.length {
+    spec lost = elapsed - (@playhead.moment - old @playhead.moment)
+    lost <= old @playhead.countdown or any seat in 0..@viewers.size {
+      @viewers[seat].patience.left() <= (old @viewers)[seat].patience.left() - lost
+    }
+  }
+
+  // The story doesn't move while it's holding for anyone.
+  claim every viewer in old @viewers {
+    @playhead.moment - old @playhead.moment <= max(elapsed - viewer.patience.hold(), 0)
+  }
+
+  if @playhead.is_paused { return }
+  @playhead.advance(elapsed, @hold())
+  for edit viewer in @viewers { viewer.patience.spend(elapsed) }
+}
+
+fn Party.slowest(self) -> read Viewer? { @viewers.max_by(viewer => viewer.patience.hold()) }
+
+fn Party.hold(self) -> Size {
+  if @slowest() is some(viewer) { viewer.patience.hold() } else { 0 }
 }
 
 fn Party.find(self, token: Str) -> Int? {
@@ -41,7 +72,8 @@ pub fn Party.join(edit self, token: Str, name: Name, edition: Edition) {
     fail Refusal.different_story
   }
 
-  @viewers.push(Viewer { token, name, edition })
+  patience = if @playhead.is_paused { Patience.full() } else { Patience.for_latecomer() }
+  @viewers.push(Viewer { token, name, edition, patience, last_heard: @now })
 }
 
 pub fn Party.act(edit self, token: Str, seq: Seq, action: Action) {
@@ -89,19 +121,29 @@ spec fn Party.has_done(self, token: Str, seq: Seq) -> Bool {
 fn Party.group(self) -> Group {
   Group {
     moment: @playhead.moment,
-    starts_in: if @playhead.is_paused { none } else { @playhead.countdown },
+    starts_in: @playhead.starts_in(@hold()),
     has_ended: @playhead.moment == @playhead.length,
   }
 }
 
 fn state_of(group: Group) -> GroupState {
-  if group.starts_in is none { :paused } else if group.has_ended { :ended } else { :playing }
+  delay = group.starts_in else return :paused
+  if group.has_ended { :ended } else if delay > 0 { :holding } else { :playing }
 }
 
 pub fn Party.report(edit self, token: Str, seq: Seq, report: Report) -> Status {
   seat = @find(token) else fail Refusal.not_joined
   player = @viewers[seat].hear(seq, report, @now)
+  condition = steering.condition(@viewers[seat].edition, player, @group())
+  @viewers[seat].patience.observe(condition)
+
   group = @group()
-  order = steering.steer(@viewers[seat].edition, player, group)
-  Status { seq, stamp: @now, group: state_of(group), moment: group.moment, order }
+  Status {
+    seq,
+    stamp: @now,
+    group: state_of(group),
+    moment: group.moment,
+    waiting_for: if @hold() > start_notice { @slowest()?.name } else { none },
+    order: steering.steer(@viewers[seat].edition, player, group),
+  }
 }

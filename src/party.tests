@@ -1,4 +1,4 @@
-import ./edition { Position }
+import ./edition { Insert, Position }
 
 const hour = 3_600_000
 
@@ -77,4 +77,102 @@ test "a skip stops at the ends of the story" {
   expect party.playhead.moment == 0
   party.act("ann", 2, skip(2 * hour, seen: 5000))
   expect party.playhead.moment == hour
+}
+
+// The viewer reports being at the group's moment, in a plain copy.
+fn Party.check_in(edit self, token: Str, buffered: Int = 30_000) -> Status {
+  @report_next(token, @reading(@playhead.moment, buffered: buffered))
+}
+
+fn Party.report_next(edit self, token: Str, report: Report) -> Status {
+  seat = @find(token) else panic("they've joined")
+  @report(token, @viewers[seat].last_report + 1, report)
+}
+
+// Ann keeps up, and `others` reports for the rest, four times a second. Returns how long the story
+// stood still.
+fn Party.watch(edit self, time: Int, others: fn(edit Party) fails Refusal) -> Int {
+  start = @playhead.moment
+  for _ in 0..time / 250 {
+    _ = @check_in("ann")
+    others(edit self)
+    @advance_to(@now + 250)
+  }
+
+  time - (@playhead.moment - start)
+}
+
+fn playing_party() -> Party {
+  var party = party_of(["ann", "bob"])
+  party.act("ann", 1, :play)
+  expect party.watch(1000, bob_keeps_up) == start_notice
+  party
+}
+
+fn bob_keeps_up(edit party: Party) { _ = party.check_in("bob") }
+
+fn bob_stalls(edit party: Party) { _ = party.check_in("bob", buffered: 0) }
+
+test "the group holds for a straggler, says who it is, and goes on once they're ready" {
+  var party = playing_party()
+  expect party.watch(3000, bob_stalls) == 3000
+  expect party.check_in("ann") is Status { group: :holding, waiting_for: "bob", .. }
+  expect party.watch(3000, bob_keeps_up) == start_notice
+  expect party.check_in("ann") is Status { group: :playing, waiting_for: none, .. }
+}
+
+test "a stalled viewer holds the group for 20 s in all, however the stalls are spaced" {
+  var party = playing_party()
+  period = each(250, 500, 750, 1000, 7000)
+  lost = party.watch(280_000, it => {
+    if it.now % period == 0 { bob_stalls(edit it) } else { bob_keeps_up(edit it) }
+  })
+
+  expect lost == 20_000
+}
+
+test "a silent viewer counts as stalled" {
+  var party = playing_party()
+  expect party.watch(100_000, _ => {}) == 20_000
+}
+
+test "patience comes back only after five minutes of watching along" {
+  var party = playing_party()
+  expect party.watch(900_000, bob_stalls) == 20_000
+  expect party.watch(299_000, bob_keeps_up) == 0
+  expect party.watch(5000, bob_stalls) == 0
+  expect party.watch(1000, bob_keeps_up) == 0
+  expect party.watch(60_000, bob_stalls) == 20_000
+}
+
+test "a pause uses no patience, and pressing play again gives no more" {
+  var party = playing_party()
+  expect party.watch(5000, bob_stalls) == 5000
+  party.act("ann", 2, :pause)
+  expect party.watch(60_000, bob_stalls) == 60_000
+  party.act("bob", 1, :play)
+  expect party.watch(60_000, bob_stalls) == 15_000
+}
+
+test "a latecomer isn't waited for until they've watched for 30 s" {
+  var party = party_of(["ann"])
+  party.act("ann", 1, :play)
+  party.join("bob", "bob", plain_copy())
+  expect party.watch(10_000, bob_stalls) == start_notice
+  expect party.watch(30_000, bob_keeps_up) == 0
+  expect party.watch(60_000, bob_stalls) == 20_000
+}
+
+test "the group sits out a break that can't be skipped, for up to four minutes" {
+  (length, expected) = each((90_000, 90_000 + start_notice), (600_000, 240_000))
+  ads = Insert { from: 0, to: length, skippable: false }
+  var party = party_of(["ann"])
+  party.join("bob", "bob", Edition.of(hour + length, [ads]) else panic("it's valid"))
+  party.act("ann", 1, :play)
+  lost = party.watch(600_000, it => {
+    position = if it.now < length { it.now } else { length + it.playhead.moment }
+    _ = it.report_next("bob", it.reading(position))
+  })
+
+  expect lost == expected
 }

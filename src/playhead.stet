@@ -27,8 +27,13 @@ pub fn Playhead.seek(edit self, moment: Int) {
   @countdown = start_notice
 }
 
-pub fn Playhead.advance(edit self, elapsed: Size) {
-  if @is_paused { return }
-  @moment = min(@moment + max(elapsed - @countdown, 0), @length)
+// `hold` is how long the group is to wait for a straggler. The countdown runs meanwhile.
+pub fn Playhead.starts_in(self, hold: Size) -> Size? {
+  if @is_paused { none } else { max(@countdown, hold) }
+}
+
+pub fn Playhead.advance(edit self, elapsed: Size, hold: Size = 0) {
+  delay = @starts_in(hold) else return
+  @moment = min(@moment + max(elapsed - delay, 0), @length)
   @countdown = max(@countdown - elapsed, 0)
 }

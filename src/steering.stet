@@ -2,6 +2,7 @@
 // speeds in thousandths.
 import json { Json }
 import ./edition { Edition, Position }
+import ./patience { Condition }
 
 const normal_speed = 1000
 const max_speed_change = 50
@@ -48,6 +49,15 @@ fn gap(edition: Edition, player: Player, group: Group) -> Int {
 fn can_play_from(position: Int, edition: Edition, player: Player) -> Bool {
   needed = if player.is_moving { buffer_to_continue } else { buffer_to_start }
   player.position + player.buffered >= min(position + needed, edition.length)
+}
+
+pub fn condition(edition: Edition, player: Player, group: Group) -> Condition {
+  if edition.insert_at(player.position) is some(insert) and not insert.skippable {
+    return if player.is_moving { :in_break(insert.to - player.position) } else { :stalled }
+  }
+
+  is_near = gap(edition, player, group).abs() <= max_gap
+  if is_near and can_play_from(player.position, edition, player) { :ready } else { :stalled }
 }
 
 // `lead` is how far the player is ahead, and is negative if it's behind.

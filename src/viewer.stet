@@ -1,16 +1,26 @@
 // What the server knows about one person and their player.
 import ./clock_offset { ClockOffset, Exchange }
 import ./edition { Edition, Position }
+import ./patience { Patience }
 import ./steering { Player }
 import ./wire { Name, Refusal, Report, Seq }
+
+const max_silence = 2000
 
 pub data Viewer {
   token: Text,
   name: Name,
   edition: Edition,
+  patience: Patience,
+  last_heard: Size,
   clock: ClockOffset? = none,
   last_report: Int = 0,
   last_action: Int = 0,
+}
+
+// A player that has never reported isn't waited for.
+pub fn Viewer.has_gone_silent(self, now: Size) -> Bool {
+  @last_report > 0 and now - @last_heard > max_silence
 }
 
 pub fn Viewer.moment_at(self, position: Position) -> Int {
@@ -24,6 +34,7 @@ pub fn Viewer.hear(edit self, seq: Seq, report: Report, now: Size) -> Player {
   if report.stamp > now { fail Refusal.bad_stamp }
   if report.position > @edition.length { fail Refusal.bad_position }
   @last_report = seq
+  @last_heard = now
 
   exchange = Exchange {
     replied: report.stamp,

@@ -70,9 +70,16 @@ pub Reply is Json { tag = :member("type") }
 // A stamp is a reading of the server's clock.
 pub data Welcome { party: Text, token: Text, stamp: Int }
 
-pub data Status { seq: Seq, stamp: Int, group: GroupState, moment: Int, order: Order }
+pub data Status {
+  seq: Seq,
+  stamp: Int,
+  group: GroupState,
+  moment: Int,
+  waiting_for: Name?,
+  order: Order,
+}
 
-pub type GroupState = paused | playing | ended
+pub type GroupState = paused | holding | playing | ended
 
 pub data Done { seq: Seq }
 
