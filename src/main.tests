@@ -21,6 +21,8 @@ fn int_at(reply: Str, name: Str) -> Int { json.parse(reply).at(name).int() }
 
 fn order_in(status: Str) -> Text { json.parse(status).at("order").json() }
 
+fn reactions_in(status: Str) -> Text { json.parse(status).at("reactions").json() }
+
 const cookie_request = `{"cookie":"0000000000000000","type":"join","name":"Ann","length":1}`
 
 // A socket that has its cookie.
@@ -78,11 +80,17 @@ fn Player.new(
 // The simulated network takes no time, but each `send` returns 100 ms after its reply came.
 fn Player.clock(self) -> Int { Clock.monotonic_micros() / 1000 + @clock_ahead }
 
-fn Player.report(edit self, position: Int, speed: Int = 0, buffered: Int = 30_000) -> Text {
+fn Player.report(
+  edit self,
+  position: Int,
+  speed: Int = 0,
+  buffered: Int = 30_000,
+  got: Str = "[]",
+) -> Text {
   @reports += 1
   @ask("report", @reports, """
     ,"clock":{@clock()},"position":{position},"speed":{speed},"buffered":{buffered},
-    "stamp":{@stamp},"heard_at":{@heard_at}
+    "stamp":{@stamp},"heard_at":{@heard_at},"got":{got}
     """)
 }
 
@@ -196,6 +204,26 @@ test "three people who skip back at once cause one skip" {
     overtaken = `{"type":"refused","reason":"overtaken","seq":2}`
     expect replies.sorted() == [done, overtaken, overtaken]
     expect int_at(ann.report(100_000), "moment") == 90_000
+  })
+}
+
+test "a reaction is sent once it's reached, and until it's acknowledged" {
+  with_server(() => {
+    ann = Player("Ann")
+    var bob = Player("Bob", ann.party, broadcast_copy)
+    for _ in 0..2 {
+      expect text_at(ann.ask("react", 1, `,"position":70000,"text":"😱"`), "type") == "done"
+    }
+
+    expect reactions_in(bob.report(159_999, speed: 1000)) == "[]"
+    for _ in 0..2 {
+      expect reactions_in(bob.report(160_000))
+        == `[{"id":0,"from":"Ann","moment":70000,"position":160000,"text":"😱"}]`
+    }
+
+    expect text_at(bob.report(160_000, got: "[1]"), "reason") == "no_such_reaction"
+    expect reactions_in(bob.report(160_000, got: "[0]")) == "[]"
+    expect reactions_in(bob.report(160_000)) == "[]"
   })
 }
 

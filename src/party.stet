@@ -2,11 +2,12 @@
 import ./edition { Edition }
 import ./patience { Patience }
 import ./playhead { Playhead, start_notice }
+import ./reactions { Reactions, has_reached }
 import ./secrets
 import ./seeks { Seeks }
 import ./steering { Group }
 import ./viewer { Viewer }
-import ./wire { GroupState, Name, Refusal, Report, Seek, Seq, Skip, Status }
+import ./wire { GroupState, Name, React, Refusal, Report, Seek, Seq, Skip, Status }
 
 const max_viewers = 16
 
@@ -14,10 +15,16 @@ const max_viewers = 16
 // insert that wasn't declared.
 const max_length_difference = 1000
 
-pub type Action = play | pause | seek(Seek) | skip(Skip)
+pub type Action = play | pause | seek(Seek) | skip(Skip) | react(React)
 
 // A party has no timer. Each request first brings it up to the present, by `advance_to`.
-pub type Party { now: Size, playhead: Playhead, seeks: Seeks = Seeks(), viewers: List<Viewer> = [] }
+pub type Party {
+  now: Size,
+  playhead: Playhead,
+  seeks: Seeks = Seeks(),
+  reactions: Reactions = Reactions(),
+  viewers: List<Viewer> = [],
+}
 
 pub fn Party.new(story_length: Size, now: Size) -> Party {
   Party { now, playhead: Playhead(story_length) }
@@ -102,6 +109,7 @@ pub fn Party.act(edit self, token: Str, seq: Seq, action: Action) {
     :pause => @playhead.pause()
     :seek(seek) => @move_to(@viewers[seat].moment_at(seek.position), token, seek.seen)
     :skip(skip) => @move_to(@playhead.moment + skip.by, token, skip.seen)
+    :react(react) => @viewers[seat].react(react, edit @reactions)
   }
 
   @viewers[seat].last_action = seq
@@ -132,11 +140,20 @@ fn state_of(group: Group) -> GroupState {
 }
 
 pub fn Party.report(edit self, token: Str, seq: Seq, report: Report) -> Status {
+  // This goes by what the player said, and not by where it should be by now.
+  claim if succeeds {
+    (old self).find(token) is some(asker) and every reaction in result.reactions {
+      has_reached((old @viewers)[asker].edition, report.position, reaction.moment)
+    }
+  }
+
   seat = @find(token) else fail Refusal.not_joined
   player = @viewers[seat].hear(seq, report, @now)
   condition = steering.condition(@viewers[seat].edition, player, @group())
   @viewers[seat].patience.observe(condition)
+  @viewers[seat].received.acknowledge(report.got, @reactions)
 
+  viewer = @viewers[seat]
   group = @group()
   Status {
     seq,
@@ -144,6 +161,7 @@ pub fn Party.report(edit self, token: Str, seq: Seq, report: Report) -> Status {
     group: state_of(group),
     moment: group.moment,
     waiting_for: if @hold() > start_notice { @slowest()?.name } else { none },
-    order: steering.steer(@viewers[seat].edition, player, group),
+    order: steering.steer(viewer.edition, player, group),
+    reactions: @reactions.due(viewer.received, viewer.edition, report.position),
   }
 }

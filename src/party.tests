@@ -176,3 +176,11 @@ test "the group sits out a break that can't be skipped, for up to four minutes" 
 
   expect lost == expected
 }
+
+test "one viewer can't use up the party's reactions" {
+  var party = party_of(["ann", "bob"])
+  wow = Action.react(React { position: 0, text: "wow" })
+  for seq in 1..=500 { party.act("ann", seq, wow) }
+  expect party.act("ann", 501, wow) fails :too_many_reactions
+  party.act("bob", 1, wow)
+}

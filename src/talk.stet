@@ -70,6 +70,7 @@ fn run(request: Request, secrets: Secrets, sender: Endpoint, datagram: [u8]) -> 
     :pause(caller) => act(caller, :pause)
     :seek(seek) => act(seek.caller.value, :seek(seek.body.value))
     :skip(skip) => act(skip.caller.value, :skip(skip.body.value))
+    :react(react) => act(react.caller.value, :react(react.body.value))
   }
 }
 

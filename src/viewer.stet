@@ -2,10 +2,12 @@
 import ./clock_offset { ClockOffset, Exchange }
 import ./edition { Edition, Position }
 import ./patience { Patience }
+import ./reactions { Reactions, Received }
 import ./steering { Player }
-import ./wire { Name, Refusal, Report, Seq }
+import ./wire { Name, React, Refusal, Report, Seq }
 
 const max_silence = 2000
+const max_reactions_each = 500
 
 pub data Viewer {
   token: Text,
@@ -16,6 +18,8 @@ pub data Viewer {
   clock: ClockOffset? = none,
   last_report: Int = 0,
   last_action: Int = 0,
+  reactions_sent: Int = 0,
+  received: Received = Received(),
 }
 
 // A player that has never reported isn't waited for.
@@ -23,16 +27,27 @@ pub fn Viewer.has_gone_silent(self, now: Size) -> Bool {
   @last_report > 0 and now - @last_heard > max_silence
 }
 
-pub fn Viewer.moment_at(self, position: Position) -> Int {
+fn Viewer.check_position(self, position: Position) {
   if position > @edition.length { fail Refusal.bad_position }
+}
+
+pub fn Viewer.moment_at(self, position: Position) -> Int {
+  @check_position(position)
   @edition.moment_at(position)
+}
+
+pub fn Viewer.react(edit self, react: React, edit reactions: Reactions) {
+  @check_position(react.position)
+  if @reactions_sent >= max_reactions_each { fail Refusal.too_many_reactions }
+  reactions.add(@name, @edition, react.position, react.text)
+  @reactions_sent += 1
 }
 
 // Takes in a report, and returns what the player should be doing by now.
 pub fn Viewer.hear(edit self, seq: Seq, report: Report, now: Size) -> Player {
   if seq <= @last_report { fail Refusal.stale }
   if report.stamp > now { fail Refusal.bad_stamp }
-  if report.position > @edition.length { fail Refusal.bad_position }
+  @check_position(report.position)
   @last_report = seq
   @last_heard = now
 

@@ -6,13 +6,19 @@ import ./edition { Insert, Position, day }
 import ./steering { Order }
 
 const max_name_size = 24
+const max_comment_size = 280
 const max_inserts = 64
+const max_acknowledged = 64
 
 fn is_printable(text: Str) -> Bool { not text.chars.any(c => c.is_unsafe_to_print()) }
 
 pub type Name = Text
   where 1 <= it.size <= max_name_size and is_printable(it),
     "must be 1 to 24 bytes of printable text"
+
+pub type Comment = Text
+  where 1 <= it.size <= max_comment_size and is_printable(it),
+    "must be 1 to 280 bytes of printable text"
 
 // What every request has, beside its own fields.
 pub data Envelope is Json { cookie: Text }
@@ -24,6 +30,7 @@ pub type Request =
   | pause(Caller)
   | seek(FromViewer<Seek>)
   | skip(FromViewer<Skip>)
+  | react(FromViewer<React>)
 
 pub Request is Json { tag = :member("type") }
 
@@ -48,7 +55,10 @@ pub data Report {
   buffered: Position,  // how much is loaded after the position
   stamp: Reading,      // from the latest reply that had one
   heard_at: Reading,   // the player's clock when that reply arrived
+  got: Ids = [],       // the reactions in that reply
 }
+
+pub type Ids = List<Size> where it.size <= max_acknowledged
 
 // `seen` is the latest stamp that the player had when the button was pressed.
 pub data Seek { position: Position, seen: Reading }
@@ -56,6 +66,8 @@ pub data Seek { position: Position, seen: Reading }
 pub data Skip { by: Distance, seen: Reading }
 
 pub type Distance = Int where -day <= it <= day  // in the story, and negative to go back
+
+pub data React { position: Position, text: Comment }
 
 pub type Reply =
   | welcome(Welcome)
@@ -77,7 +89,11 @@ pub data Status {
   moment: Int,
   waiting_for: Name?,
   order: Order,
+  reactions: List<Reaction>,
 }
+
+// `position` is where the moment is in the copy of the viewer who is sent this.
+pub data Reaction is Json { id: Size, from: Name, moment: Int, position: Int, text: Comment }
 
 pub type GroupState = paused | holding | playing | ended
 
@@ -100,6 +116,8 @@ pub type Refusal =
   | bad_stamp
   | bad_position
   | overtaken
+  | too_many_reactions
+  | no_such_reaction
 
 pub fn Request.seq(self) -> Seq? {
   match self {
@@ -107,6 +125,7 @@ pub fn Request.seq(self) -> Seq? {
     :report(request) => request.caller.value.seq
     :seek(request) => request.caller.value.seq
     :skip(request) => request.caller.value.seq
+    :react(request) => request.caller.value.seq
     :play(caller) | :pause(caller) => caller.seq
   }
 }
