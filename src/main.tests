@@ -23,7 +23,7 @@ fn order_in(status: Str) -> Text { json.parse(status).at("order").json() }
 
 fn reactions_in(status: Str) -> Text { json.parse(status).at("reactions").json() }
 
-const cookie_request = `{"cookie":"0000000000000000","type":"join","name":"Ann","length":1}`
+const cookie_request = `{"type":"join","nonce":1,"name":"Ann","length":1}`
 
 // A socket that has its cookie.
 type Client { socket: Text, cookie: Text }
@@ -41,9 +41,15 @@ const plain_copy = `"length":600000`
 const broadcast_copy = `"length":690000,"inserts":[{"from":0,"to":30000,"skippable":true},`
   + `{"from":90000,"to":150000,"skippable":false}]`
 
-fn Client.join(self, name: Str, party: Text? = none, film: Str = plain_copy) -> Text {
+fn Client.join(
+  self,
+  name: Str,
+  party: Text? = none,
+  film: Str = plain_copy,
+  nonce: Int = 1,
+) -> Text {
   @ask("""
-    "type":"join","name":{json.quote(name)},"party":{json.encode(party)},{film}
+    "type":"join","nonce":{nonce},"name":{json.quote(name)},"party":{json.encode(party)},{film}
     """)
 }
 
@@ -121,6 +127,7 @@ test "a repeated join gets the same seat, and a party has 16" {
     expect text_at(bob.join("Bob", party), "reason") == "party_full"
     expect text_at(ann.join("Ann"), "token") == text_at(welcome, "token")
     expect text_at(bob.join("Ann"), "party") != party
+    expect text_at(ann.join("Ann", nonce: 2), "party") != party
   })
 }
 
@@ -227,6 +234,19 @@ test "a reaction is sent once it's reached, and until it's acknowledged" {
   })
 }
 
+test "a token stops working when its viewer leaves, or is silent for two minutes" {
+  with_server(() => {
+    var ann = Player("Ann"), bob = Player("Bob", ann.party)
+    expect text_at(bob.ask("leave", 1), "type") == "done"
+    expect text_at(bob.report(0), "reason") == "not_joined"
+
+    wait(119s)
+    expect text_at(ann.report(0), "type") == "status"
+    wait(121s)
+    expect text_at(ann.report(0), "reason") == "not_joined"
+  })
+}
+
 test "a cookie works only at the address that it was sent to" {
   with_server(() => {
     forger = Client { ..Client("ann"), socket: "victim" }
@@ -234,10 +254,11 @@ test "a cookie works only at the address that it was sent to" {
   })
 }
 
-test "without a cookie, only a request that's as large as the reply gets one" {
+test "without a cookie, only a request gets a reply, and it's no larger" {
   with_server(() => {
-    retry = send("ann", cookie_request)
-    expect text_at(retry, "type") == "retry"
+    smallest = `{"type":"play","party":"","token":"","seq":1}`
+    retry = send("ann", smallest)
+    expect text_at(retry, "type") == "retry" and retry.size <= smallest.size
     for datagram in [
       retry[..],
       `{"type":"join","name":"A","length":1}`,

@@ -33,6 +33,7 @@ pub fn Party.new(story_length: Size, now: Size) -> Party {
 pub fn Party.advance_to(edit self, now: Size) {
   require now >= @now
 
+  @keep_viewers(viewer => not viewer.is_gone(now))
   start = @playhead.moment
   @pass_time(now - @now)
   @now = now
@@ -40,6 +41,12 @@ pub fn Party.advance_to(edit self, now: Size) {
     if viewer.has_gone_silent(now) { viewer.patience.observe(:stalled) }
     viewer.patience.earn(@playhead.moment - start)
   }
+}
+
+// The film doesn't play to an empty room, so whoever comes back finds it where it was left.
+fn Party.keep_viewers(edit self, keep: fn(Viewer) -> Bool) {
+  @viewers.retain(keep)
+  if @viewers.is_empty() { @playhead.pause() }
 }
 
 fn Party.pass_time(edit self, elapsed: Size) {
@@ -81,6 +88,11 @@ pub fn Party.join(edit self, token: Str, name: Name, edition: Edition) {
 
   patience = if @playhead.is_paused { Patience.full() } else { Patience.for_latecomer() }
   @viewers.push(Viewer { token, name, edition, patience, last_heard: @now })
+}
+
+pub fn Party.leave(edit self, token: Str) {
+  if @find(token) is none { fail Refusal.not_joined }
+  @keep_viewers(viewer => viewer.token != token)
 }
 
 pub fn Party.act(edit self, token: Str, seq: Seq, action: Action) {

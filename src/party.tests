@@ -184,3 +184,14 @@ test "one viewer can't use up the party's reactions" {
   expect party.act("ann", 501, wow) fails :too_many_reactions
   party.act("bob", 1, wow)
 }
+
+test "the group stops waiting for someone who leaves, and pauses when nobody is left" {
+  var party = playing_party()
+  expect party.watch(1000, bob_stalls) == 1000
+  party.leave("bob")
+  expect party.watch(1000, _ => {}) == 0
+
+  moment = party.playhead.moment
+  party.advance_to(party.now + 600_000)
+  expect party.playhead.is_paused and party.playhead.moment == moment
+}

@@ -31,6 +31,11 @@ pub fn State.join(edit self, join: Join, ticket: Ticket, now: Size) -> Welcome {
   Welcome { party: code, token: ticket.token, stamp: now }
 }
 
+pub fn State.leave(edit self, caller: Caller, now: Size) -> Done {
+  @party(caller.party, now).leave(caller.token)
+  Done { seq: caller.seq }
+}
+
 pub fn State.act(edit self, caller: Caller, action: Action, now: Size) -> Done {
   @party(caller.party, now).act(caller.token, caller.seq, action)
   Done { seq: caller.seq }

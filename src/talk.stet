@@ -63,6 +63,7 @@ fn run(request: Request, secrets: Secrets, sender: Endpoint, datagram: [u8]) -> 
       ticket = secrets.ticket(sender, datagram)
       :welcome(shared_state.change(Shared, (state, _) => state.join(join, ticket, now())))
     }
+    :leave(caller) => :done(shared_state.change(Shared, (state, _) => state.leave(caller, now())))
     :report(report) => :status(shared_state.change(Shared, (state, _) => {
       state.report(report.caller.value, report.body.value, now())
     }))

@@ -7,6 +7,7 @@ import ./steering { Player }
 import ./wire { Name, React, Refusal, Report, Seq }
 
 const max_silence = 2000
+const max_absence = 120_000
 const max_reactions_each = 500
 
 pub data Viewer {
@@ -26,6 +27,8 @@ pub data Viewer {
 pub fn Viewer.has_gone_silent(self, now: Size) -> Bool {
   @last_report > 0 and now - @last_heard > max_silence
 }
+
+pub fn Viewer.is_gone(self, now: Size) -> Bool { now - @last_heard > max_absence }
 
 fn Viewer.check_position(self, position: Position) {
   if position > @edition.length { fail Refusal.bad_position }

@@ -25,6 +25,7 @@ pub data Envelope is Json { cookie: Text }
 
 pub type Request =
   | join(Join)
+  | leave(Caller)
   | report(FromViewer<Report>)
   | play(Caller)
   | pause(Caller)
@@ -34,8 +35,9 @@ pub type Request =
 
 pub Request is Json { tag = :member("type") }
 
-// Without a party's code, this opens a new party.
-pub data Join { party: Text?, name: Name, length: Position, inserts: Inserts = [] }
+// Without a party's code, this opens a new party. A join that's repeated byte for byte gets the
+// same seat, so a player that wants a fresh one picks a new `nonce`.
+pub data Join { nonce: Int, party: Text?, name: Name, length: Position, inserts: Inserts = [] }
 
 pub type Inserts = List<Insert> where it.size <= max_inserts
 
@@ -126,6 +128,6 @@ pub fn Request.seq(self) -> Seq? {
     :seek(request) => request.caller.value.seq
     :skip(request) => request.caller.value.seq
     :react(request) => request.caller.value.seq
-    :play(caller) | :pause(caller) => caller.seq
+    :leave(caller) | :play(caller) | :pause(caller) => caller.seq
   }
 }
