@@ -41,10 +41,13 @@ fn handle_datagram(socket: net.Socket, secrets: Secrets, datagram: Datagram) {
 // Gives each datagram a task of its own, so that a panic loses only that one. Returns true if it
 // was canceled, and false if the socket failed.
 fn serve(socket: net.Socket, secrets: Secrets) -> Bool {
-  tasks.workers<Datagram>(
-    limits: tasks.request_limits,
-    () => next_datagram(socket),
-    datagram => handle_datagram(socket, secrets, datagram),
+  tasks.cancel_when(
+    () => tasks.workers<Datagram>(
+      limits: tasks.request_limits,
+      () => next_datagram(socket),
+      datagram => handle_datagram(socket, secrets, datagram),
+    ),
+    talk.forget_idle_parties,
   )
   tasks.is_canceled()
 }

@@ -247,6 +247,18 @@ test "a token stops working when its viewer leaves, or is silent for two minutes
   })
 }
 
+test "a party is kept for 15 minutes after its last request" {
+  with_server(() => {
+    party = Player("Ann").party
+    wait(14m)
+    expect text_at(Client("bob").join("Bob", party), "type") == "welcome"
+    wait(14m)
+    expect text_at(Client("cat").join("Cat", party), "type") == "welcome"
+    wait(17m)
+    expect text_at(Client("dan").join("Dan", party), "reason") == "no_such_party"
+  })
+}
+
 test "a cookie works only at the address that it was sent to" {
   with_server(() => {
     forger = Client { ..Client("ann"), socket: "victim" }

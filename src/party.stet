@@ -1,4 +1,5 @@
 // One group of friends, and the rules that involve all of them.
+import addr { Addr }
 import ./edition { Edition }
 import ./patience { Patience }
 import ./playhead { Playhead, start_notice }
@@ -19,15 +20,16 @@ pub type Action = play | pause | seek(Seek) | skip(Skip) | react(React)
 
 // A party has no timer. Each request first brings it up to the present, by `advance_to`.
 pub type Party {
-  now: Size,
+  pub readonly opened_by: Addr,
+  pub readonly now: Size,  // the time of its latest request
   playhead: Playhead,
   seeks: Seeks = Seeks(),
   reactions: Reactions = Reactions(),
   viewers: List<Viewer> = [],
 }
 
-pub fn Party.new(story_length: Size, now: Size) -> Party {
-  Party { now, playhead: Playhead(story_length) }
+pub fn Party.new(story_length: Size, opened_by: Addr, now: Size) -> Party {
+  Party { opened_by, now, playhead: Playhead(story_length) }
 }
 
 pub fn Party.advance_to(edit self, now: Size) {

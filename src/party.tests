@@ -6,7 +6,7 @@ fn plain_copy() -> Edition { Edition.of(hour, []) else panic("it's valid") }
 
 // Each viewer's token is their name.
 fn party_of(names: [Str]) -> Party {
-  var party = Party(hour, now: 0)
+  var party = Party(hour, opened_by: :v4(1), now: 0)
   for name in names { party.join(name, name, plain_copy()) }
   party
 }

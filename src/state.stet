@@ -1,9 +1,16 @@
 // All the parties. A change runs on a draft, so if it's refused or panics, nothing has changed.
+import addr { Addr }
 import shared_state { SharedState, Table, Visitor }
 import ./edition { Edition }
 import ./party { Action, Party }
 import ./secrets { Ticket }
 import ./wire { Caller, Done, Join, Refusal, Report, Status, Welcome }
+
+const max_parties = 10_000
+const max_parties_per_household = 50
+
+// An idle party is kept this many milliseconds, so that its viewers can come back to it.
+const max_idle_time = 900_000
 
 pub shared port Shared = SharedState<State>
 
@@ -20,11 +27,24 @@ fn State.party(edit self, code: Str, now: Size) -> edit Party fails Refusal {
   party
 }
 
-pub fn State.join(edit self, join: Join, ticket: Ticket, now: Size) -> Welcome {
+fn State.open(edit self, code: Str, take party: Party) {
+  if @parties.size() >= max_parties { fail Refusal.server_full }
+  if @parties.count((_, other) => other.opened_by == party.opened_by) >= max_parties_per_household {
+    fail Refusal.too_many_parties
+  }
+
+  @parties.put(code, party)
+}
+
+pub fn State.forget_idle_parties(edit self, now: Size) {
+  @parties.retain((_, party) => now - party.now <= max_idle_time)
+}
+
+pub fn State.join(edit self, join: Join, ticket: Ticket, household: Addr, now: Size) -> Welcome {
   edition = Edition.of(join.length, join.inserts) else fail Refusal.bad_inserts
   code = join.party else ticket.party
   if join.party is none and not @parties.has(code) {
-    @parties.put(code, Party(edition.story_length(), now))
+    @open(code, Party(edition.story_length(), household, now))
   }
 
   @party(code, now).join(ticket.token, join.name, edition)

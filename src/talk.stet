@@ -5,11 +5,13 @@
 import addr { Endpoint }
 import json
 import shared_state
+import tasks
+import server/config
 import server/rate
 import ./party { Action }
 import ./secrets { Secrets }
 import ./state { Shared }
-import ./wire { Caller, Envelope, Invalid, Refused, Reply, Request, Retry }
+import ./wire { Caller, Envelope, Invalid, Refusal, Refused, Reply, Request, Retry }
 
 // A player sends about four a second, and many may share an address.
 const requests = rate.Rate { name: "requests", n: 2000, burst: 2000 }
@@ -58,10 +60,19 @@ fn offer_cookie(secrets: Secrets, sender: Endpoint, datagram: [u8]) -> Text? {
 }
 
 fn run(request: Request, secrets: Secrets, sender: Endpoint, datagram: [u8]) -> Reply {
+  if request is :join(_) | :react(_) and not config.has_memory_for_growth() {
+    fail Refusal.server_full
+  }
+
   match request {
     :join(join) => {
       ticket = secrets.ticket(sender, datagram)
-      :welcome(shared_state.change(Shared, (state, _) => state.join(join, ticket, now())))
+      :welcome(
+        shared_state.change(
+          Shared,
+          (state, _) => state.join(join, ticket, household(sender), now()),
+        )
+      )
     }
     :leave(caller) => :done(shared_state.change(Shared, (state, _) => state.leave(caller, now())))
     :report(report) => :status(shared_state.change(Shared, (state, _) => {
@@ -77,6 +88,13 @@ fn run(request: Request, secrets: Secrets, sender: Endpoint, datagram: [u8]) -> 
 
 fn act(caller: Caller, action: Action) -> Reply {
   :done(shared_state.change(Shared, (state, _) => state.act(caller, action, now())))
+}
+
+// Runs until it's canceled.
+pub fn forget_idle_parties() {
+  while tasks.sleep(1m) is :woke {
+    shared_state.change(Shared, (state, _) => state.forget_idle_parties(now()))
+  }
 }
 
 // The server's clock, in milliseconds. Read it inside a change, so that changes see it in order.

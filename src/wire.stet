@@ -111,6 +111,8 @@ pub data Refused { reason: Refusal, seq: Seq? }
 pub type Refusal =
   | no_such_party
   | party_full
+  | server_full
+  | too_many_parties
   | bad_inserts
   | different_story
   | not_joined
