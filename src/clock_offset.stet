@@ -19,13 +19,14 @@ pub fn ClockOffset.new(exchange: Exchange) -> ClockOffset {
   high = exchange.received - exchange.reported
   low = exchange.replied - exchange.heard
 
-  // They cross if the player's clock was put forward between the two, and then the later is right.
-  ClockOffset { low: min(low, high), high, updated: exchange.received }
+  // If the player's clock was set between the two, only the later says anything about it now.
+  was_set = low > high or exchange.reported < exchange.heard
+  ClockOffset { low: if was_set { high } else { low }, high, updated: exchange.received }
 }
 
-// Says that both datagrams took no less than no time, if the clocks differ by `offset`.
+// Says that the four events happened in order, if the clocks differ by `offset`.
 spec fn is_possible(exchange: Exchange, offset: Int) -> Bool {
-  exchange.replied <= exchange.heard + offset and exchange.reported + offset <= exchange.received
+  exchange.replied <= exchange.heard + offset <= exchange.reported + offset <= exchange.received
 }
 
 pub fn ClockOffset.refined(self, exchange: Exchange) -> ClockOffset {

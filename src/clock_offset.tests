@@ -18,6 +18,12 @@ test "a clock that is set is followed at once" {
   expect offset.to_player(9000) == 9000 + ahead
 }
 
+test "a clock that is set back between a reply and the next report is followed too" {
+  split = Exchange { replied: 2000, heard: 52_010, reported: 2210, received: 2220 }
+  offset = ClockOffset(exchange(1000, 50_000, 10, 10)).refined(split)
+  expect offset.to_player(9000) == 8990
+}
+
 test "a clock that drifts is followed for hours" {
   drift_per_second = each(-1, 1)
   var offset = ClockOffset(exchange(0, 50_000, 10, 10))

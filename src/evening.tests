@@ -1,0 +1,236 @@
+// Whole evenings, with players that obey their orders as README.md says, on a network that delays,
+// reorders, repeats and loses datagrams. The players know nothing of the server's clock.
+import random { Rng }
+import ./edition { Edition, Insert }
+import ./party { Party }
+import ./wire { React, Report, Skip, Status }
+
+const story = 300_000
+const tick = 10
+
+type Friend {
+  name: Text,
+  inserts: List<Insert> = [],
+  clock_ahead: Int,
+  drift_per_million: Int,
+  download_speed: Int = 3,  // as a multiple of normal speed
+  load_delay: Int = 300,    // after a jump out of the buffer
+  micros: Int = 0,          // the position, finely enough for a slight change of speed
+  loaded_to: Int = 0,
+  loads_from: Int = 0,
+  speed: Int = 0,
+  until: Int? = none,
+  seq: Int = 0,
+  ignores_up_to: Int = 0,
+  stamp: Int = 0,
+  heard_at: Int = 0,
+  got: List<Size> = [],
+  jumps: Int = 0,
+  seconds_seen: Set<Int> = Set(),
+  reactions_seen: Set<Int> = Set(),
+}
+
+fn Friend.clock(self, now: Int) -> Int { @clock_ahead + now + now * @drift_per_million / 1_000_000 }
+
+fn Friend.position(self) -> Int { @micros / 1000 }
+
+fn Friend.length(self) -> Int { story + @inserts.sum(insert => insert.to - insert.from) }
+
+fn Friend.moment(self) -> Int {
+  @position() - @inserts.sum(insert => @position().clamp(insert.from, insert.to) - insert.from)
+}
+
+fn Friend.run(edit self, now: Int) {
+  if now >= @loads_from {
+    @loaded_to = min(@loaded_to + @download_speed * tick, min(@position() + 15_000, @length()))
+  }
+
+  @micros = min(@micros + @speed * tick, @loaded_to * 1000)
+  if @speed > 0 { @seconds_seen.add(@moment() / 1000) }
+  if @until is some(until) and @clock(now) >= until {
+    @speed = 1000
+    @until = none
+  }
+}
+
+fn Friend.report(edit self, now: Int) -> Report {
+  @seq += 1
+  buffered = @loaded_to - @position()
+  Report {
+    clock: @clock(now),
+    position: @position(),
+    speed: if buffered > 0 { @speed } else { 0 },
+    buffered,
+    stamp: @stamp,
+    heard_at: @heard_at,
+    got: @got,
+  }
+}
+
+fn Friend.obey(edit self, status: Status, now: Int) {
+  for reaction in status.reactions {
+    expect @seconds_seen.any(second => second >= reaction.moment / 1000)
+    @reactions_seen.add(reaction.id)
+  }
+
+  if status.seq <= @ignores_up_to { return }
+  @ignores_up_to = status.seq
+  @stamp = status.stamp
+  @heard_at = @clock(now)
+  @got = status.reactions.map(reaction => reaction.id)
+  @speed = 0
+  @until = none
+  match status.order {
+    :play(play) => @speed = play.speed
+    :wait(wait) => @until = wait.until
+    :jump(jump) => {
+      if not (@position() <= jump.to <= @loaded_to) {
+        @loaded_to = jump.to
+        @loads_from = max(@loads_from, now + @load_delay)
+      }
+
+      @micros = jump.to * 1000
+      @until = jump.until
+      @ignores_up_to = @seq
+      @jumps += 1
+    }
+  }
+}
+
+type Message = report(seq: Int, report: Report) | status(Status)
+type Packet { arrives: Int, friend: Int, message: Message }
+type Evening { party: Party, friends: List<Friend>, rng: Rng, network: List<Packet> = [] }
+
+fn Evening.new(seed: u8, take friends: List<Friend>) -> Evening {
+  var party = Party(story, opened_by: :v4(1), now: 0)
+  for edit friend in friends {
+    edition = Edition.of(friend.length(), friend.inserts) else panic("it's valid")
+    party.join(friend.name, friend.name, edition)
+    friend.heard_at = friend.clock(0)
+  }
+
+  Evening { party, friends, rng: random.new(seed) }
+}
+
+// Of every 20 datagrams, one is lost and one is doubled.
+fn Evening.send(edit self, friend: Int, message: Message) {
+  copies = match @rng.below(20) {
+    0 => 0
+    1 => 2
+    else => 1
+  }
+
+  for _ in 0..copies {
+    delay = 20 + @rng.below(if @rng.chance(0.1) { 500 } else { 60 })
+    @network.push(Packet { arrives: @party.now + delay, friend, message })
+  }
+}
+
+fn Evening.deliver(edit self, packet: Packet) {
+  match packet.message {
+    :report(seq, report) => {
+      status = @party.report(@friends[packet.friend].name, seq, report) catch :stale { return }
+      @send(packet.friend, :status(status))
+    }
+    :status(status) => @friends[packet.friend].obey(status, @party.now)
+  }
+}
+
+fn Evening.run_for(edit self, time: Int) {
+  for _ in 0..time / tick {
+    now = @party.now + tick
+    @party.advance_to(now)
+    for edit friend in @friends { friend.run(now) }
+
+    arrived = @network.filter(packet => packet.arrives <= now)
+    @network.retain(packet => packet.arrives > now)
+    for packet in arrived { @deliver(packet) }
+
+    for i in 0..@friends.size {
+      if (now + i * 70) % 250 != 0 { continue }
+      report = @friends[i].report(now)
+      @send(i, :report(@friends[i].seq, report))
+    }
+  }
+}
+
+// Everyone is watching, and no two are more than 80 ms apart, for the next five seconds.
+fn Evening.expect_together(edit self) {
+  for _ in 0..50 {
+    @run_for(100)
+    moments = @friends.map(friend => friend.moment()).sorted()
+    expect moments[moments.size - 1] - moments[0] <= 80
+    expect @friends.all(friend => friend.speed > 0)
+  }
+}
+
+fn ann() -> Friend {
+  Friend { name: "ann", clock_ahead: 1_800_000_000_000, drift_per_million: 0 }
+}
+
+fn bob() -> Friend {
+  recap = Insert { from: 0, to: 40_000, skippable: true }
+  ads = Insert { from: 100_000, to: 145_000, skippable: false }
+  Friend { name: "bob", inserts: [recap, ads], clock_ahead: 12, drift_per_million: 500 }
+}
+
+fn cat() -> Friend {
+  ads = Insert { from: 120_000, to: 300_000, skippable: true }
+  Friend { name: "cat", inserts: [ads], clock_ahead: 555_555, drift_per_million: -500 }
+}
+
+test "friends with different clocks and copies stay together, and nobody misses any story" {
+  var evening = Evening(each(1, 2, 3, 4, 5), [ann(), bob(), cat()])
+  evening.run_for(1000)
+  evening.party.act("ann", 1, :play)
+  evening.party.act("ann", 2, :react(React { position: 60_000, text: "after Bob's break" }))
+  evening.run_for(5000)
+  evening.expect_together()
+
+  evening.run_for(110_000)  // through Bob's break
+  evening.expect_together()
+
+  evening.party.act("bob", 1, :skip(Skip { by: -10_000, seen: evening.friends[1].stamp }))
+  evening.run_for(7000)
+  evening.expect_together()
+
+  evening.run_for(80_000)  // past Cat's break
+  evening.expect_together()
+
+  evening.run_for(160_000)
+  for friend in evening.friends {
+    expect friend.moment() == story and friend.speed == 0
+    expect friend.seconds_seen.size == story / 1000 + 1
+    expect friend.reactions_seen.size == 1
+    expect friend.jumps <= 2
+  }
+}
+
+test "the group leaves a dead line behind, and that viewer catches up when it's mended" {
+  load_delay = each(300, 6000)
+  var evening = Evening(each(1, 2, 3), [ann(), Friend { ..cat(), load_delay }])
+  evening.run_for(2000)
+  evening.party.act("ann", 1, :play)
+  evening.run_for(10_000)
+  start = evening.friends[0].moment()
+
+  evening.friends[1].download_speed = 0
+  evening.run_for(70_000)
+
+  // Cat had to load at the start, so the first notice came out of her 20 s.
+  lost = 70_000 - (evening.friends[0].moment() - start)
+  expect (lost - 19_500).abs() <= 100
+
+  evening.friends[1].download_speed = 3
+  evening.run_for(30_000)
+  evening.expect_together()
+}
+
+test "a clock that's set during the film disturbs nobody" {
+  var evening = Evening(each(1, 2, 3), [ann(), cat()])
+  evening.party.act("ann", 1, :play)
+  evening.run_for(each(10_000, 10_060, 10_120, 10_180, 10_240))
+  evening.friends[0].clock_ahead += each(-3_600_000, 3_600_000)
+  evening.expect_together()
+  expect evening.friends[0].jumps == 0
+}
