@@ -1,0 +1,173 @@
+#!/usr/bin/env python3
+"""A pretend player, with no picture. It shows what a real one has to do.
+
+Type: play, pause, skip SECONDS, seek SECONDS, say TEXT, stall SECONDS or quit.
+"""
+import argparse
+import json
+import queue
+import random
+import socket
+import sys
+import threading
+import time
+
+REPORT_INTERVAL = 0.25
+
+
+class Refused(Exception):
+    pass
+
+
+class Link:
+    """Sends a request until it's answered, and looks after the cookie."""
+
+    def __init__(self, server, source=None):
+        self.socket = socket.socket(socket.AF_INET, socket.SOCK_DGRAM)
+        if source:
+            self.socket.bind((source, 0))
+        self.socket.connect(server)
+        self.socket.settimeout(REPORT_INTERVAL)
+        self.cookie = ""
+        self.reply_size = 0
+
+    def ask(self, request):
+        for _ in range(40):
+            self.socket.send(json.dumps({"cookie": self.cookie, **request}).encode())
+            try:
+                reply = self.receive(request.get("seq"))
+            except socket.timeout:
+                continue
+            if reply["type"] == "retry":
+                self.cookie = reply["cookie"]
+            elif reply["type"] in ("refused", "invalid"):
+                raise Refused(reply.get("reason") or reply["detail"])
+            else:
+                return reply
+        raise TimeoutError("the server doesn't answer")
+
+    def receive(self, seq):
+        while True:
+            datagram = self.socket.recv(65536)
+            self.reply_size = len(datagram)
+            reply = json.loads(datagram)
+            if reply["type"] in ("retry", "invalid") or reply.get("seq") == seq:
+                return reply
+
+
+class Player:
+    def __init__(self, link, name, length, inserts=(), party=None):
+        self.link, self.length = link, length
+        self.clock_ahead = random.randrange(10**9)  # so that no two players' clocks agree
+        self.seq, self.got, self.reactions, self.stalled_until = 0, [], {}, 0
+        # It plays from `start` at `speed`, once its clock reads `since`.
+        self.start, self.speed, self.since = 0, 0, 0
+        self.reported = 0
+        welcome = link.ask({"type": "join", "nonce": random.getrandbits(50), "party": party,
+                            "name": name, "length": length, "inserts": list(inserts)})
+        self.party, self.token = welcome["party"], welcome["token"]
+        self.stamp, self.heard_at = welcome["stamp"], self.clock()
+
+    def clock(self):
+        return int(time.monotonic() * 1000) + self.clock_ahead
+
+    def position(self):
+        played = max(self.clock() - self.since, 0) * self.speed // 1000
+        return min(self.start + played, self.length)
+
+    def ask(self, kind, **fields):
+        self.seq += 1
+        return self.link.ask({"type": kind, "party": self.party, "token": self.token,
+                              "seq": self.seq, **fields})
+
+    def stall(self, milliseconds):
+        self.start, self.speed = self.position(), 0
+        self.stalled_until = self.clock() + milliseconds
+
+    def report(self):
+        """Reports once and obeys. Returns the status, less any reactions that it already had."""
+        clock, position = self.clock(), self.position()
+        self.reported = position
+        is_stalled = clock < self.stalled_until
+        status = self.ask("report", clock=clock, position=position,
+                          speed=self.speed if clock >= self.since else 0,
+                          buffered=0 if is_stalled else min(30_000, self.length - position),
+                          stamp=self.stamp, heard_at=self.heard_at, got=self.got)
+        self.stamp, self.heard_at = status["stamp"], self.clock()
+        self.got = [reaction["id"] for reaction in status["reactions"]]
+        status["reactions"] = [r for r in status["reactions"] if r["id"] not in self.reactions]
+        self.reactions.update((reaction["id"], reaction) for reaction in status["reactions"])
+
+        order = status["order"]
+        self.start = order["to"] if order["do"] == "jump" else self.position()
+        self.speed = order.get("speed", 1000 if "until" in order else 0)
+        self.since = max(order.get("until", 0), self.clock())
+        if is_stalled:
+            self.speed = 0
+        return status
+
+    def command(self, line):
+        verb, _, rest = line.strip().partition(" ")
+        if verb in ("play", "pause"):
+            self.ask(verb)
+        elif verb == "skip":
+            self.ask("skip", by=int(rest) * 1000, seen=self.stamp)
+        elif verb == "seek":
+            self.ask("seek", position=int(rest) * 1000, seen=self.stamp)
+        elif verb == "say":
+            self.ask("react", position=self.position(), text=rest)
+        elif verb == "stall":
+            self.stall(int(rest) * 1000)
+        else:
+            raise ValueError(__doc__.splitlines()[-1])
+
+
+def watch(player):
+    lines = queue.Queue()
+    threading.Thread(target=lambda: [*map(lines.put, sys.stdin), lines.put("quit")],
+                     daemon=True).start()
+    shown = None
+    while True:
+        try:
+            while not lines.empty():
+                line = lines.get()
+                if line.strip() == "quit":
+                    return player.ask("leave")
+                player.command(line)
+            status = player.report()
+        except (Refused, ValueError) as problem:
+            print("!", problem, flush=True)
+            if str(problem) in ("not_joined", "no_such_party"):
+                return
+            continue
+        for reaction in status["reactions"]:
+            print(f"{reaction['from']} at {reaction['moment'] / 1000:.1f}: {reaction['text']}")
+        group = status["group"] + (f" for {status['waiting_for']}" if "waiting_for" in status else "")
+        summary = (group, status["order"]["do"], status["moment"] // 5000)
+        if summary != shown:
+            print(f"{group}, story {status['moment'] / 1000:.1f}, "
+                  f"my copy {player.position() / 1000:.1f}, told to {status['order']['do']}")
+        shown = summary
+        sys.stdout.flush()
+        time.sleep(REPORT_INTERVAL)
+
+
+def main():
+    parser = argparse.ArgumentParser(description=__doc__)
+    parser.add_argument("server", help="HOST:PORT")
+    parser.add_argument("name")
+    parser.add_argument("party", nargs="?", help="a party's code, or none to open one")
+    parser.add_argument("--ads", action="store_true",
+                        help="add a 30 s recap, and a 10 s break 20 s into the story")
+    options = parser.parse_args()
+    host, _, port = options.server.rpartition(":")
+    inserts = [{"from": 0, "to": 30_000, "skippable": True},
+               {"from": 50_000, "to": 60_000, "skippable": False}] if options.ads else []
+    length = 3_600_000 + sum(insert["to"] - insert["from"] for insert in inserts)
+    player = Player(Link((host, int(port))), options.name, length, inserts, options.party)
+    print("party", player.party, flush=True)
+    watch(player)
+
+
+if __name__ == "__main__":
+    main()

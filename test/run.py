@@ -1,0 +1,109 @@
+#!/usr/bin/env python3
+"""Runs the built server, for what a simulation can't show: real sockets, time and sizes."""
+import os
+import random
+import subprocess
+import sys
+import time
+
+sys.path.insert(0, os.path.join(os.path.dirname(os.path.abspath(__file__)), "..", "demo"))
+from player import Link, Player, Refused
+
+SERVER = ("127.0.0.1", int(os.environ["PORT"]))
+HOUR = 3_600_000
+
+
+def watch_until(players, is_done):
+    deadline = time.monotonic() + 30
+    while not is_done([player.report() for player in players]):
+        assert time.monotonic() < deadline, "it never happened"
+        time.sleep(0.1)
+
+
+def two_friends_watch_together():
+    ann = Player(Link(SERVER), "Ann", HOUR)
+    inserts = [{"from": 0, "to": 30_000, "skippable": True},
+               {"from": 31_000, "to": 33_000, "skippable": False}]
+    bob = Player(Link(SERVER), "Bob", HOUR + 32_000, inserts, ann.party)
+    ann.ask("react", position=1500, text="a twist")
+    ann.command("play")
+
+    def is_together(statuses):
+        assert not statuses[1]["reactions"] or bob.reported >= 33_500, "a spoiler"
+        return (statuses[0]["group"] == "playing" and bob.reactions
+                and abs(bob.position() - 32_000 - ann.position()) < 60)
+
+    watch_until([ann, bob], is_together)
+    bob.stall(HOUR)
+    watch_until([ann, bob], lambda statuses: statuses[0].get("waiting_for") == "Bob")
+    bob.stall(0)
+    watch_until([ann, bob], is_together)
+
+
+def the_largest_party_works():
+    """16 viewers with 64 inserts each send 500 of the longest reactions, and one reads them all."""
+    inserts = [{"from": at, "to": at + 1000, "skippable": False}
+               for at in range(80_000_000, 80_128_000, 2000)]
+    players = []
+    for i in range(16):
+        party = players[0].party if players else None
+        players.append(Player(Link(SERVER, f"127.0.1.{i + 1}"), '"' * 24, 24 * HOUR, inserts, party))
+    for player in players:
+        for i in range(500):
+            player.ask("react", position=0, text=('"' * 280, "😱" * 70, "!")[i % 3])
+
+    # It moves to another address now and then, as a phone does, which also gets it a new quota.
+    reader, moves = players[0], 0
+    while len(reader.reactions) < 8000:
+        moves += 1
+        reader.link = Link(SERVER, f"127.0.2.{moves}")
+        for _ in range(500):
+            assert reader.report()["reactions"] or len(reader.reactions) == 8000
+            assert reader.link.reply_size <= 1200, reader.link.reply_size
+
+
+def noise_does_no_harm():
+    link = Link(SERVER)
+    player = Player(link, "Ann", HOUR)
+    noise = Link(SERVER)
+    for size in [0, 1, 8192, 8193, 65_000]:
+        noise.socket.send(random.Random(size).randbytes(size))
+        noise.socket.send(b"[" * size)
+        assert player.report()["group"] == "paused"
+
+    for clock, heard_at in [(0, 0), (0, 2**50), (2**50, 0), (2**50, 2**50)]:
+        player.ask("report", clock=clock, heard_at=heard_at, stamp=0, position=0, speed=4000,
+                   buffered=24 * HOUR)
+
+
+def the_server_fills_up_and_carries_on():
+    first = Player(Link(SERVER, "127.0.3.1"), "Ann", HOUR)
+    opened = 4  # with those that the earlier checks opened
+    try:
+        for household in range(250):
+            link = Link(SERVER, f"127.0.4.{household + 1}")
+            for _ in range(50):
+                Player(link, "Ann", HOUR)
+                opened += 1
+    except Refused as refusal:
+        assert str(refusal) == "server_full", refusal
+    assert opened == 10_000, opened
+    assert first.report()["group"] == "paused"
+
+
+server = subprocess.Popen([os.environ["PROGRAM"], "--listen", "%s:%d" % SERVER],
+                          stdout=subprocess.PIPE, stderr=subprocess.PIPE, text=True)
+try:
+    assert server.stdout.readline().startswith("listening on")
+    for check in [two_friends_watch_together, the_largest_party_works, noise_does_no_harm,
+                  the_server_fills_up_and_carries_on]:
+        start = time.monotonic()
+        check()
+        print(f"{check.__name__}: {time.monotonic() - start:.1f} s")
+    server.terminate()
+    _, log = server.communicate(timeout=10)
+    assert server.returncode == 0, server.returncode
+    # A panic would be logged too.
+    assert log.startswith("A datagram was dropped") and len(log.splitlines()) == 1, log
+finally:
+    server.kill()
