@@ -63,7 +63,7 @@ class Player:
         # It plays from `start` at `speed`, once its clock reads `since`.
         self.start, self.speed, self.since = 0, 0, 0
         self.reported = 0
-        welcome = link.ask({"type": "join", "nonce": random.getrandbits(50), "party": party,
+        welcome = link.ask({"type": "join", "seq": random.randrange(1, 2**50), "party": party,
                             "name": name, "length": length, "inserts": list(inserts)})
         self.party, self.token = welcome["party"], welcome["token"]
         self.stamp, self.heard_at = welcome["stamp"], self.clock()

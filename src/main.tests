@@ -23,7 +23,7 @@ fn order_in(status: Str) -> Text { json.parse(status).at("order").json() }
 
 fn reactions_in(status: Str) -> Text { json.parse(status).at("reactions").json() }
 
-const cookie_request = `{"type":"join","nonce":1,"name":"Ann","length":1}`
+const cookie_request = `{"type":"join","seq":1,"name":"Ann","length":1}`
 
 // A socket that has its cookie.
 type Client { socket: Text, cookie: Text }
@@ -41,15 +41,9 @@ const plain_copy = `"length":600000`
 const broadcast_copy = `"length":690000,"inserts":[{"from":0,"to":30000,"skippable":true},`
   + `{"from":90000,"to":150000,"skippable":false}]`
 
-fn Client.join(
-  self,
-  name: Str,
-  party: Text? = none,
-  film: Str = plain_copy,
-  nonce: Int = 1,
-) -> Text {
+fn Client.join(self, name: Str, party: Text? = none, film: Str = plain_copy, seq: Int = 1) -> Text {
   @ask("""
-    "type":"join","nonce":{nonce},"name":{json.quote(name)},"party":{json.encode(party)},{film}
+    "type":"join","seq":{seq},"name":{json.quote(name)},"party":{json.encode(party)},{film}
     """)
 }
 
@@ -127,7 +121,9 @@ test "a repeated join gets the same seat, and a party has 16" {
     expect text_at(bob.join("Bob", party), "reason") == "party_full"
     expect text_at(ann.join("Ann"), "token") == text_at(welcome, "token")
     expect text_at(bob.join("Ann"), "party") != party
-    expect text_at(ann.join("Ann", nonce: 2), "party") != party
+
+    second = ann.join("Ann", seq: 2)
+    expect int_at(second, "seq") == 2 and text_at(second, "party") != party
   })
 }
 

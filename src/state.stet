@@ -48,7 +48,7 @@ pub fn State.join(edit self, join: Join, ticket: Ticket, household: Addr, now: S
   }
 
   @party(code, now).join(ticket.token, join.name, edition)
-  Welcome { party: code, token: ticket.token, stamp: now }
+  Welcome { seq: join.seq, party: code, token: ticket.token, stamp: now }
 }
 
 pub fn State.leave(edit self, caller: Caller, now: Size) -> Done {

@@ -1,5 +1,5 @@
 fn State.open_for(edit self, household: u32, code: Str, now: Size = 0) {
-  join = Join { nonce: 1, party: none, name: "Ann", length: 1000 }
+  join = Join { seq: 1, party: none, name: "Ann", length: 1000 }
   _ = @join(join, Ticket { token: "token", party: code }, :v4(household), now)
 }
 

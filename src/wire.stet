@@ -36,8 +36,8 @@ pub type Request =
 pub Request is Json { tag = :member("type") }
 
 // Without a party's code, this opens a new party. A join that's repeated byte for byte gets the
-// same seat, so a player that wants a fresh one picks a new `nonce`.
-pub data Join { nonce: Int, party: Text?, name: Name, length: Position, inserts: Inserts = [] }
+// same seat, so a player that wants a fresh one picks a new `seq`.
+pub data Join { seq: Seq, party: Text?, name: Name, length: Position, inserts: Inserts = [] }
 
 pub type Inserts = List<Insert> where it.size <= max_inserts
 
@@ -82,7 +82,7 @@ pub type Reply =
 pub Reply is Json { tag = :member("type") }
 
 // A stamp is a reading of the server's clock.
-pub data Welcome { party: Text, token: Text, stamp: Int }
+pub data Welcome { seq: Seq, party: Text, token: Text, stamp: Int }
 
 pub data Status {
   seq: Seq,
@@ -106,7 +106,7 @@ pub data Retry { cookie: Text }
 
 pub data Invalid { detail: Text }
 
-pub data Refused { reason: Refusal, seq: Seq? }
+pub data Refused { reason: Refusal, seq: Seq }
 
 pub type Refusal =
   | no_such_party
@@ -123,9 +123,9 @@ pub type Refusal =
   | too_many_reactions
   | no_such_reaction
 
-pub fn Request.seq(self) -> Seq? {
+pub fn Request.seq(self) -> Seq {
   match self {
-    :join(_) => none
+    :join(join) => join.seq
     :report(request) => request.caller.value.seq
     :seek(request) => request.caller.value.seq
     :skip(request) => request.caller.value.seq
