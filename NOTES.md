@@ -15,3 +15,26 @@
 4. We all see the same moment of the story, whatever our clocks say and whatever our copies insert.
 5. One press of a button counts once, however often the network repeats it.
 6. A stranger can't touch our party, or use the server to flood someone else.
+
+## Other rules
+- A party opens paused at the start. A play or a seek starts the story half a second later.
+- The first copy sets the story's length. Another may differ by up to 1 s, and lasts at most 24 h.
+- Copies only add to the story. One with scenes cut out is refused as a different story.
+- A skippable insert is always skipped. A player isn't told to jump while in any other insert.
+- A seek to a moment where an insert stands lands after the insert.
+- Seeks race as skips do, in either direction: the first to arrive wins, and the other is refused as
+  `overtaken`. One person's own presses all count. For play and pause, the last to arrive wins.
+- A viewer is stalled if they're over 1 s from the group, silent for 2 s, or short of buffer, which
+  means under 2 s to start and under 0.5 s to keep going.
+- A viewer's 20 s for stalls and 4 minutes for breaks are renewed after each 5 minutes of watching
+  along. A pause uses none. The half second before the group starts again is charged too.
+- Someone who joins while the film is playing isn't waited for until they've watched for 30 s.
+- A viewer who is left behind jumps to the group, and misses what's between.
+- A reaction made during an insert is attached to the moment before it. Its author is sent it too.
+- Of the reactions that are due, the newest are sent first. A rewind doesn't send any again.
+- A viewer who doesn't report for 2 minutes has to join again. An empty party pauses, and is
+  forgotten about 15 minutes after its last request.
+- A party has at most 16 viewers and 8,000 reactions. A viewer has at most 64 inserts and 500
+  reactions. A name has up to 24 bytes and needn't be unique, and a reaction has up to 280.
+- The server has at most 10,000 parties. An IPv4 address or an IPv6 /64 may have opened 50 of them,
+  and may send 2,000 requests a second, beyond which they're dropped.

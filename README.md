@@ -1,6 +1,77 @@
 # Watch Party Clock
 
-A UDP server that keeps friends at the same moment of a film.
+A UDP server that keeps friends at the same moment of a film, though their clocks differ and their
+copies have different recaps and breaks. It tells each player to wait, jump or change speed, holds
+the group for a straggler, and passes on reactions without spoilers. Parties are kept in memory, so
+a restart ends them.
 
     stet build
     tmp/main --listen 127.0.0.1:9000
+
+To try it, start two pretend players in other terminals. The first prints the party's code. Then
+type `play`, `skip -10`, `say wow` or `stall 5` in either.
+
+    python3 demo/player.py 127.0.0.1:9000 Ann
+    python3 demo/player.py 127.0.0.1:9000 Bob CODE --ads
+
+## The protocol
+Each datagram is one JSON object of at most 8,192 bytes, and gets at most one reply of at most 1,200.
+Times are in milliseconds. A *position* is in a player's own copy, and a *moment* is in the story.
+
+Every request has a `type`, a `cookie` and a number `seq`, which the reply repeats. At first, and
+after a change of address, the reply is `{"type":"retry","cookie":"…"}`: ask again with that cookie.
+
+| Request | Its other fields | Reply |
+|-|-|-|
+| `join` | `name`, the copy's `length`, its `inserts` in order, as in `[{"from":0,"to":30000,"skippable":true}]`, and a `party` code, or none to open a party | `welcome`, with `party`, `token` and `stamp` |
+| `report` | `clock`, `position`, `speed` (1000 is normal, 0 is stopped), `buffered` (after the position), the latest `stamp`, `heard_at` (the clock when it came), and `got` (the ids of the reactions that came with it) | `status` |
+| `play`, `pause`, `leave` | | `done` |
+| `seek` | `position`, and `seen` (the latest stamp when the button was pressed) | `done` |
+| `skip` | `by` (negative to go back) and `seen` | `done` |
+| `react` | `position` and `text` | `done` |
+
+Give a join a random `seq`. Every later request has the `party` and the `token`, and counts `seq` up
+from 1. Send a report four times a second, even in a pause. Send other requests one at a time, and
+repeat each unchanged until it's answered. A request may also be `refused`, with a `reason`
+(src/wire.stet lists them), or `invalid`, with a `detail`.
+
+    {"type":"status","seq":7,"stamp":81250,"group":"holding","moment":20000,"waiting_for":"Bob",
+     "order":{"do":"wait","until":5512340},
+     "reactions":[{"id":0,"from":"Ann","moment":2500,"position":32500,"text":"wow"}]}
+
+`group` is `paused`, `holding`, `playing` or `ended`. A reaction comes again until it's listed in
+`got`, so show each id once. Each order replaces the last:
+
+| `do` | The player |
+|-|-|
+| `play` | plays at `speed` |
+| `wait` | stops and goes on loading. If there's an `until`, it plays at normal speed once its own clock reads that |
+| `jump` | goes to the position `to`, and then waits in the same way |
+
+Ignore a status that's older than one you've obeyed, or that answers a report from before your last
+jump. A player has to be able to buffer at least 2 s.
+
+## What's proved
+- **No spoilers.** Each reaction in a status is to a moment that the player's report says it has
+  reached. What follows a break isn't reached during the break. That a reaction is attached to the
+  right moment, and that it does arrive, is only tested.
+- **One skip.** A skip moves the group by its distance, as far as the story's ends. It makes every
+  other viewer's skip fail if that was pressed before hearing of it, or less than a second after.
+- **Limited holds.** Whenever a playing story loses more than its half-second countdown, some
+  viewer's allowance pays for all of it. An allowance is at most 20 s for stalls and 4 minutes for
+  breaks, no report adds to it, and it's only renewed for a viewer who counts as ready. Who counts
+  as ready, and the totals over an evening, are only tested.
+- **The same moment.** The map from a copy to the story counts exactly what isn't inserted. An order
+  to `play` the story goes only to a player that's reckoned to be within a second of the group, at a
+  speed within 5% of normal. A jump lands in the story, within a second of the group, and in a pause
+  no order starts a player. Bounds that hold a steady clock's true offset still hold it after each
+  report.
+- **One press counts once.** A play, pause, seek, skip or reaction whose `seq` has been used by that
+  viewer isn't carried out again.
+- **No floods.** A datagram without its address's cookie is never carried out, and its reply is no
+  larger than it was. The cookie's own check is only tested.
+
+Only tested: that simulated players with drifting clocks, on a network that loses and delays
+datagrams, stay within 80 ms of each other; tokens, quotas and timeouts; the JSON; and the largest
+party and the fullest server, on real sockets. Arithmetic and indexes are checked at run time, and a
+failure there loses just that datagram.
