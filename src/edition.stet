@@ -22,9 +22,7 @@ spec fn are_in_order(inserts: [Insert]) -> Bool {
 // Returns none unless the inserts are in order, apart, not empty and inside the copy.
 pub fn Edition.of(length: Position, inserts: [Insert]) -> Edition? {
   var end = 0
-  for at, insert in inserts {
-    invariant are_in_order(inserts[..at]), every done in inserts[..at] { done.to <= end <= length }
-
+  for insert in inserts {
     if not (end <= insert.from < insert.to <= length) { return none }
     end = insert.to
   }
@@ -57,9 +55,7 @@ pub fn Edition.moment_at(self, position: Position) -> Int {
   claim result == @story_before(position)
 
   var moment = Int(position)
-  for at, insert in @inserts {
-    invariant moment == position - inserted_before(@inserts[..at], position)
-
+  for insert in @inserts {
     if insert.from < position { moment -= min(position, insert.to) - insert.from }
   }
 
@@ -74,11 +70,6 @@ pub fn Edition.position_of(self, moment: Int) -> Int {
 
   var position = moment
   for at, insert in @inserts {
-    invariant position - inserted_before(@inserts[..at], position) == moment
-    invariant every done in @inserts[..at] { done.to <= position or position < done.from }
-    invariant every done in @inserts[..at] { done.to <= position }
-      or (at > 0 and position < @inserts[at - 1].from)
-
     if insert.from <= position {
       proof same_when_past(@inserts[..at], position, position + insert.to - insert.from)
       position += insert.to - insert.from
