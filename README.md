@@ -59,15 +59,15 @@ jump. A player has to be able to buffer at least 2 s.
   other viewer's skip fail if that was pressed before hearing of it, or less than a second after.
 - **Limited holds.** Whenever a playing story loses more than its half-second countdown, some
   viewer's allowance pays for all of it. An allowance is at most 20 s for stalls and 4 minutes for
-  breaks, no report adds to it, and it's only renewed for a viewer who counts as ready. Who counts
-  as ready, and the totals over an evening, are only tested.
+  breaks, stalling never adds to it, and it's only renewed for a viewer who counts as ready. Who
+  counts as ready, the counting of time, and the totals over an evening are only tested.
 - **The same moment.** The map from a copy to the story counts exactly what isn't inserted. An order
   to `play` the story goes only to a player that's reckoned to be within a second of the group, at a
-  speed within 5% of normal. A jump lands in the story, within a second of the group, and in a pause
-  no order starts a player. Bounds that hold a steady clock's true offset still hold it after each
-  report.
-- **One press counts once.** A play, pause, seek, skip or reaction whose `seq` has been used by that
-  viewer isn't carried out again.
+  speed within 5% of normal. A jump lands in the story, within a second of the group. (If a copy is
+  a few frames short and has run out, its end stands for the group.) In a pause, no order starts a
+  player. Bounds that hold a steady clock's true offset still hold it after each report.
+- **One press counts once.** A play, pause, seek, skip or reaction is carried out only if its `seq`
+  is above that of the viewer's latest one, and then becomes their latest.
 - **No floods.** A datagram without its address's cookie is never carried out, and its reply is no
   larger than it was. The cookie's own check is only tested.
 
