@@ -195,3 +195,109 @@ test "the group stops waiting for someone who leaves, and pauses when nobody is 
   party.advance_to(party.now + 600_000)
   expect party.playhead.is_paused and party.playhead.moment == moment
 }
+
+// It's paused at 8,500.
+fn paused_party(names: [Str]) -> Party {
+  var party = party_of(names)
+  party.act(names[0], 1, :seek(Seek { position: 8500, seen: 0 }))
+  party
+}
+
+fn Party.join_with(edit self, name: Str, length: Position, inserts: [Insert]) {
+  @join(name, name, Edition.of(length, inserts) else panic("it's valid"))
+}
+
+fn Party.act_next(edit self, token: Str, action: Action) {
+  seat = @find(token) else panic("they've joined")
+  @act(token, @viewers[seat].last_action + 1, action)
+}
+
+fn Party.say(edit self, token: Str, position: Position) {
+  @act_next(token, :react(React { position, text: "tea?" }))
+}
+
+fn Party.stand_at(edit self, token: Str, position: Position) -> Status {
+  @report_next(token, @reading(position, speed: 0))
+}
+
+// The moments of the reactions that a viewer is sent when they report standing at `position`.
+fn Party.heard_at(edit self, token: Str, position: Position) -> List<Int> {
+  @stand_at(token, position).reactions.map(reaction => reaction.moment)
+}
+
+test "a reaction in a pause reaches a friend who stopped a little earlier, and keeps its moment" {
+  var party = paused_party(["ann"])
+  party.join_with("bob", hour + 30_000, [Insert { from: 0, to: 30_000, skippable: true }])
+  _ = party.stand_at("ann", 8683)
+  _ = party.stand_at("bob", 38_601)
+  party.say("ann", 8683)
+  for (name, stands, shown_at) in [("ann", 8683, 8601), ("bob", 38_601, 38_601)] {
+    sent = party.stand_at(name, stands).reactions
+    expect sent.map(reaction => (reaction.moment, reaction.position)) == [(8601, shown_at)]
+  }
+
+  party.join("cat", "cat", plain_copy())
+  expect party.heard_at("cat", 8600) == []
+  expect party.heard_at("cat", 8601) == [8601]
+}
+
+test "a reaction at the end reaches a friend whose copy is a frame shorter" {
+  var party = party_of(["ann"])
+  party.join_with("bob", 3_599_960, [])
+  party.act("ann", 1, :seek(Seek { position: hour - 1000, seen: 0 }))
+  party.act("ann", 2, :play)
+  party.advance_to(2000)
+  expect party.stand_at("ann", hour).group == :ended
+  _ = party.stand_at("bob", 3_599_960)
+  party.say("ann", hour)
+  expect party.heard_at("ann", hour) == [3_599_960]
+  expect party.heard_at("bob", 3_599_960) == [3_599_960]
+}
+
+test "a viewer or a reaction that's over a second from the paused group isn't with it" {
+  var party = paused_party(["ann", "bob", "cat"])
+  _ = party.stand_at("ann", 8683)
+  _ = party.stand_at("bob", 7500)
+  _ = party.stand_at("cat", 7499)
+  party.say("ann", 8683)
+  party.say("ann", 9501)
+  expect party.heard_at("bob", 7500) == [7500]
+  expect party.heard_at("cat", 7499) == []
+  expect party.heard_at("ann", 9501) == [9501, 7500]
+}
+
+test "a viewer who is moving, silent or in a break isn't stopped with the group" {
+  var party = paused_party(["ann", "bob", "cat"])
+  party.join_with("dan", hour + 11_600, [Insert { from: 8400, to: 20_000, skippable: false }])
+  _ = party.stand_at("cat", 8550)
+  party.advance_to(2001)
+  _ = party.stand_at("ann", 8683)
+  _ = party.report_next("bob", party.reading(8601, speed: 1000))
+  _ = party.stand_at("dan", 9000)
+  party.say("ann", 8683)
+  expect party.heard_at("ann", 8683) == [8683]
+  expect party.heard_at("bob", 8601) == []
+  expect party.heard_at("cat", 8550) == []
+  expect party.heard_at("dan", 9000) == []
+}
+
+test "a reaction in a pause is never moved later" {
+  var party = paused_party(["ann", "bob"])
+  _ = party.stand_at("ann", 8683)
+  _ = party.stand_at("bob", 8601)
+  party.say("ann", 8000)
+  expect party.heard_at("ann", 8683) == [8000]
+  expect party.heard_at("bob", 8601) == [8000]
+}
+
+test "a reaction isn't moved while the group is holding" {
+  var party = paused_party(["ann", "bob"])
+  party.act_next("ann", :play)
+  _ = party.report_next("bob", party.reading(8400, speed: 0, buffered: 0))
+  party.advance_to(1000)
+  expect party.stand_at("ann", 8683)
+    is Status { group: :holding, moment: 8500, waiting_for: "bob", .. }
+  party.say("ann", 8683)
+  expect party.heard_at("ann", 8683) == [8683]
+  expect party.heard_at("bob", 8400) == []
+}
