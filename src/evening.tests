@@ -11,6 +11,7 @@ const tick = 10
 type Friend {
   name: Text,
   inserts: List<Insert> = [],
+  longer_by: Int = 0,  // than the party's story
   clock_ahead: Int,
   drift_per_million: Int,
   download_speed: Int = 3,  // as a multiple of normal speed
@@ -34,7 +35,9 @@ fn Friend.clock(self, now: Int) -> Int { @clock_ahead + now + now * @drift_per_m
 
 fn Friend.position(self) -> Int { @micros / 1000 }
 
-fn Friend.length(self) -> Int { story + @inserts.sum(insert => insert.to - insert.from) }
+fn Friend.length(self) -> Int {
+  story + @longer_by + @inserts.sum(insert => insert.to - insert.from)
+}
 
 fn Friend.moment(self) -> Int {
   @position() - @inserts.sum(insert => @position().clamp(insert.from, insert.to) - insert.from)
@@ -233,4 +236,31 @@ test "a clock that's set during the film disturbs nobody" {
   evening.friends[0].clock_ahead += each(-3_600_000, 3_600_000)
   evening.expect_together()
   expect evening.friends[0].jumps == 0
+}
+
+// Everyone reacts where they stand, and soon has all that has been said.
+fn Evening.expect_all_heard(edit self, seq: Int, in_all: Int) {
+  for friend in @friends {
+    expect friend.speed == 0
+    @party.act(friend.name, seq, :react(React { position: friend.position(), text: "tea?" }))
+  }
+
+  @run_for(3000)
+  for friend in @friends { expect friend.reactions_seen.size == in_all }
+}
+
+test "friends hear each other in a pause and at the end, wherever their players stop" (seed: u8) {
+  var evening =
+    Evening(seed, [ann(), Friend { ..bob(), longer_by: -40 }, Friend { ..cat(), longer_by: 900 }])
+  evening.party.act("ann", 1, :play)
+  evening.run_for(10_000)
+  evening.party.act("ann", 2, :pause)
+  evening.run_for(3000)
+  evening.expect_all_heard(seq: 3, in_all: 3)
+
+  evening.party.act("ann", 4, :skip(Skip { by: story - 15_000, seen: evening.friends[0].stamp }))
+  evening.party.act("ann", 5, :play)
+  evening.run_for(20_000)
+  expect evening.friends[1].position() == evening.friends[1].length()
+  evening.expect_all_heard(seq: 6, in_all: 6)
 }

@@ -301,3 +301,71 @@ test "a reaction isn't moved while the group is holding" {
   expect party.heard_at("ann", 8683) == [8683]
   expect party.heard_at("bob", 8400) == []
 }
+
+test "a reaction isn't moved while the group is playing" {
+  var party = playing_party()
+  expect party.stand_at("bob", 400).group == :playing
+  party.say("ann", 500)
+  expect party.heard_at("bob", 400) == []
+  expect party.heard_at("bob", 500) == [500]
+}
+
+type Offset = Int where -1001 <= it <= 1001  // from the group's moment
+type Doing = standing | standing_after_break | in_break | moving | silent | not_yet_reporting
+type Guest { offset: Offset, doing: Doing }
+type Guests = List<Guest> where it.size < max_viewers
+
+// Joins with a copy that ends at `moment`, if the story's length allows it. Returns the position.
+fn Party.seat_guest(edit self, name: Str, moment: Int, doing: Doing) -> Position {
+  story = moment.clamp(hour - 1000, hour + 1000)
+  if doing is :standing_after_break | :in_break {
+    @join_with(name, story + 500, [Insert { from: moment, to: moment + 500, skippable: false }])
+  } else {
+    @join_with(name, story, [])
+  }
+
+  if doing is :standing_after_break { moment + 500 } else { moment }
+}
+
+test "a reaction reaches all who are stopped with the group, and moves no further than that takes" (
+  guests: Guests,
+  author: Offset,
+) {
+  (state, group) = each((GroupState.paused, 300), (:paused, 8500), (:holding, 8500), (:ended, hour))
+  var party = party_of([])
+  party.join_with("ann", hour + 1000, [])
+  party.act_next("ann", :seek(Seek { position: group, seen: 0 }))
+  moments = guests.map(guest => (group + guest.offset).clamp(0, hour + 1000))
+
+  // When Ann reacts, these reports are 2,001 ms old, and the next ones 2,000.
+  var positions = List<Position>()
+  for i, guest in guests {
+    positions.push(party.seat_guest("{i}", moments[i], guest.doing))
+    if guest.doing is not :not_yet_reporting { _ = party.stand_at("{i}", positions[i]) }
+  }
+
+  party.advance_to(1)
+  for i, guest in guests {
+    if guest.doing is :silent | :not_yet_reporting { continue }
+    speed = if guest.doing is :moving { 1 } else { 0 }
+    _ = party.report_next("{i}", party.reading(positions[i], speed))
+  }
+
+  party.advance_to(2001)
+  if state is not :paused { party.act_next("ann", :play) }
+  own = (group + author).clamp(0, hour + 1000)
+  party.say("ann", own)
+
+  var earliest = own
+  is_said_together = state is not :holding and (own - group).abs() <= 1000
+  for i, guest in guests {
+    is_stopped = guest.doing is :standing | :standing_after_break
+    if is_said_together and is_stopped and (moments[i] - group).abs() <= 1000 {
+      expect party.heard_at("{i}", positions[i]).size == 1
+      earliest = min(earliest, moments[i])
+    }
+  }
+
+  expect party.stand_at("ann", own).group == state
+  expect party.heard_at("ann", own) == [earliest]
+}
