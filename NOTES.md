@@ -15,6 +15,8 @@
 4. We all see the same moment of the story, whatever our clocks say and whatever our copies insert.
 5. One press of a button counts once, however often the network repeats it.
 6. A stranger can't touch our party, or use the server to flood someone else.
+7. What one of us says while we're stopped together, in a pause or at the end, reaches all who are
+   stopped with us, without anyone pressing play.
 
 ## Other rules
 - A party opens paused at the start. A play or a seek starts the story half a second later.
@@ -30,7 +32,7 @@
   along. A pause uses none. The half second before the group starts again is charged too.
 - Someone who joins while the film is playing isn't waited for until they've watched for 30 s.
 - A viewer who is left behind jumps to the group, and misses what's between.
-- A reaction made during an insert is attached to the moment before it. Its author is sent it too.
+- In an insert, a reaction's own moment is the one before the insert. Its author is sent it too.
 - Of the reactions that are due, the newest are sent first. A rewind doesn't send any again.
 - A viewer who doesn't report for 2 minutes has to join again. An empty party pauses, and is
   forgotten about 15 minutes after its last request.

@@ -51,6 +51,16 @@ repeat each unchanged until it's answered. A request may also be `refused`, with
 Ignore a status that's older than one you've obeyed, or that answers a report from before your last
 jump. A player has to be able to buffer at least 2 s.
 
+## A reaction's moment
+A reaction's own moment is the last that its author has been shown, and it's usually attached there.
+But players never stop at quite the same place. So while the group is `paused` or `ended`, **a
+reaction may be attached up to 2 s earlier than its author stood.**
+
+A viewer is then *stopped with the group* if their latest report came at most 2 s ago, has speed 0,
+and is outside any insert, at a moment within 1 s of the group's. A reaction whose own moment is
+within 1 s of the group's is attached to the earliest of that and those viewers' moments, so all of
+them are sent it. That is its one moment, for everyone and for good.
+
 ## What's proved
 - **No spoilers.** Each reaction in a status is to a moment that the player's report says it has
   reached. What follows a break isn't reached during the break. That a reaction is attached to the

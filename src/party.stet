@@ -3,7 +3,7 @@ import addr { Addr }
 import ./edition { Edition }
 import ./patience { Patience }
 import ./playhead { Playhead, start_notice }
-import ./reactions { Reactions, has_reached }
+import ./reactions { Reactions, has_reached, own_moment }
 import ./secrets
 import ./seeks { Seeks }
 import ./steering { Group }
@@ -15,6 +15,9 @@ const max_viewers = 16
 // Two encodings of one film may differ by a few frames. More than this means another film, or an
 // insert that wasn't declared.
 const max_length_difference = 1000
+
+// A viewer or a reaction that's further than this from a stopped group isn't with it.
+const max_stopped_gap = 1000
 
 pub type Action = play | pause | seek(Seek) | skip(Skip) | react(React)
 
@@ -123,7 +126,10 @@ pub fn Party.act(edit self, token: Str, seq: Seq, action: Action) {
     :pause => @playhead.pause()
     :seek(seek) => @move_to(@viewers[seat].moment_at(seek.position), token, seek.seen)
     :skip(skip) => @move_to(@playhead.moment + skip.by, token, skip.seen)
-    :react(react) => @viewers[seat].react(react, edit @reactions)
+    :react(react) => {
+      moment = @reaction_moment(own_moment(@viewers[seat].edition, react.position))
+      @viewers[seat].react(react, moment, edit @reactions)
+    }
   }
 
   @viewers[seat].last_action = seq
@@ -135,6 +141,22 @@ fn Party.move_to(edit self, moment: Int, token: Str, seen: Int) {
   @seeks.record(token, @now)
   @playhead.seek(moment)
 }
+
+// Players never stop at quite the same moment, and one that stands still would never reach a later
+// one. So what's said while the group is stopped goes back to the earliest of them.
+fn Party.reaction_moment(self, own: Int) -> Int {
+  if state_of(@group()) is :holding | :playing or not @is_near(own) { return own }
+
+  var earliest = own
+  for viewer in @viewers {
+    moment = viewer.stopped_moment(@now) else continue
+    if @is_near(moment) { earliest = min(earliest, moment) }
+  }
+
+  earliest
+}
+
+fn Party.is_near(self, moment: Int) -> Bool { (moment - @playhead.moment).abs() <= max_stopped_gap }
 
 spec fn Party.has_done(self, token: Str, seq: Seq) -> Bool {
   @find(token) is some(seat) and seq <= @viewers[seat].last_action

@@ -36,10 +36,14 @@ pub spec fn has_reached(edition: Edition, position: Position, moment: Int) -> Bo
     or (moment == edition.story_before(position) and edition.is_story(position))
 }
 
-// Attaches a reaction to the last moment that its author has been shown.
-pub fn Reactions.add(edit self, from: Name, edition: Edition, position: Position, text: Comment) {
+// A reaction's own moment is the last that its author has been shown.
+pub fn own_moment(edition: Edition, position: Position) -> Int {
+  max(last_shown(edition, position), 0)
+}
+
+pub fn Reactions.add(edit self, from: Name, moment: Int, text: Comment) {
   if @entries.value.size >= max_reactions { fail Refusal.too_many_reactions }
-  entry = Frozen.of(Entry { from, moment: max(last_shown(edition, position), 0), text })
+  entry = Frozen.of(Entry { from, moment, text })
   @entries.edit_value(entries => entries.push(entry))
 }
 

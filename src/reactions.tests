@@ -11,7 +11,7 @@ fn broadcast() -> Edition {
 
 test "a reaction to what follows a break isn't sent during the break" {
   var reactions = Reactions()
-  reactions.add("ann", plain(), 400, "he's alive!")
+  reactions.add("ann", own_moment(plain(), 400), "he's alive!")
   expect reactions.due(Received(), broadcast(), each(0, 400, 499, 500, 699)).is_empty()
   expect reactions.due(Received(), broadcast(), 700)
     == [Reaction { id: 0, from: "ann", moment: 400, position: 700, text: "he's alive!" }]
@@ -19,7 +19,7 @@ test "a reaction to what follows a break isn't sent during the break" {
 
 test "a reaction during a break is to what came before it" {
   var reactions = Reactions()
-  reactions.add("bob", broadcast(), 600, "not now!")
+  reactions.add("bob", own_moment(broadcast(), 600), "not now!")
   expect reactions.due(Received(), plain(), 398).is_empty()
   expect reactions.due(Received(), plain(), 399).size == 1
   expect reactions.due(Received(), broadcast(), 500).size == 1
@@ -34,7 +34,7 @@ test "each reaction arrives, never early, and never after it's acknowledged" (st
   for step in steps {
     match step {
       :react(at, is_long) => {
-        reactions.add("ann", plain(), at, `"`.repeat(if is_long { 280 } else { 1 }))
+        reactions.add("ann", own_moment(plain(), at), `"`.repeat(if is_long { 280 } else { 1 }))
         moments.push(at)
       }
       :report(at, is_reply_lost) => for reaction in reactions.due(received, broadcast(), at) {

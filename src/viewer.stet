@@ -17,6 +17,7 @@ pub data Viewer {
   patience: Patience,
   last_heard: Size,
   clock: ClockOffset? = none,
+  stopped_at: Position? = none,  // by its latest report, if that had speed 0
   last_report: Int = 0,
   last_action: Int = 0,
   reactions_sent: Int = 0,
@@ -39,10 +40,17 @@ pub fn Viewer.moment_at(self, position: Position) -> Int {
   @edition.moment_at(position)
 }
 
-pub fn Viewer.react(edit self, react: React, edit reactions: Reactions) {
+// Returns none if the player is moving, silent or in an insert.
+pub fn Viewer.stopped_moment(self, now: Size) -> Int? {
+  position = try @stopped_at
+  if @has_gone_silent(now) or @edition.insert_at(position) is not none { return none }
+  @edition.moment_at(position)
+}
+
+pub fn Viewer.react(edit self, react: React, moment: Int, edit reactions: Reactions) {
   @check_position(react.position)
   if @reactions_sent >= max_reactions_each { fail Refusal.too_many_reactions }
-  reactions.add(@name, @edition, react.position, react.text)
+  reactions.add(@name, moment, react.text)
   @reactions_sent += 1
 }
 
@@ -53,6 +61,7 @@ pub fn Viewer.hear(edit self, seq: Seq, report: Report, now: Size) -> Player {
   @check_position(report.position)
   @last_report = seq
   @last_heard = now
+  @stopped_at = if report.speed == 0 { report.position } else { none }
 
   exchange = Exchange {
     replied: report.stamp,
