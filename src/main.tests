@@ -269,6 +269,8 @@ test "without a cookie, only a request gets a reply, and it's no larger" {
     expect text_at(retry, "type") == "retry" and retry.size <= smallest.size
     for datagram in [
       retry[..],
+      `{"type":"retry","cookie":"0123456789abcdef","seq":1}`,
+      `{"type":"join","cookie":"","seq":1}`,
       `{"type":"join","name":"A","length":1}`,
       "hello ".repeat(20)[..],
       "\0",
@@ -286,6 +288,26 @@ test "a bad request is told what's wrong with it" {
     }
 
     expect text_at(ann.ask(`"type":"dance"`), "type") == "invalid"
+  })
+}
+
+test "a newcomer's bad join is offered a cookie, and then told which field is wrong" {
+  inserts = List.filled_by(65, i => "\{\"from\":{i},\"to\":{i + 1},\"skippable\":true}").join(",")
+  with_server(() => {
+    for (name, film, field) in [
+      ("x".repeat(25)[..], plain_copy[..], "name"),
+      ("Александра Иванова", plain_copy, "name"),
+      ("", plain_copy, "name"),
+      ("Ann", "{plain_copy},\"inserts\":[{inserts}]", "inserts"),
+      ("Ann", `"length":86400001`, "length"),
+    ] {
+      retry = Client { socket: "ann", cookie: "" }.join(name, film: film)
+      expect retry.starts_with(`{"type":"retry"`)
+
+      reply = Client { socket: "ann", cookie: text_at(retry, "cookie") }.join(name, film: film)
+      expect text_at(reply, "type") == "invalid"
+      expect text_at(reply, "detail").starts_with(json.quote(field))
+    }
   })
 }
 
