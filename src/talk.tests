@@ -1,0 +1,76 @@
+import json { Number, Sample, Tree }
+
+with Shared = state.new()
+
+const sender = Endpoint { address: :v4(1), port: 9000 }
+
+fn retry_from(secrets: Secrets) -> Text {
+  "\{\"type\":\"retry\",\"cookie\":\"{secrets.cookie(sender)}\"}"
+}
+
+// Drawing a Request covers every type, including any that's added later.
+test "any request is offered its cookie and then answered, whatever its fields hold" (
+  request: Request,
+  seq: Int,
+  junk: Sample,
+) {
+  secrets = Secrets.random()
+  good = json.parse(json.encode(request))
+  for field in good.root().entries() {
+    if field.name is "type" | "seq" { continue }
+    var spoiled = good.tree()
+    _ = spoiled.put(field.name, junk.tree())
+    _ = spoiled.put("seq", json.from_int(seq))
+    _ = spoiled.put("cookie", json.from_text(""))
+    expect answer(secrets, sender, spoiled.json()) == retry_from(secrets)
+
+    _ = spoiled.put("cookie", json.from_text(secrets.cookie(sender)))
+    reply = answer(secrets, sender, spoiled.json()) else panic("no reply")
+    expect reply != retry_from(secrets)
+    expect (json.decode<Reply>(reply) is :invalid(_))
+      == (json.find_read_error<Request>(spoiled.json()) is not none)
+  }
+}
+
+test "a bad request needs a request's type, a text cookie and a number seq to be offered a cookie" {
+  kind = each(`"join"`, `"report"`, `"retry"`, `"dance"`, `{"join":[]}`, "0", "null", "")
+  cookie = each(`""`, `"0123456789abcdef"`, "0", "null", "")
+  seq = each("1", "0", "-1.5", "1e999", `"1"`, `"NaN"`, "null", "")
+  var datagram = `{"name":"","length":600000`
+  for (name, value) in [("type", kind), ("cookie", cookie), ("seq", seq)] {
+    if value != "" { datagram.add(",\"{name}\":{value}") }
+  }
+
+  is_request = kind is `"join"` | `"report"`
+    and cookie.starts_with(`"`)
+    and seq is "1" | "0" | "-1.5" | "1e999"
+
+  secrets = Secrets.random()
+  expect answer(secrets, sender, datagram + "}")
+    == if is_request { retry_from(secrets) } else { none }
+}
+
+test "a request whose only fault is its cookie is offered one" {
+  secrets = Secrets.random()
+  cookie = each("", `,"cookie":null`, `,"cookie":""`)
+  expect answer(secrets, sender, `{"type":"join","seq":1,"name":"Ann","length":1` + cookie + "}")
+    == retry_from(secrets)
+}
+
+test "a request as large as a retry gets one, and a smaller one doesn't" {
+  secrets = Secrets.random()
+  retry = retry_from(secrets)
+  bare = `{"type":"join","cookie":"","seq":1}`
+  expect answer(secrets, sender, bare.pad_end(retry.size)) == retry
+  expect answer(secrets, sender, bare.pad_end(retry.size - 1)) is none
+}
+
+test "no reply is offered a cookie, even if it has a cookie and a seq" (reply: Reply) {
+  secrets = Secrets.random()
+  expect answer(secrets, sender, json.encode(reply)) is none
+
+  var disguised = json.parse(json.encode(reply)).tree()
+  _ = disguised.put("cookie", json.from_text(""))
+  _ = disguised.put("seq", json.from_int(1))
+  expect answer(secrets, sender, disguised.json()) is none
+}
