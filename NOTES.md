@@ -7,6 +7,10 @@
   where their player says that it is. So a latecomer is sent the earlier reactions.
 - **Should the group sit out one person's advertising?** We say yes, if it can't be skipped, but
   only for a limited time.
+- **Should a good request with no text `cookie` be ignored?** The ticket on bad joins says that
+  anything without one "still" gets no reply. But a request with nothing else wrong has always been
+  offered its cookie, and a player that relies on that would see a dead server. So we still offer
+  it. To stop, drop the second half of `is_request` in src/talk.stet.
 
 ## Rules that must always hold
 1. Nobody is sent a reaction to a moment they haven't reached.

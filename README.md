@@ -18,8 +18,11 @@ type `play`, `skip -10`, `say wow` or `stall 5` in either.
 Each datagram is one JSON object of at most 8,192 bytes, and gets at most one reply of at most 1,200.
 Times are in milliseconds. A *position* is in a player's own copy, and a *moment* is in the story.
 
-Every request has a `type`, a `cookie` and a number `seq`, which the reply repeats. At first, and
-after a change of address, the reply is `{"type":"retry","cookie":"…"}`: ask again with that cookie.
+Every request has a `type`, a text `cookie` and a number `seq`, which any reply but `retry` or
+`invalid` repeats. At first (send `"cookie":""`), and after a change of address, the reply is
+`{"type":"retry","cookie":"…"}`, whatever the other fields hold. Ask again with that cookie, and the
+request is carried out, or you're told what's wrong. Without its cookie, a datagram gets no reply if
+it isn't a request, or is smaller than the 44 bytes of a `retry`.
 
 | Request | Its other fields | Reply |
 |-|-|-|

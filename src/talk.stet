@@ -11,7 +11,7 @@ import server/rate
 import ./party { Action }
 import ./secrets { Secrets }
 import ./state { Shared }
-import ./wire { Caller, Envelope, Invalid, Refusal, Refused, Reply, Request, Retry }
+import ./wire { Caller, Envelope, Heading, Invalid, Refusal, Refused, Reply, Request, Retry }
 
 // A player sends about four a second, and many may share an address.
 const requests = rate.Rate { name: "requests", n: 2000, burst: 2000 }
@@ -52,9 +52,14 @@ pub fn answer(secrets: Secrets, sender: Endpoint, datagram: [u8]) -> Text? {
   json.encode(reply)
 }
 
+// A request with nothing else wrong may leave out the cookie that it doesn't have yet.
+fn is_request(datagram: [u8]) -> Bool {
+  json.find_read_error<Heading>(datagram) is none or json.find_read_error<Request>(datagram) is none
+}
+
 fn offer_cookie(secrets: Secrets, sender: Endpoint, datagram: [u8]) -> Text? {
   // Answer only requests. Two servers that answered each other's replies would never stop.
-  _ = json.decode<Request>(datagram) catch _ { return none }
+  if not is_request(datagram) { return none }
   reply = json.encode(Reply.retry(Retry { cookie: secrets.cookie(sender) }))
   if reply.size <= datagram.size { reply } else { none }
 }

@@ -1,6 +1,6 @@
 // The messages. Each datagram is one JSON object, whose "type" says which it is.
 import format { Flat }
-import json { Json }
+import json { Json, Number }
 import ./clock_offset { Reading }
 import ./edition { Insert, Position, day }
 import ./steering { Order }
@@ -22,6 +22,13 @@ pub type Comment = Text
 
 // What every request has, beside its own fields.
 pub data Envelope is Json { cookie: Text }
+
+// What marks a datagram as a request, however wrong the rest of it is.
+pub data Heading { kind: RequestKind, cookie: Text, seq: Number }
+
+pub Heading is Json { kind as "type" }
+
+pub type RequestKind = join | leave | report | play | pause | seek | skip | react
 
 pub type Request =
   | join(Join)
