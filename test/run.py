@@ -2,11 +2,13 @@
 """Runs the built server, for what a simulation can't show: real sockets, time and sizes."""
 import os
 import random
+import socket
 import subprocess
 import sys
 import time
 
-sys.path.insert(0, os.path.join(os.path.dirname(os.path.abspath(__file__)), "..", "demo"))
+DEMO = os.path.join(os.path.dirname(os.path.abspath(__file__)), "..", "demo")
+sys.path.insert(0, DEMO)
 from player import Link, Player, Refused
 
 SERVER = ("127.0.0.1", int(os.environ["PORT"]))
@@ -76,6 +78,30 @@ def noise_does_no_harm():
                    buffered=24 * HOUR)
 
 
+def a_failed_join_is_explained_in_one_line():
+    """None of these opens a party, as the next check's count shows."""
+    host, port = SERVER
+    with socket.socket(socket.AF_INET, socket.SOCK_DGRAM) as silent:
+        silent.bind((host, 0))
+        for to, arguments, why in [
+            (port, ["Александра Иванова"], '"name": must be 1 to 24 bytes of printable text'),
+            (port, ["Ann", "guess"], "no_such_party"),
+            (port + 1, ["Ann"], "Connection refused"),
+            (silent.getsockname()[1], ["Ann"], "the server doesn't answer"),
+        ]:
+            command = [sys.executable, os.path.join(DEMO, "player.py"), f"{host}:{to}", *arguments]
+            run = subprocess.run(command, input="", capture_output=True, text=True, timeout=60)
+            assert (run.returncode, run.stdout, run.stderr) == (1, "", f"can't join: {why}\n"), run
+
+    inserts = [{"from": at, "to": at + 1, "skippable": True} for at in range(65)]
+    for field, copy in [("inserts", (HOUR, inserts)), ("length", (24 * HOUR + 1, []))]:
+        try:
+            Player(Link(SERVER), "Ann", *copy)
+            assert False, field
+        except Refused as refusal:
+            assert str(refusal).startswith(f'"{field}": '), refusal
+
+
 def the_server_fills_up_and_carries_on():
     first = Player(Link(SERVER, "127.0.3.1"), "Ann", HOUR)
     opened = 4  # with those that the earlier checks opened
@@ -96,7 +122,7 @@ server = subprocess.Popen([os.environ["PROGRAM"], "--listen", "%s:%d" % SERVER],
 try:
     assert server.stdout.readline().startswith("listening on")
     for check in [two_friends_watch_together, the_largest_party_works, noise_does_no_harm,
-                  the_server_fills_up_and_carries_on]:
+                  a_failed_join_is_explained_in_one_line, the_server_fills_up_and_carries_on]:
         start = time.monotonic()
         check()
         print(f"{check.__name__}: {time.monotonic() - start:.1f} s")
