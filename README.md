@@ -9,7 +9,8 @@ a restart ends them.
     tmp/main --listen 127.0.0.1:9000
 
 To try it, start two pretend players in other terminals. The first prints the party's code. Then
-type `play`, `skip -10`, `say wow` or `stall 5` in either.
+type `play`, `skip -10`, `say wow` or `stall 5` in either. A player that can't join says why in one
+line, and exits with 1.
 
     python3 demo/player.py 127.0.0.1:9000 Ann
     python3 demo/player.py 127.0.0.1:9000 Bob CODE --ads

@@ -161,10 +161,17 @@ def main():
                         help="add a 30 s recap, and a 10 s break 20 s into the story")
     options = parser.parse_args()
     host, _, port = options.server.rpartition(":")
+    if not (port.isdecimal() and int(port) < 65536):
+        sys.exit("can't join: the server must be HOST:PORT")
     inserts = [{"from": 0, "to": 30_000, "skippable": True},
                {"from": 50_000, "to": 60_000, "skippable": False}] if options.ads else []
     length = 3_600_000 + sum(insert["to"] - insert["from"] for insert in inserts)
-    player = Player(Link((host, int(port))), options.name, length, inserts, options.party)
+    try:
+        player = Player(Link((host, int(port))), options.name, length, inserts, options.party)
+    except Refused as refusal:
+        sys.exit(f"can't join: {refusal}")
+    except OSError as problem:
+        sys.exit(f"can't join: {problem.strerror or problem}")
     print("party", player.party, flush=True)
     watch(player)
 

@@ -86,6 +86,7 @@ def a_failed_join_is_explained_in_one_line():
         for to, arguments, why in [
             (port, ["Александра Иванова"], '"name": must be 1 to 24 bytes of printable text'),
             (port, ["Ann", "guess"], "no_such_party"),
+            ("", ["Ann"], "the server must be HOST:PORT"),
             (port + 1, ["Ann"], "Connection refused"),
             (silent.getsockname()[1], ["Ann"], "the server doesn't answer"),
         ]:
