@@ -67,8 +67,11 @@ them are sent it. That is its one moment, for everyone and for good.
 
 ## What's proved
 - **No spoilers.** Each reaction in a status is to a moment that the player's report says it has
-  reached. What follows a break isn't reached during the break. That a reaction is attached to the
-  right moment, and that it does arrive, is only tested.
+  reached. What follows a break isn't reached during the break.
+- **Heard when stopped.** A reaction within 1 s of a paused or ended group is attached to a moment
+  that all who are stopped with the group have reached. That's its own moment or one of theirs, and
+  0 to 2 s before its own. Any other reaction is attached to its own moment. A status shows the
+  moment that was attached. That a reaction is sent once it's reached is only tested.
 - **One skip.** A skip moves the group by its distance, as far as the story's ends. It makes every
   other viewer's skip fail if that was pressed before hearing of it, or less than a second after.
 - **Limited holds.** Whenever a playing story loses more than its half-second countdown, some

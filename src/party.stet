@@ -1,6 +1,6 @@
 // One group of friends, and the rules that involve all of them.
 import addr { Addr }
-import ./edition { Edition }
+import ./edition { Edition, Position }
 import ./patience { Patience }
 import ./playhead { Playhead, start_notice }
 import ./reactions { Reactions, has_reached, own_moment }
@@ -117,6 +117,17 @@ pub fn Party.act(edit self, token: Str, seq: Seq, action: Action) {
     }
   }
 
+  // A reaction is attached to the right moment, and the earlier ones stay where they are.
+  claim if action is :react(react) and succeeds and not (old self).has_done(token, seq) {
+    (old self).find(token) is some(author)
+      and @reactions.moments().last() is some(attached)
+      and @reactions.moments() == (old @reactions).moments() + [attached]
+      and (old self).may_attach(
+        own_moment((old @viewers)[author].edition, react.position),
+        attached,
+      )
+  }
+
   seat = @find(token) else fail Refusal.not_joined
   if seq < @viewers[seat].last_action { fail Refusal.stale }
   if seq == @viewers[seat].last_action { return }
@@ -145,6 +156,8 @@ fn Party.move_to(edit self, moment: Int, token: Str, seen: Int) {
 // Players never stop at quite the same moment, and one that stands still would never reach a later
 // one. So what's said while the group is stopped goes back to the earliest of them.
 fn Party.reaction_moment(self, own: Int) -> Int {
+  claim @may_attach(own, result)
+
   if state_of(@group()) is :holding | :playing or not @is_near(own) { return own }
 
   var earliest = own
@@ -157,6 +170,37 @@ fn Party.reaction_moment(self, own: Int) -> Int {
 }
 
 fn Party.is_near(self, moment: Int) -> Bool { (moment - @playhead.moment).abs() <= max_stopped_gap }
+
+// Says that the group is paused or has ended, within a second of this moment.
+spec fn Party.stands_near(self, moment: Int) -> Bool {
+  (@playhead.is_paused or @playhead.moment == @playhead.length)
+    and (moment - @playhead.moment).abs() <= 1000
+}
+
+// The viewer's position, if they're stopped with the group.
+spec fn Party.stopped_with(self, viewer: Viewer) -> Position? {
+  position = try viewer.stopped_at
+  is_with = @now - viewer.last_heard <= 2000
+    and viewer.edition.is_story(position)
+    and @stands_near(viewer.edition.story_before(position))
+  if is_with { position } else { none }
+}
+
+// All who are stopped with the group have reached what's said there. It goes back no further than
+// one of them stands, so it gives away at most 2 s. Any other reaction keeps its own moment.
+spec fn Party.may_attach(self, own: Int, attached: Int) -> Bool {
+  if not @stands_near(own) { return attached == own }
+
+  reaches_all = every viewer in @viewers {
+    if @stopped_with(viewer) is some(position) { has_reached(viewer.edition, position, attached) }
+  }
+
+  is_at_a_viewer = any viewer in @viewers {
+    @stopped_with(viewer) is some(position) and viewer.edition.story_before(position) == attached
+  }
+
+  reaches_all and (attached == own or is_at_a_viewer) and own - 2000 <= attached <= own
+}
 
 spec fn Party.has_done(self, token: Str, seq: Seq) -> Bool {
   @find(token) is some(seat) and seq <= @viewers[seat].last_action
@@ -181,6 +225,13 @@ pub fn Party.report(edit self, token: Str, seq: Seq, report: Report) -> Status {
     (old self).find(token) is some(asker) and every reaction in result.reactions {
       has_reached((old @viewers)[asker].edition, report.position, reaction.moment)
     }
+  }
+
+  // It's the latest report that says whether a viewer is stopped, and where.
+  claim if succeeds {
+    (old self).find(token) is some(asker)
+      and @viewers[asker].last_heard == @now
+      and @viewers[asker].stopped_at == if report.speed == 0 { report.position } else { none }
   }
 
   seat = @find(token) else fail Refusal.not_joined

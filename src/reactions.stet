@@ -38,8 +38,13 @@ pub spec fn has_reached(edition: Edition, position: Position, moment: Int) -> Bo
 
 // A reaction's own moment is the last that its author has been shown.
 pub fn own_moment(edition: Edition, position: Position) -> Int {
+  claim result == 0 or has_reached(edition, position, result)
+  claim result >= 0 and not has_reached(edition, position, result + 1)
+
   max(last_shown(edition, position), 0)
 }
+
+pub spec fn Reactions.moments(self) -> [Int] { @entries.value.map(entry => entry.moment) }
 
 pub fn Reactions.add(edit self, from: Name, moment: Int, text: Comment) {
   if @entries.value.size >= max_reactions { fail Refusal.too_many_reactions }
@@ -67,6 +72,7 @@ pub fn Reactions.due(
   position: Position,
 ) -> List<Reaction> {
   claim every reaction in result { has_reached(edition, position, reaction.moment) }
+  claim every reaction in result { @moments().get(reaction.id) == reaction.moment }
 
   reached = last_shown(edition, position)
   var due = List<Reaction>(), room = max_bytes_per_status

@@ -43,7 +43,7 @@ pub fn Viewer.moment_at(self, position: Position) -> Int {
 // Returns none if the player is moving, silent or in an insert.
 pub fn Viewer.stopped_moment(self, now: Size) -> Int? {
   position = try @stopped_at
-  if @has_gone_silent(now) or @edition.insert_at(position) is not none { return none }
+  if now - @last_heard > max_silence or @edition.insert_at(position) is not none { return none }
   @edition.moment_at(position)
 }
 
