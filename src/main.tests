@@ -230,6 +230,32 @@ test "a reaction is sent once it's reached, and until it's acknowledged" {
   })
 }
 
+test "four people who speak at once in a pause all hear each other" {
+  with_server(() => {
+    ann = Player("Ann")
+    var players = [
+      ann,
+      Player("Bob", ann.party),
+      Player("Cat", ann.party),
+      Player("Dan", ann.party),
+    ]
+    stands = [8658, 8683, 8601, 8601]
+    _ = ann.ask("seek", 1, `,"position":8500,"seen":0`)
+    for i in 0..4 { _ = players[i].report(stands[i]) }
+
+    _ = simulate(only: [], () => {
+      tasks.map_index(
+        4,
+        i => players[i].ask("react", 2, ",\"position\":{stands[i]},\"text\":\"tea?\""),
+      )
+    })
+
+    for i in 0..4 {
+      expect reactions_in(players[i].report(stands[i])).count(`"moment":8601,`) == 4
+    }
+  })
+}
+
 test "a token stops working when its viewer leaves, or is silent for two minutes" {
   with_server(() => {
     var ann = Player("Ann"), bob = Player("Bob", ann.party)
