@@ -1,12 +1,6 @@
 # Notes
 
 ## Open questions
-- **Who is a subscriber?** SPEC.md names no accounts. So anyone who can reach the port may open a
-  party, and anyone who knows a party's code may join it. Nothing is encrypted.
-- **Is a moment reached if it was skipped?** We say yes: a viewer has reached every moment up to
-  where their player says that it is. So a latecomer is sent the earlier reactions.
-- **Should the group sit out one person's advertising?** We say yes, if it can't be skipped, but
-  only for a limited time.
 - **Should a good request with no text `cookie` be ignored?** The ticket on bad joins says that
   anything without one "still" gets no reply. But a request with nothing else wrong has always been
   offered its cookie, and a player that relies on that would see a dead server. So we still offer
@@ -23,6 +17,11 @@
    stopped with us, without anyone pressing play.
 
 ## Other rules
+- There are no accounts, and nothing is encrypted. Anyone who can reach the port may open a party,
+  and anyone who knows a party's code may join it.
+- A viewer has reached every moment up to where their player says that it is, even one that was
+  skipped. So a latecomer is sent the earlier reactions.
+- The group sits out one person's advertising if it can't be skipped, but only for a limited time.
 - A party opens paused at the start. A play or a seek starts the story half a second later.
 - The first copy sets the story's length. Another may differ by up to 1 s, and lasts at most 24 h.
 - Copies only add to the story. One with scenes cut out is refused as a different story.
