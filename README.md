@@ -63,7 +63,8 @@ reaction may be attached up to 2 s earlier than its author stood.**
 A viewer is then *stopped with the group* if their latest report came at most 2 s ago, has speed 0,
 and is outside any insert, at a moment within 1 s of the group's. A reaction whose own moment is
 within 1 s of the group's is attached to the earliest of that and those viewers' moments, so all of
-them are sent it. That is its one moment, for everyone and for good.
+them are sent it. That is its one moment, for everyone and for good. So someone whose latest report
+was still from before they stopped may not be sent it until they play on.
 
 ## What's proved
 - **No spoilers.** Each reaction in a status is to a moment that the player's report says it has

@@ -227,6 +227,13 @@ pub fn Party.report(edit self, token: Str, seq: Seq, report: Report) -> Status {
     }
   }
 
+  // Everyone is shown the moment that a reaction was attached to.
+  claim if succeeds {
+    every reaction in result.reactions {
+      (old @reactions).moments().get(reaction.id) == reaction.moment
+    }
+  }
+
   // It's the latest report that says whether a viewer is stopped, and where.
   claim if succeeds {
     (old self).find(token) is some(asker)

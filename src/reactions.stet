@@ -72,7 +72,6 @@ pub fn Reactions.due(
   position: Position,
 ) -> List<Reaction> {
   claim every reaction in result { has_reached(edition, position, reaction.moment) }
-  claim every reaction in result { @moments().get(reaction.id) == reaction.moment }
 
   reached = last_shown(edition, position)
   var due = List<Reaction>(), room = max_bytes_per_status
