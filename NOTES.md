@@ -15,6 +15,8 @@
 6. A stranger can't touch our party, or use the server to flood someone else.
 7. What one of us says while we're stopped together, in a pause or at the end, reaches all who are
    stopped with us, without anyone pressing play.
+8. A reply gives away nothing about a reaction that its viewer hasn't reached, not even that there
+   is one. The limits are the exception: a party's 8,001st reaction is refused, wherever the rest are.
 
 ## Other rules
 - There are no accounts, and nothing is encrypted. Anyone who can reach the port may open a party,
@@ -36,6 +38,8 @@
 - Someone who joins while the film is playing isn't waited for until they've watched for 30 s.
 - A viewer who is left behind jumps to the group, and misses what's between.
 - In an insert, a reaction's own moment is the one before the insert. Its author is sent it too.
+- A reaction has the same id for everyone: 8,000 times its moment, plus the number of earlier ones
+  at that moment. An unknown id in `got` is refused only if the report has reached its moment.
 - Of the reactions that are due, the newest are sent first. A rewind doesn't send any again.
 - A viewer who doesn't report for 2 minutes has to join again. An empty party pauses, and is
   forgotten about 15 minutes after its last request.

@@ -41,10 +41,11 @@ repeat each unchanged until it's answered. A request may also be `refused`, with
 
     {"type":"status","seq":7,"stamp":81250,"group":"holding","moment":20000,"waiting_for":"Bob",
      "order":{"do":"wait","until":5512340},
-     "reactions":[{"id":0,"from":"Ann","moment":2500,"position":32500,"text":"wow"}]}
+     "reactions":[{"id":20000000,"from":"Ann","moment":2500,"position":32500,"text":"wow"}]}
 
 `group` is `paused`, `holding`, `playing` or `ended`. A reaction comes again until it's listed in
-`got`, so show each id once. Each order replaces the last:
+`got`, so show each id once. Ids aren't consecutive, and may need 40 bits. Each order replaces the
+last:
 
 | `do` | The player |
 |-|-|

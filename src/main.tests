@@ -221,11 +221,11 @@ test "a reaction is sent once it's reached, and until it's acknowledged" {
     expect reactions_in(bob.report(159_999, speed: 1000)) == "[]"
     for _ in 0..2 {
       expect reactions_in(bob.report(160_000))
-        == `[{"id":0,"from":"Ann","moment":70000,"position":160000,"text":"😱"}]`
+        == `[{"id":560000000,"from":"Ann","moment":70000,"position":160000,"text":"😱"}]`
     }
 
     expect text_at(bob.report(160_000, got: "[1]"), "reason") == "no_such_reaction"
-    expect reactions_in(bob.report(160_000, got: "[0]")) == "[]"
+    expect reactions_in(bob.report(160_000, got: "[560000000]")) == "[]"
     expect reactions_in(bob.report(160_000)) == "[]"
   })
 }

@@ -230,7 +230,7 @@ pub fn Party.report(edit self, token: Str, seq: Seq, report: Report) -> Status {
   // Everyone is shown the moment that a reaction was attached to.
   claim if succeeds {
     every reaction in result.reactions {
-      (old @reactions).moments().get(reaction.id) == reaction.moment
+      (old @reactions).moment_of(reaction.id) == reaction.moment
     }
   }
 
@@ -245,7 +245,7 @@ pub fn Party.report(edit self, token: Str, seq: Seq, report: Report) -> Status {
   player = @viewers[seat].hear(seq, report, @now)
   condition = steering.condition(@viewers[seat].edition, player, @group())
   @viewers[seat].patience.observe(condition)
-  @viewers[seat].received.acknowledge(report.got, @reactions)
+  @viewers[seat].acknowledge(report, @reactions)
 
   viewer = @viewers[seat]
   group = @group()

@@ -369,3 +369,50 @@ test "a reaction reaches all who are stopped with the group, and moves no furthe
   expect party.stand_at("ann", own).group == state
   expect party.heard_at("ann", own) == [earliest]
 }
+
+// Bob never gets past 5,002. Ann speaks both before and after that.
+type Spot = Int where 0 <= it <= 4
+type Guess = Int where 0 <= it <= 2
+
+type Move =
+  | say(Spot)
+  | report(at: Spot, is_reply_lost: Bool)
+  | guess(at: Spot, about: Spot?, nth: Guess)
+
+type Moves = List<Move> where it.size <= 500  // Ann may not say more than that.
+
+// What Bob is told in a party where Ann says only what's at or before `last_said`.
+fn told_to_bob(moves: [Move], last_said: Int) -> List<Text> {
+  var party = party_of(["ann", "bob"]), told = List<Text>(), got = List<Size>()
+  for move in moves {
+    at = match move {
+      :say(at) => {
+        if 5000 + at <= last_said { party.say("ann", 5000 + at) }
+        continue
+      }
+      :report(at, is_reply_lost) => {
+        if is_reply_lost { got = [] }
+        at
+      }
+      :guess(at, about, nth) => {
+        got = [if about is some(spot) { (5000 + spot) * 8000 + nth } else { nth }]
+        at
+      }
+    }
+
+    report = Report { ..party.reading(5000 + min(at, 2)), got }
+    status = party.report_next("bob", report) catch reason {
+      told.push("{reason}")
+      continue
+    }
+
+    told.push("{status}")
+    got = status.reactions.map(reaction => reaction.id)
+  }
+
+  told
+}
+
+test "what a viewer is told doesn't depend on reactions that they haven't reached" (moves: Moves) {
+  expect told_to_bob(moves, last_said: 5004) == told_to_bob(moves, last_said: 5002)
+}

@@ -14,7 +14,7 @@ test "a reaction to what follows a break isn't sent during the break" {
   reactions.add("ann", own_moment(plain(), 400), "he's alive!")
   expect reactions.due(Received(), broadcast(), each(0, 400, 499, 500, 699)).is_empty()
   expect reactions.due(Received(), broadcast(), 700)
-    == [Reaction { id: 0, from: "ann", moment: 400, position: 700, text: "he's alive!" }]
+    == [Reaction { id: 3_200_000, from: "ann", moment: 400, position: 700, text: "he's alive!" }]
 }
 
 test "a reaction during a break is to what came before it" {
@@ -30,29 +30,44 @@ type Spot = Int where 0 <= it <= 1000
 
 // Ann reacts in the plain copy, and Bob moves about in the other.
 test "each reaction arrives, never early, and never after it's acknowledged" (steps: List<Step>) {
-  var reactions = Reactions(), received = Received(), moments = List<Int>(), got = List<Size>()
+  var reactions = Reactions(), received = Received(), ids = List<Size>(), got = List<Size>()
   for step in steps {
     match step {
       :react(at, is_long) => {
         reactions.add("ann", own_moment(plain(), at), `"`.repeat(if is_long { 280 } else { 1 }))
-        moments.push(at)
+        ids.push(at * 8000 + ids.count(id => id / 8000 == at))
       }
       :report(at, is_reply_lost) => for reaction in reactions.due(received, broadcast(), at) {
-        moment = moments[reaction.id]
+        moment = reaction.id / 8000
         expect at >= moment + if moment < 400 { 100 } else { 300 }
         expect not got.has(reaction.id)
         if is_reply_lost { continue }
         got.push(reaction.id)
-        received.acknowledge([reaction.id], reactions)
+        received.acknowledge([reaction.id], reactions, broadcast(), at)
       }
     }
   }
 
-  for _ in moments {
-    ids = reactions.due(received, broadcast(), 1300).map(reaction => reaction.id)
-    received.acknowledge(ids, reactions)
-    got.extend(ids)
+  for _ in ids {
+    sent = reactions.due(received, broadcast(), 1300).map(reaction => reaction.id)
+    received.acknowledge(sent, reactions, broadcast(), 1300)
+    got.extend(sent)
   }
 
-  expect got.sorted() == List.filled_by(moments.size, id => id)
+  expect got.sorted() == ids.sorted()
+}
+
+test "a reaction that's acknowledged after a jump back isn't sent again" {
+  var reactions = Reactions(), received = Received()
+  reactions.add("ann", 400, "he's alive!")
+  received.acknowledge([reactions.due(received, plain(), 400)[0].id], reactions, plain(), 0)
+  expect reactions.due(received, plain(), 400).is_empty()
+}
+
+test "an unknown id is refused only once its moment is reached, and doesn't hide a later reaction" {
+  var reactions = Reactions(), received = Received()
+  received.acknowledge([3_200_000], reactions, broadcast(), 699)
+  expect received.acknowledge([3_200_000], reactions, broadcast(), 700) fails :no_such_reaction
+  reactions.add("ann", 400, "he's alive!")
+  expect reactions.due(received, broadcast(), 700).map(reaction => reaction.id) == [3_200_000]
 }

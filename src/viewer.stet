@@ -54,6 +54,10 @@ pub fn Viewer.react(edit self, react: React, moment: Int, edit reactions: Reacti
   @reactions_sent += 1
 }
 
+pub fn Viewer.acknowledge(edit self, report: Report, reactions: Reactions) {
+  @received.acknowledge(report.got, reactions, @edition, report.position)
+}
+
 // Takes in a report, and returns what the player should be doing by now.
 pub fn Viewer.hear(edit self, seq: Seq, report: Report, now: Size) -> Player {
   if seq <= @last_report { fail Refusal.stale }
