@@ -1,9 +1,11 @@
 // One group of friends, and the rules that involve all of them.
+part proofs/party
+
 import addr { Addr }
 import ./edition { Edition, Position }
 import ./patience { Patience }
 import ./playhead { Playhead, start_notice }
-import ./reactions { Reactions, has_reached, own_moment }
+import ./reactions { Reactions, delivers, has_reached, own_moment, reach }
 import ./secrets
 import ./seeks { Seeks }
 import ./steering { Group }
@@ -30,6 +32,10 @@ pub type Party {
   reactions: Reactions = Reactions(),
   viewers: List<Viewer> = [],
 }
+  claim every i, a in @viewers {
+    every j, b in @viewers { i == j or a.token != b.token }
+  }
+  claim every viewer in @viewers { @reactions.covers(viewer.received) }
 
 pub fn Party.new(story_length: Size, opened_by: Addr, now: Size) -> Party {
   Party { opened_by, now, playhead: Playhead(story_length) }
@@ -80,6 +86,11 @@ fn Party.hold(self) -> Size {
 }
 
 fn Party.find(self, token: Str) -> Int? {
+  claim match result {
+    some(seat) => 0 <= seat < @viewers.size and @viewers[seat].token == token
+    none => every viewer in @viewers { viewer.token != token }
+  }
+
   @viewers.find_where(viewer => secrets.is_same(token, viewer.token))
 }
 
@@ -105,6 +116,16 @@ pub fn Party.act(edit self, token: Str, seq: Seq, action: Action) {
   claim if (old self).has_done(token, seq) { identical(self, old self) }
   claim if succeeds { @has_done(token, seq) }
 
+  // Nothing else about any viewer changes, so no button gives anyone more time to stall.
+  claim @viewers.size == old @viewers.size and every i, viewer in @viewers {
+    spec was = (old @viewers)[i]
+    identical(viewer, Viewer {
+      ..was,
+      last_action: viewer.last_action,
+      reactions_sent: viewer.reactions_sent,
+    }) and viewer.last_action >= was.last_action
+  }
+
   // A skip moves the group by its distance, unless it's overtaken. Then it overtakes any that
   // someone else pressed before hearing of it.
   claim if action is :skip(skip) and not (old self).has_done(token, seq) {
@@ -120,10 +141,11 @@ pub fn Party.act(edit self, token: Str, seq: Seq, action: Action) {
   // A reaction is attached to the right moment, and the earlier ones stay where they are.
   claim if action is :react(react) and succeeds and not (old self).has_done(token, seq) {
     (old self).find(token) is some(author)
+      and @reactions.adds(old @reactions, (old @viewers)[author].name, react.text)
       and @reactions.moments().last() is some(attached)
       and @reactions.moments() == (old @reactions).moments() + [attached]
       and (old self).may_attach(
-        own_moment((old @viewers)[author].edition, react.position),
+        max(reach((old @viewers)[author].edition, react.position), 0),
         attached,
       )
   }
@@ -225,6 +247,26 @@ pub fn Party.report(edit self, token: Str, seq: Seq, report: Report) -> Status {
     (old self).find(token) is some(asker) and every reaction in result.reactions {
       has_reached((old @viewers)[asker].edition, report.position, reaction.moment)
     }
+  }
+
+  // While a viewer is owed any reactions, each status brings the newest of them.
+  claim if succeeds {
+    (old self).find(token) is some(asker)
+      and delivers(
+        result.reactions,
+        @reactions.owed(@viewers[asker].received, reach(@viewers[asker].edition, report.position)),
+        @viewers[asker].edition,
+      )
+  }
+
+  // Only those that the report names stop being owed.
+  claim if succeeds {
+    (old self).find(token) is some(asker)
+      and @reactions.acknowledges(
+        (old @viewers)[asker].received,
+        @viewers[asker].received,
+        report.got,
+      )
   }
 
   // Everyone is shown the moment that a reaction was attached to.

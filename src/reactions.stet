@@ -10,8 +10,9 @@ const max_reactions = 8000
 
 // This keeps a status small enough for any network to carry in one packet.
 const max_bytes_per_status = 900
+const max_per_status = 16  // No more would fit, even of the shortest.
 
-type Entry { id: Size, from: Name, moment: Int, text: Comment }
+pub type Entry { id: Size, from: Name, moment: Int, text: Comment }
 
 // Only `due` lets a reaction out.
 pub type Reactions {
@@ -52,6 +53,13 @@ pub spec fn has_reached(edition: Edition, position: Position, moment: Int) -> Bo
     or (moment == edition.story_before(position) and edition.is_story(position))
 }
 
+// The latest moment that has been reached.
+pub spec fn reach(edition: Edition, position: Position) -> Int {
+  claim every moment: Int { has_reached(edition, position, moment) == (moment <= result) }
+
+  edition.story_before(position) - if edition.is_story(position) { 0 } else { 1 }
+}
+
 // A reaction's own moment is the last that its author has been shown.
 pub fn own_moment(edition: Edition, position: Position) -> Int {
   claim result == 0 or has_reached(edition, position, result)
@@ -61,6 +69,14 @@ pub fn own_moment(edition: Edition, position: Position) -> Int {
 }
 
 pub spec fn Reactions.moments(self) -> [Int] { @entries.value.map(entry => entry.moment) }
+
+// Says that one reaction has been added to `before`, and that the others are as they were.
+pub spec fn Reactions.adds(self, before: Reactions, from: Name, text: Comment) -> Bool {
+  @entries.value.last() is some(entry)
+    and @entries.value == before.entries.value + [entry]
+    and entry.from == from
+    and entry.text == text
+}
 
 pub spec fn Reactions.moment_of(self, id: Size) -> Int? {
   @entries.value.get(try @places.value.get(id))?.moment
@@ -77,6 +93,17 @@ pub fn Reactions.add(edit self, from: Name, moment: Int, text: Comment) {
   @places.edit_value(places => places.set(id, place))
 }
 
+// Says that nothing has been acknowledged before it was said.
+pub spec fn Reactions.covers(self, received: Received) -> Bool {
+  received.flags.value.size <= @entries.value.size
+}
+
+pub spec fn Reactions.acknowledges(self, before: Received, after: Received, ids: [Size]) -> Bool {
+  every place, entry in @entries.value {
+    after.has(place) == (before.has(place) or ids.has(entry.id))
+  }
+}
+
 // An id from beyond `position` is never refused, since that would say whether it exists. It still
 // counts, because a player may jump back before it acknowledges what it was sent.
 pub fn Received.acknowledge(
@@ -86,7 +113,16 @@ pub fn Received.acknowledge(
   edition: Edition,
   position: Position,
 ) {
-  for id in ids {
+  proved require reactions.covers(self)
+  claim reactions.covers(self)
+
+  // Just the reactions that are named stop being owed.
+  claim if succeeds { reactions.acknowledges(old self, self, ids) }
+
+  for at, id in ids {
+    invariant reactions.covers(self)
+    invariant reactions.acknowledges(old self, self, ids[..at])
+
     if reactions.places.value.get(id) is some(place) {
       @mark(place, reactions.entries.value.size)
     } else if id / max_reactions <= last_shown(edition, position) {
@@ -103,6 +139,55 @@ fn Received.mark(edit self, place: Size, count: Size) {
   })
 }
 
+// What a viewer has reached and not yet acknowledged, with the newest first.
+pub spec fn Reactions.owed(self, received: Received, reach: Int) -> [Frozen<Entry>] {
+  owed_from(@entries.value, received, reach, 0)
+}
+
+spec fn owed_from(
+  entries: [Frozen<Entry>],
+  received: Received,
+  reach: Int,
+  first: Int,
+) -> [Frozen<Entry>] {
+  decreases entries.size - first
+  claim every entry in result { entry.moment <= reach and entries.has(entry) }
+
+  // None is left out.
+  claim every place, entry in entries {
+    if 0 <= first <= place and entry.moment <= reach and not received.has(place) {
+      result.has(entry)
+    }
+  }
+
+  // The newest comes first.
+  claim if entries.last() is some(last)
+      and 0 <= first < entries.size
+      and last.moment <= reach
+      and not received.has(entries.size - 1) {
+    result.first() == last
+  }
+
+  entry = entries.get(first) else return []
+  newer = owed_from(entries, received, reach, first + 1)
+  if entry.moment <= reach and received.flags.value.get(first) != true {
+    newer + [entry]
+  } else {
+    newer
+  }
+}
+
+// Says that `sent` is the start of what's `owed`, as it was said, and is empty only if that is.
+pub spec fn delivers(sent: [Reaction], owed: [Frozen<Entry>], edition: Edition) -> Bool {
+  min(owed.size, 1) <= sent.size <= owed.size and every i, reaction in sent {
+    reaction.id == owed[i].id
+      and reaction.from == owed[i].from
+      and reaction.text == owed[i].text
+      and reaction.moment == owed[i].moment
+      and edition.story_before(reaction.position) == reaction.moment
+  }
+}
+
 // The newest come first, so that a latecomer's backlog doesn't delay what's being said now.
 pub fn Reactions.due(
   self,
@@ -111,11 +196,45 @@ pub fn Reactions.due(
   position: Position,
 ) -> List<Reaction> {
   claim every reaction in result { has_reached(edition, position, reaction.moment) }
+  claim every reaction in result { @moment_of(reaction.id) == reaction.moment }
+  claim delivers(result, @owed(received, reach(edition, position)), edition)
 
-  reached = last_shown(edition, position)
-  var due = List<Reaction>(), room = max_bytes_per_status
+  pack(@newest_owed(received, last_shown(edition, position)), edition)
+}
+
+fn Reactions.newest_owed(self, received: Received, reach: Int) -> List<Frozen<Entry>> {
+  claim result == @owed(received, reach)[..min(@owed(received, reach).size, max_per_status)]
+
+  var owed = List<Frozen<Entry>>()
   for place, entry in reverse @entries.value {
-    if received.has(place) or entry.moment > reached { continue }
+    invariant owed == owed_from(@entries.value, received, reach, place)
+      and owed.size < max_per_status
+
+    if received.has(place) or entry.moment > reach { continue }
+    owed.push(entry)
+    if owed.size == max_per_status {
+      proof newer_come_first(@entries.value, received, reach, place)
+      break
+    }
+  }
+
+  owed
+}
+
+proof fn newer_come_first(entries: [Frozen<Entry>], received: Received, reach: Int, first: Int) {
+  require 0 <= first <= entries.size
+  claim owed_from(entries, received, reach, first)
+    .is_prefix_of(owed_from(entries, received, reach, 0))
+
+  if first > 0 { newer_come_first(entries, received, reach, first - 1) }
+}
+
+// Takes as many as fit in a status. The first always does, so it can't hold up the rest.
+fn pack(entries: [Frozen<Entry>], edition: Edition) -> List<Reaction> {
+  claim delivers(result, entries, edition)
+
+  var packed = List<Reaction>(), room = max_bytes_per_status
+  for entry in entries {
     reaction = Reaction {
       id: entry.id,
       from: entry.from,
@@ -125,9 +244,9 @@ pub fn Reactions.due(
     }
 
     room -= json.encode(reaction).size + 1
-    if room < 0 { break }
-    due.push(reaction)
+    if room < 0 and not packed.is_empty() { break }
+    packed.push(reaction)
   }
 
-  due
+  packed
 }

@@ -1,4 +1,4 @@
-import ./edition { Insert }
+import ./edition { Insert, day }
 
 fn plain() -> Edition { Edition.of(1000, []) else panic("it's valid") }
 
@@ -70,4 +70,19 @@ test "an unknown id is refused only once its moment is reached, and doesn't hide
   expect received.acknowledge([3_200_000], reactions, broadcast(), 700) fails :no_such_reaction
   reactions.add("ann", 400, "he's alive!")
   expect reactions.due(received, broadcast(), 700).map(reaction => reaction.id) == [3_200_000]
+}
+
+test "a status has room for 16 of the shortest reactions, and the 17th wouldn't fit" {
+  var reactions = Reactions()
+  for _ in 0..17 { reactions.add("a", 0, "!") }
+  sent = reactions.due(Received(), plain(), 0)
+  expect sent.map(reaction => reaction.id) == List.filled_by(16, i => 16 - i)
+  expect 17 * (json.encode(sent[15]).size + 1) > max_bytes_per_status
+}
+
+test "the longest reaction fits in a status" {
+  var reactions = Reactions()
+  for _ in 0..2 { reactions.add(`"`.repeat(24), day, `"`.repeat(280)) }
+  sent = reactions.due(Received(), Edition.of(day, []) else panic("it's valid"), day)
+  expect sent.size == 1 and json.encode(sent[0]).size < max_bytes_per_status
 }

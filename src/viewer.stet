@@ -55,6 +55,8 @@ pub fn Viewer.react(edit self, react: React, moment: Int, edit reactions: Reacti
 }
 
 pub fn Viewer.acknowledge(edit self, report: Report, reactions: Reactions) {
+  proved require reactions.covers(@received)
+
   @received.acknowledge(report.got, reactions, @edition, report.position)
 }
 
