@@ -230,6 +230,25 @@ test "a reaction is sent once it's reached, and until it's acknowledged" {
   })
 }
 
+test "neither ids nor refusals say how much has been said about what's to come" {
+  positions = each([70_000, 70_000][..], [70_001, 70_000, 500_000, 70_000][..])
+  with_server(() => {
+    ann = Player("Ann")
+    var bob = Player("Bob", ann.party)
+    for i, position in positions {
+      reply = ann.ask("react", i + 1, ",\"position\":{position},\"text\":\"wow\"")
+      expect text_at(reply, "type") == "done"
+    }
+
+    fields = `"from":"Ann","moment":70000,"position":70000,"text":"wow"`
+    expect reactions_in(bob.report(70_000, got: "[560008000,4000000000]"))
+      == "[\{\"id\":560000001,{fields}},\{\"id\":560000000,{fields}}]"
+    for id in [0, 2, 3, 560_000_002] {
+      expect text_at(bob.report(70_000, got: "[{id}]"), "reason") == "no_such_reaction"
+    }
+  })
+}
+
 test "four people who speak at once in a pause all hear each other" {
   with_server(() => {
     ann = Player("Ann")

@@ -2,6 +2,8 @@
 //
 // A reaction is offered in each status until its viewer acknowledges it, so a lost datagram loses
 // none. The lists are Frozen because every request copies its party, and few requests change them.
+part proofs/reactions
+
 import json
 import ./edition { Edition, Position }
 import ./wire { Comment, Name, Reaction, Refusal }
@@ -26,6 +28,9 @@ pub type Reactions {
   claim every entry in @entries.value {
     0 <= entry.id - entry.moment * 8000 < count_at(@entries.value, entry.moment)
   }
+  claim every id: Size {
+    @places.value.has(id) == (id % 8000 < count_at(@entries.value, id / 8000))
+  }
 
 spec fn count_at(entries: [Frozen<Entry>], moment: Int) -> Int {
   entries.count(entry => entry.moment == moment)
@@ -41,6 +46,8 @@ pub fn Reactions.new() -> Reactions {
 pub fn Received.new() -> Received { Received { flags: Frozen.of([]) } }
 
 fn Received.has(self, place: Int) -> Bool { @flags.value.get(place) == true }
+
+spec fn Received.is_marked(self, place: Int) -> Bool { @flags.value.get(place) == true }
 
 // The moment just after an insert hasn't been shown while the insert is still playing. So this is
 // -1 during a recap at the very start.
@@ -100,8 +107,12 @@ pub spec fn Reactions.covers(self, received: Received) -> Bool {
 
 pub spec fn Reactions.acknowledges(self, before: Received, after: Received, ids: [Size]) -> Bool {
   every place, entry in @entries.value {
-    after.has(place) == (before.has(place) or ids.has(entry.id))
+    after.is_marked(place) == (before.is_marked(place) or ids.has(entry.id))
   }
+}
+
+pub spec fn Reactions.is_unknown(self, id: Size, reach: Int) -> Bool {
+  id / 8000 <= reach and id % 8000 >= count_at(@entries.value, id / 8000)
 }
 
 // An id from beyond `position` is never refused, since that would say whether it exists. It still
@@ -116,11 +127,18 @@ pub fn Received.acknowledge(
   proved require reactions.covers(self)
   claim reactions.covers(self)
 
+  claim fails == any id in ids { reactions.is_unknown(id, reach(edition, position)) }
+  claim if fails { fails :no_such_reaction }
+
   // Just the reactions that are named stop being owed.
   claim if succeeds { reactions.acknowledges(old self, self, ids) }
 
   for at, id in ids {
     invariant reactions.covers(self)
+    invariant every earlier in ids[..at] {
+      not reactions.is_unknown(earlier, reach(edition, position))
+    }
+
     invariant reactions.acknowledges(old self, self, ids[..at])
 
     if reactions.places.value.get(id) is some(place) {
@@ -155,7 +173,7 @@ spec fn owed_from(
 
   // None is left out.
   claim every place, entry in entries {
-    if 0 <= first <= place and entry.moment <= reach and not received.has(place) {
+    if 0 <= first <= place and entry.moment <= reach and not received.is_marked(place) {
       result.has(entry)
     }
   }
@@ -164,17 +182,13 @@ spec fn owed_from(
   claim if entries.last() is some(last)
       and 0 <= first < entries.size
       and last.moment <= reach
-      and not received.has(entries.size - 1) {
+      and not received.is_marked(entries.size - 1) {
     result.first() == last
   }
 
   entry = entries.get(first) else return []
   newer = owed_from(entries, received, reach, first + 1)
-  if entry.moment <= reach and received.flags.value.get(first) != true {
-    newer + [entry]
-  } else {
-    newer
-  }
+  if entry.moment <= reach and not received.is_marked(first) { newer + [entry] } else { newer }
 }
 
 // Says that `sent` is the start of what's `owed`, as it was said, and is empty only if that is.

@@ -27,3 +27,178 @@ pub fn is_heard_when_stopped(
   status = party.report(friend, report_seq, report) catch _ { return proof_only(true) }
   proof_only(if applies { status.reactions.first()?.text == react.text })
 }
+
+type Outcome = status(Status) | done | refused(Refusal)
+
+// Says that two parties differ only in reactions beyond `horizon`, and in who has sent and received
+// them, as far as the viewer in `seat` is concerned.
+spec fn look_alike(a: Party, b: Party, seat: Int, horizon: Int) -> Bool {
+  identical(a.playhead, b.playhead)
+    and identical(a.seeks, b.seeks)
+    and a.now == b.now
+    and 0 <= seat < a.viewers.size
+    and a.viewers.size == b.viewers.size
+    and reactions.agree(
+      a.reactions,
+      a.viewers[seat].received,
+      b.reactions,
+      b.viewers[seat].received,
+      horizon,
+    )
+    and every i, viewer in a.viewers {
+      spec other = b.viewers[i]
+      identical(viewer, Viewer {
+        ..other,
+        received: viewer.received,
+        last_action: viewer.last_action,
+        reactions_sent: viewer.reactions_sent,
+      })
+    }
+}
+
+// In two such parties, a report from before the horizon gets the same status or the same refusal,
+// and they still look alike afterward.
+pub fn hides_what_is_not_reached(
+  edit a: Party,
+  edit b: Party,
+  token: Str,
+  seq: Seq,
+  report: Report,
+  horizon: Int,
+) -> ProofOnly<Bool> fails nothing {
+  claim result
+
+  seat = a.find(token) else return proof_only(true)
+  spec (was_a, was_b) = (a, b)
+  spec reached = reach(a.viewers[seat].edition, report.position)
+  spec applies = look_alike(a, b, seat, horizon) and reached <= horizon
+  prove if applies { b.find(token) == seat }
+  told_a = Outcome.status(a.report(token, seq, report)) catch reason { Outcome.refused(reason) }
+  told_b = Outcome.status(b.report(token, seq, report)) catch reason { Outcome.refused(reason) }
+  prove if applies { (told_a is :status(_)) == (told_b is :status(_)) }
+  prove if applies and told_a is :refused(_) { told_a == told_b }
+  proof if applies and told_a is :status(_) {
+    reactions.agree_after_acknowledging(
+      a.reactions,
+      was_a.viewers[seat].received,
+      a.viewers[seat].received,
+      b.reactions,
+      was_b.viewers[seat].received,
+      b.viewers[seat].received,
+      report.got,
+      horizon,
+    )
+    reactions.same_are_owed(
+      a.reactions,
+      a.viewers[seat].received,
+      b.reactions,
+      b.viewers[seat].received,
+      reached,
+      horizon,
+    )
+    prove look_alike(a, b, seat, horizon)
+  }
+
+  prove if applies and told_a is :status(x) and told_b is :status(y) { x.reactions == y.reactions }
+  prove if applies and told_a is :status(x) and told_b is :status(y) {
+    x.waiting_for == y.waiting_for
+  }
+
+  prove if applies and told_a is :status(x) and told_b is :status(y) { x.order == y.order }
+  proof_only(
+    if applies {
+      told_a == told_b and (told_a is :refused(_) or look_alike(a, b, seat, horizon))
+    }
+  )
+}
+
+// A reaction that's attached beyond the horizon leaves the party looking as it did.
+pub fn hides_a_later_reaction(
+  edit party: Party,
+  author: Str,
+  seq: Seq,
+  react: React,
+  seat: Size,
+  horizon: Int,
+) -> ProofOnly<Bool> fails nothing {
+  claim result
+
+  if seat >= party.viewers.size { return proof_only(true) }
+  spec before = party
+  party.act(author, seq, :react(react)) catch _ { return proof_only(true) }
+  spec attached = party.reactions.moments().last() else 0
+  spec applies = not before.has_done(author, seq) and attached > horizon
+  proof if applies {
+    reactions.agree_after_adding_unseen(
+      before.reactions,
+      party.reactions,
+      before.viewers[seat].received,
+      attached,
+      horizon,
+    )
+  }
+
+  proof_only(if applies { look_alike(before, party, seat, horizon) })
+}
+
+// In two such parties, a press gets the same answer, and they still look alike afterward. The one
+// exception is a reaction to a party that already has 8,000.
+pub fn hides_it_from_a_press(
+  edit a: Party,
+  edit b: Party,
+  token: Str,
+  seq: Seq,
+  action: Action,
+  seat: Size,
+  horizon: Int,
+) -> ProofOnly<Bool> fails nothing {
+  claim result
+
+  presser = a.find(token) else return proof_only(true)
+  spec (was_a, was_b) = (a, b)
+  spec applies = look_alike(a, b, seat, horizon)
+    and a.viewers[presser].last_action == b.viewers[presser].last_action
+    and a.viewers[presser].reactions_sent == b.viewers[presser].reactions_sent
+    and max(a.reactions.moments().size, b.reactions.moments().size) < 8000
+  prove if applies { b.find(token) == presser }
+  told_a = {
+    a.act(token, seq, action)
+    Outcome.done
+  } catch reason {
+    Outcome.refused(reason)
+  }
+
+  told_b = {
+    b.act(token, seq, action)
+    Outcome.done
+  } catch reason {
+    Outcome.refused(reason)
+  }
+
+  prove if applies { told_a == told_b }
+  proof if applies
+      and told_a is :done
+      and action is :react(react)
+      and not was_a.has_done(token, seq) {
+    spec attached = a.reactions.moments().last() else 0
+    prove b.reactions.moments().last() == attached
+    reactions.agree_after_adding_to_both(
+      was_a.reactions,
+      a.reactions,
+      was_a.viewers[seat].received,
+      was_b.reactions,
+      b.reactions,
+      was_b.viewers[seat].received,
+      was_a.viewers[presser].name,
+      react.text,
+      attached,
+      horizon,
+    )
+  }
+
+  proof_only(
+    if applies {
+      told_a == told_b and (told_a is :refused(_) or look_alike(a, b, seat, horizon))
+    }
+  )
+}
