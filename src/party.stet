@@ -37,6 +37,20 @@ pub type Party {
   }
   claim every viewer in @viewers { @reactions.covers(viewer.received) }
 
+  // A press that has been done or overtaken stays so, whatever happens before it arrives again.
+  claim every pub method {
+    every viewer in @viewers {
+      every was in old @viewers { viewer.token != was.token or viewer.follows(was) }
+    }
+  }
+  claim every pub method {
+    every token: Text {
+      every seen: Int {
+        if (old @seeks).is_overtaken(token, seen) { @seeks.is_overtaken(token, seen) }
+      }
+    }
+  }
+
 pub fn Party.new(story_length: Size, opened_by: Addr, now: Size) -> Party {
   Party { opened_by, now, playhead: Playhead(story_length) }
 }
@@ -136,6 +150,29 @@ pub fn Party.act(edit self, token: Str, seq: Seq, action: Action) {
         and @playhead.moment == max(min(old @playhead.moment + skip.by, @playhead.length), 0)
         and every other: Text { other == token or @seeks.is_overtaken(other, @now + 999) }
     }
+  }
+
+  // So does a seek, which goes to the moment that the seeker's own copy shows at that position.
+  claim if action is :seek(seek)
+      and (old self).find(token) is some(seeker)
+      and not (old self).has_done(token, seq) {
+    spec edition = (old @viewers)[seeker].edition
+    if (old @seeks).is_overtaken(token, seek.seen) {
+      fails and identical(self, old self)
+    } else if seek.seen <= @now and seek.position <= edition.length {
+      succeeds
+        and @playhead.moment == max(min(edition.story_before(seek.position), @playhead.length), 0)
+        and every other: Text { other == token or @seeks.is_overtaken(other, @now + 999) }
+    }
+  }
+
+  // No other press moves the group or overtakes anyone, and only play and pause start or stop it.
+  claim if action is :play | :pause | :react(_) {
+    @playhead.moment == old @playhead.moment and identical(@seeks, old @seeks)
+  }
+
+  claim if succeeds and not (old self).has_done(token, seq) {
+    @playhead.is_paused == (action is :pause or (old @playhead.is_paused and action is not :play))
   }
 
   // A reaction is attached to the right moment, and the earlier ones stay where they are.

@@ -71,6 +71,17 @@ test "one person's two presses skip twice, but a repeated datagram doesn't" {
   expect party.playhead.moment == 80_000
 }
 
+fn seek(position: Position, seen: Int) -> Action { :seek(Seek { position, seen }) }
+
+test "a seek races with a skip or another seek, and the first to arrive wins" {
+  var party = party_in_the_middle()
+  party.act("ann", 1, each(seek(90_000, seen: 4900), skip(-10_000, seen: 4900)))
+  party.advance_to(each(5000, 60_000))
+  second = each(seek(200_000, seen: 5000), skip(10_000, seen: 5000))
+  expect party.act("bob", 1, second) fails :overtaken
+  expect party.playhead.moment == 90_000
+}
+
 test "a skip stops at the ends of the story" {
   var party = party_in_the_middle()
   party.act("ann", 1, skip(-200_000, seen: 5000))

@@ -24,6 +24,11 @@ pub data Viewer {
   received: Received = Received(),
 }
 
+// Says that this may be what has become of `was`.
+pub spec fn Viewer.follows(self, was: Viewer) -> Bool {
+  identical(@edition, was.edition) and @last_action >= was.last_action
+}
+
 // A player that has never reported isn't waited for.
 pub fn Viewer.has_gone_silent(self, now: Size) -> Bool {
   @last_report > 0 and now - @last_heard > max_silence

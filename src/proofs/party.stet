@@ -28,6 +28,47 @@ pub fn is_heard_when_stopped(
   proof_only(if applies { status.reactions.first()?.text == react.text })
 }
 
+// Of two people who skip or seek at once, the second is refused and moves nothing, however late
+// their press arrives.
+pub fn two_skips_are_one(
+  edit party: Party,
+  first: Str,
+  first_seq: Seq,
+  first_press: Action,
+  second: Str,
+  second_seq: Seq,
+  second_press: Action,
+  arrives: Size,
+) -> ProofOnly<Bool> fails nothing {
+  claim result
+
+  if first == second or arrives < party.now { return proof_only(true) }
+  spec applies = seen_by(first_press) is not none
+    and not party.has_done(first, first_seq)
+    and seen_by(second_press) is some(seen)
+    and seen < party.now + 1000
+  party.act(first, first_seq, first_press) catch _ { return proof_only(true) }
+  party.advance_to(arrives)
+  spec before = party
+  party.act(second, second_seq, second_press) catch _ {
+    return proof_only(if applies { identical(party, before) })
+  }
+
+  proof_only(
+    if applies {
+      identical(party, before) and party.has_done(second, second_seq)
+    }
+  )
+}
+
+spec fn seen_by(press: Action) -> Int? {
+  match press {
+    :skip(skip) => skip.seen
+    :seek(seek) => seek.seen
+    :play | :pause | :react(_) => none
+  }
+}
+
 type Outcome = status(Status) | done | refused(Refusal)
 
 // Says that two parties differ only in reactions beyond `horizon`, and in who has sent and received
