@@ -32,12 +32,19 @@ pub fn Edition.of(length: Position, inserts: [Insert]) -> Edition? {
 
 pub fn Edition.insert_at(self, position: Int) -> Insert? {
   claim (result is none) == @is_story(position)
+  claim every insert in @inserts { (result == insert) == (insert.from <= position < insert.to) }
 
   @inserts.first_where(insert => insert.from <= position < insert.to)
 }
 
 pub spec fn Edition.is_story(self, position: Int) -> Bool {
   every insert in @inserts { not (insert.from <= position < insert.to) }
+}
+
+// How much is left of an insert that can't be skipped, if this position is in one.
+pub spec fn Edition.break_left(self, position: Int) -> Int? {
+  insert = try @inserts.first_where(it => it.from <= position < it.to and not it.skippable)
+  insert.to - position
 }
 
 spec fn inserted_before(inserts: [Insert], position: Int) -> Int {

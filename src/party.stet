@@ -320,6 +320,31 @@ pub fn Party.report(edit self, token: Str, seq: Seq, report: Report) -> Status {
       and @viewers[asker].stopped_at == if report.speed == 0 { report.position } else { none }
   }
 
+  // It also says whether they're ready, and so how long the group will wait for them.
+  claim if succeeds {
+    (old self).find(token) is some(asker)
+      and last Viewer.hear returned reckoned
+      and last steering.condition returned found
+      and steering.is_condition(
+        found,
+        @viewers[asker].edition,
+        reckoned.position,
+        reckoned.buffered,
+        report.speed > 0,
+        @playhead.moment,
+      )
+      and 0 <= reckoned.position - report.position <= (@now - report.stamp) * report.speed / 1000
+      and reckoned.position + reckoned.buffered == report.position + report.buffered
+      and @viewers[asker].patience.is_for(found)
+  }
+
+  // A report changes nothing but its own viewer.
+  claim identical(@playhead, old @playhead)
+    and identical(@seeks, old @seeks)
+    and identical(@reactions, old @reactions)
+  claim @viewers.size == old @viewers.size
+    and every i, was in old @viewers { was.token == token or identical(@viewers[i], was) }
+
   seat = @find(token) else fail Refusal.not_joined
   player = @viewers[seat].hear(seq, report, @now)
   condition = steering.condition(@viewers[seat].edition, player, @group())

@@ -33,6 +33,7 @@ pub type Patience {
   pub readonly until_renewal: Size,
 }
   claim @stalls.left <= 20_000, @breaks.left <= 240_000
+  claim if @is_ready { @stalls.hold <= 500 and @breaks.hold <= 500 }
 
 pub fn Patience.full() -> Patience {
   Patience {
@@ -59,7 +60,20 @@ pub fn Patience.hold(self) -> Size {
   max(@stalls.hold, @breaks.hold)
 }
 
+// Says that the group will wait as long as this condition calls for, and the allowances permit.
+pub spec fn Patience.is_for(self, condition: Condition) -> Bool {
+  @is_ready == (condition is :ready)
+    and (if condition is :stalled { @stalls.hold == @stalls.left } else { @stalls.hold <= 500 })
+    and if condition is :in_break(remaining) {
+      @breaks.hold == min(remaining + 500, @breaks.left)
+    } else {
+      @breaks.hold <= 500
+    }
+}
+
 pub fn Patience.observe(edit self, condition: Condition) {
+  claim @is_for(condition)
+
   // Nothing that a player reports gives it more time, and a stall can't use the time for breaks.
   claim @stalls.left == old @stalls.left and @breaks.left == old @breaks.left
   claim @is_ready == (condition is :ready) and @until_renewal == old @until_renewal

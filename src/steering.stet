@@ -51,7 +51,38 @@ fn can_play_from(position: Int, edition: Edition, player: Player) -> Bool {
   player.position + player.buffered >= min(position + needed, edition.length)
 }
 
+// A player that's going through a break is waited for until it ends. Any other is ready if it's
+// within a second of the group and has enough loaded, and is stalled if not.
+pub spec fn is_condition(
+  condition: Condition,
+  edition: Edition,
+  position: Int,
+  buffered: Int,
+  is_moving: Bool,
+  moment: Int,
+) -> Bool {
+  if edition.break_left(position) is some(left) {
+    return if is_moving {
+      condition is :in_break(remaining) and remaining == left
+    } else {
+      condition is :stalled
+    }
+  }
+
+  distance = edition.story_before(position) - min(moment, edition.story_before(edition.length))
+  needed = min(if is_moving { 500 } else { 2000 }, edition.length - position)
+  if distance.abs() <= 1000 and buffered >= needed {
+    condition is :ready
+  } else {
+    condition is :stalled
+  }
+}
+
 pub fn condition(edition: Edition, player: Player, group: Group) -> Condition {
+  claim is_condition(
+    result, edition, player.position, player.buffered, player.is_moving, group.moment,
+  )
+
   if edition.insert_at(player.position) is some(insert) and not insert.skippable {
     return if player.is_moving { :in_break(insert.to - player.position) } else { :stalled }
   }

@@ -65,3 +65,20 @@ test "everyone sees the last frames, and then stops" {
   expect order(690_000, 600_000, buffered: 0) == wait(none)
   expect order(80_000, 600_000) == jump(690_000, 7000)
 }
+
+fn condition_at(position: Position, moment: Size, is_moving: Bool, buffered: Size) -> Condition {
+  player = Player { position, buffered, is_moving, clock: 7000 }
+  condition(broadcast(), player, Group { moment, starts_in: 0 })
+}
+
+test condition_at {
+  81_000, 50_000, true, 500      => :ready
+  79_000, 50_000, false, 2000    => :ready
+  81_001, 50_000, true, 30_000   => :stalled
+  78_999, 50_000, true, 30_000   => :stalled
+  80_000, 50_000, true, 499      => :stalled
+  80_000, 50_000, false, 1999    => :stalled
+  689_800, 600_000, false, 200   => :ready
+  140_000, 100_000, true, 30_000 => :in_break(50_000)
+  140_000, 100_000, false, 9000  => :stalled
+}

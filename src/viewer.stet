@@ -67,6 +67,14 @@ pub fn Viewer.acknowledge(edit self, report: Report, reactions: Reactions) {
 
 // Takes in a report, and returns what the player should be doing by now.
 pub fn Viewer.hear(edit self, seq: Seq, report: Report, now: Size) -> Player {
+  // It's taken to have played on, at most for as long as it can have had its stamp.
+  claim if succeeds {
+    spec played = result.position - report.position
+    0 <= played <= (now - report.stamp) * report.speed / 1000
+      and result.buffered == report.buffered - played
+      and result.is_moving == (report.speed > 0)
+  }
+
   if seq <= @last_report { fail Refusal.stale }
   if report.stamp > now { fail Refusal.bad_stamp }
   @check_position(report.position)
