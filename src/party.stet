@@ -51,20 +51,72 @@ pub type Party {
     }
   }
 
+  // Only the passing of time adds to a viewer's totals, and nothing resets them.
+  claim every pub method except [advance_to] {
+    @now == old @now and every viewer in @viewers {
+      every was in old @viewers {
+        viewer.token != was.token or viewer.patience.totals == was.patience.totals
+      }
+    }
+  }
+
 pub fn Party.new(story_length: Size, opened_by: Addr, now: Size) -> Party {
   Party { opened_by, now, playhead: Playhead(story_length) }
 }
 
 pub fn Party.advance_to(edit self, now: Size) {
   require now >= @now
+  spec elapsed = now - old @now
+  spec began = old @playhead.moment
+  claim @now == now and began <= @playhead.moment <= began + elapsed
+  claim identical(@reactions, old @reactions) and identical(@seeks, old @seeks)
+
+  // Just those who have been silent for two minutes lose their seats, and only an empty party
+  // pauses.
+  claim every was in old @viewers {
+    (now - was.last_heard <= 120_000) == any viewer in @viewers { viewer.token == was.token }
+  }
+
+  claim @playhead.is_paused == (old @playhead.is_paused or @viewers.is_empty())
+  claim every viewer in @viewers {
+    any was in old @viewers { viewer.is_later(was, now, elapsed, @playhead.moment - began) }
+  }
+
+  // Time that a playing story loses is its countdown, which runs out, or is all added to the total
+  // of a viewer that it was holding for.
+  claim if not @playhead.is_paused and @playhead.moment < @playhead.length {
+    spec lost = elapsed - (@playhead.moment - began)
+    @playhead.countdown == max(old @playhead.countdown - elapsed, 0)
+      and (lost <= old @playhead.countdown or any viewer in @viewers {
+        any was in old @viewers {
+          was.token == viewer.token
+            and lost <= was.patience.hold()
+            and viewer.patience.waited() >= was.patience.waited() + lost
+        }
+      })
+  }
+
+  // The story doesn't move in a pause, or while it's holding for anyone who is still there.
+  claim if old @playhead.is_paused { @playhead.moment == began }
+  claim every was in old @viewers {
+    now - was.last_heard > 120_000
+      or @playhead.moment - began <= max(elapsed - was.patience.hold(), 0)
+  }
 
   @keep_viewers(viewer => not viewer.is_gone(now))
+  spec kept = @viewers
   start = @playhead.moment
   @pass_time(now - @now)
   @now = now
-  for edit viewer in @viewers {
-    if viewer.has_gone_silent(now) { viewer.patience.observe(:stalled) }
-    viewer.patience.earn(@playhead.moment - start)
+  spec paid = @viewers
+  for edit viewer in @viewers { viewer.watch(@playhead.moment - start, now) }
+  prove @viewers.size == kept.size
+  prove every i, viewer in @viewers {
+    viewer.is_later(kept[i], now, elapsed, @playhead.moment - start)
+  }
+
+  prove every i, viewer in @viewers {
+    viewer.token == kept[i].token and viewer.patience.waited() == paid[i].patience.waited()
   }
 }
 
@@ -80,12 +132,20 @@ fn Party.pass_time(edit self, elapsed: Size) {
     spec lost = elapsed - (@playhead.moment - old @playhead.moment)
     lost <= old @playhead.countdown or any seat in 0..@viewers.size {
       @viewers[seat].patience.left() <= (old @viewers)[seat].patience.left() - lost
+        and lost <= min((old @viewers)[seat].patience.hold(), elapsed)
     }
   }
 
   // The story doesn't move while it's holding for anyone.
   claim every viewer in old @viewers {
     @playhead.moment - old @playhead.moment <= max(elapsed - viewer.patience.hold(), 0)
+  }
+
+  // Each viewer is charged for as long as the group held for them.
+  claim @viewers.size == old @viewers.size and every i, viewer in @viewers {
+    spec was = (old @viewers)[i]
+    identical(viewer, Viewer { ..was, patience: viewer.patience })
+      and viewer.patience.has_spent(was.patience, if @playhead.is_paused { 0 } else { elapsed })
   }
 
   if @playhead.is_paused { return }
@@ -110,6 +170,20 @@ fn Party.find(self, token: Str) -> Int? {
 
 // Joining again with the same token changes nothing.
 pub fn Party.join(edit self, token: Str, name: Name, edition: Edition) {
+  claim identical(@playhead, old @playhead) and identical(@reactions, old @reactions)
+  claim if fails or (old self).find(token) is not none {
+    identical(self, old self)
+  } else {
+    @viewers.last() is some(viewer)
+      and identical(@viewers[..@viewers.size - 1], old @viewers[..])
+      and viewer.token == token
+      and viewer.name == name
+      and identical(viewer.edition, edition)
+      and viewer.patience.hold() == 0
+      and (@playhead.is_paused
+        or viewer.patience.left() == 0 and viewer.patience.until_renewal == 30_000)
+  }
+
   if @find(token) is not none { return }
   if @viewers.size >= max_viewers { fail Refusal.party_full }
   if (edition.story_length() - @playhead.length).abs() > max_length_difference {

@@ -165,6 +165,43 @@ test "a pause uses no patience, and pressing play again gives no more" {
   expect party.watch(60_000, bob_stalls) == 15_000
 }
 
+type Spell = keeps_up | stalls | is_ahead | is_silent | presses_play
+type Seconds = Int where 1 <= it <= 110  // Two minutes of silence would cost Bob his seat.
+type Spells = List<(Spell, Seconds)> where it.size <= 12
+
+test "whatever a viewer does, they cost 20 s, and 20 s more for each 5 minutes of watching" (
+  spells: Spells,
+) {
+  var party = playing_party(), lost = 0, watched = 500
+  for (spell, seconds) in spells {
+    time = seconds * 1000
+    if spell is :is_silent { bob_stalls(edit party) }
+    held = party.watch(time, it => match spell {
+      :keeps_up => bob_keeps_up(edit it)
+      :stalls => bob_stalls(edit it)
+      :is_ahead => _ = it.report_next("bob", it.reading(it.playhead.moment + 1001))
+      :is_silent => {}
+      :presses_play => {
+        bob_stalls(edit it)
+        it.act_next("bob", :play)
+      }
+    })
+
+    lost += held
+    if spell is :keeps_up { watched += time - held }
+    expect held <= if spell is :keeps_up { start_notice } else { 20_000 }
+    expect lost <= 20_000 * (1 + watched / 300_000)
+  }
+}
+
+test "a stalled viewer gets no more time by joining again while the film plays" {
+  var party = playing_party()
+  expect party.watch(60_000, bob_stalls) == 20_000
+  if each(false, true) { party.leave("bob") }
+  party.join("bob", "bob", plain_copy())
+  expect party.watch(60_000, bob_stalls) == 0
+}
+
 test "a latecomer isn't waited for until they've watched for 30 s" {
   var party = party_of(["ann"])
   party.act("ann", 1, :play)

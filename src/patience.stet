@@ -26,12 +26,26 @@ fn Allowance.spend(edit self, elapsed: Size) {
   @left -= used
 }
 
+// Totals for a viewer's whole stay, which only proofs keep: how long the group has waited for their
+// stalls and their breaks, and how much story they've watched along with it.
+pub spec data Totals { stalls: Int, breaks: Int, watched: Int }
+
 pub type Patience {
   stalls: Allowance,
   breaks: Allowance,
   pub readonly is_ready: Bool = false,
   pub readonly until_renewal: Size,
+  pub readonly totals: ProofOnly<Totals> = proof_only(Totals { stalls: 0, breaks: 0, watched: 0 }),
 }
+  // A viewer costs the group at most 20 s and 4 minutes, and as much again for each 5 minutes
+  // watched.
+  claim @totals.stalls <= 20_000 * (1 + @totals.watched / 300_000)
+  claim @totals.breaks <= 240_000 * (1 + @totals.watched / 300_000)
+
+  // That's because all that's used or left has been granted by a renewal, or on joining.
+  claim @until_renewal <= 300_000, @totals.watched >= 0
+  claim @totals.stalls + @stalls.left <= 20_000 * ((@totals.watched + @until_renewal) / 300_000)
+  claim @totals.breaks + @breaks.left <= 240_000 * ((@totals.watched + @until_renewal) / 300_000)
   claim @stalls.left <= 20_000, @breaks.left <= 240_000
   claim if @is_ready { @stalls.hold <= 500 and @breaks.hold <= 500 }
 
@@ -53,6 +67,8 @@ pub fn Patience.for_latecomer() -> Patience {
 }
 
 pub spec fn Patience.left(self) -> Int { @stalls.left + @breaks.left }
+
+pub spec fn Patience.waited(self) -> Int { @totals.stalls + @totals.breaks }
 
 pub fn Patience.hold(self) -> Size {
   claim result <= @left()
@@ -89,10 +105,26 @@ pub fn Patience.observe(edit self, condition: Condition) {
   }
 }
 
+pub spec fn Patience.has_spent(self, was: Patience, elapsed: Int) -> Bool {
+  @totals.stalls == was.totals.stalls + min(elapsed, was.stalls.hold)
+    and @totals.breaks == was.totals.breaks + min(elapsed, was.breaks.hold)
+    and @totals.watched == was.totals.watched
+    and @is_ready == was.is_ready
+    and @hold() == max(was.hold() - elapsed, 0)
+}
+
 // Call this for time that passes while the group would like to play.
 pub fn Patience.spend(edit self, elapsed: Size) {
   claim @left() <= old @left() - min(elapsed, old @hold())
+  claim @has_spent(old self, elapsed)
 
+  @totals = proof_only(
+    Totals {
+      ..@totals,
+      stalls: @totals.stalls + min(elapsed, @stalls.hold),
+      breaks: @totals.breaks + min(elapsed, @breaks.hold),
+    }
+  )
   @stalls.spend(elapsed)
   @breaks.spend(elapsed)
 }
@@ -104,6 +136,7 @@ pub fn Patience.earn(edit self, played: Size) {
   claim @until_renewal >= old @until_renewal - played
 
   if not @is_ready { return }
+  @totals = proof_only(Totals { ..@totals, watched: @totals.watched + played })
   if played < @until_renewal {
     @until_renewal -= played
     return

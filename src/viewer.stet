@@ -29,9 +29,31 @@ pub spec fn Viewer.follows(self, was: Viewer) -> Bool {
   identical(@edition, was.edition) and @last_action >= was.last_action
 }
 
+// Says what time does to a viewer, if the story `played` for part of what has `elapsed`. One who
+// has been silent for 2 s is stalled. Only one who is ready has watched, and no total ever falls.
+pub spec fn Viewer.is_later(self, was: Viewer, now: Size, elapsed: Int, played: Int) -> Bool {
+  is_silent = was.last_report > 0 and now - was.last_heard > 2000
+  (totals, before) = (@patience.totals, was.patience.totals)
+  identical(self, Viewer { ..was, patience: @patience })
+    and (if is_silent {
+      @patience.is_for(:stalled)
+    } else {
+      @patience.is_ready == was.patience.is_ready and @patience.hold() <= was.patience.hold()
+    })
+    and totals.watched == before.watched + (if @patience.is_ready { played } else { 0 })
+    and before.stalls <= totals.stalls <= before.stalls + elapsed
+    and before.breaks <= totals.breaks <= before.breaks + elapsed
+}
+
 // A player that has never reported isn't waited for.
-pub fn Viewer.has_gone_silent(self, now: Size) -> Bool {
+fn Viewer.has_gone_silent(self, now: Size) -> Bool {
   @last_report > 0 and now - @last_heard > max_silence
+}
+
+// Call this for story that the group has played, up to `now`.
+pub fn Viewer.watch(edit self, played: Size, now: Size) {
+  if @has_gone_silent(now) { @patience.observe(:stalled) }
+  @patience.earn(played)
 }
 
 pub fn Viewer.is_gone(self, now: Size) -> Bool { now - @last_heard > max_absence }
