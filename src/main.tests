@@ -150,6 +150,33 @@ test "only a viewer's own token works the buttons" {
   })
 }
 
+test "no request of any kind touches a party without one of its tokens" {
+  (kind, fields) = each(
+    ("pause", ""),
+    ("play", ""),
+    ("leave", ""),
+    ("seek", `,"position":9000,"seen":0`),
+    ("skip", `,"by":9000,"seen":0`),
+    ("react", `,"position":0,"text":"boo"`),
+    ("report", `,"clock":0,"position":0,"speed":0,"buffered":0,"stamp":0,"heard_at":0`),
+  )
+  with_server(() => {
+    var ann = Player("Ann")
+    eve = Player("Eve")
+    before = ann.report(0)
+    for token in [eve.token[..], ann.token[..31], "{ann.token}0", ann.client.cookie] {
+      reply = Player { ..eve, party: ann.party, token }.ask(kind, 1, fields)
+      expect reply == `{"type":"refused","reason":"not_joined","seq":1}`
+    }
+
+    // In her own party, it works.
+    expect text_at(eve.ask(kind, 1, fields), "type")
+      == if kind == "report" { "status" } else { "done" }
+    after = ann.report(0)
+    expect after.cut_text(`"group"`).1 == before.cut_text(`"group"`).1
+  })
+}
+
 test "players start at the same instant, each by its own clock and in its own copy" {
   with_server(() => {
     var ann = Player("Ann", clock_ahead: 1_000_000)

@@ -32,6 +32,7 @@ pub type Party {
   reactions: Reactions = Reactions(),
   viewers: List<Viewer> = [],
 }
+  claim @viewers.size <= 16
   claim every i, a in @viewers {
     every j, b in @viewers { i == j or a.token != b.token }
   }
@@ -49,6 +50,11 @@ pub type Party {
         if (old @seeks).is_overtaken(token, seen) { @seeks.is_overtaken(token, seen) }
       }
     }
+  }
+
+  // Nobody else can cost a viewer their seat.
+  claim every pub method except [advance_to, leave] {
+    every was in old @viewers { @has_viewer(was.token) }
   }
 
   // Only the passing of time adds to a viewer's totals, and nothing resets them.
@@ -159,6 +165,10 @@ fn Party.hold(self) -> Size {
   if @slowest() is some(viewer) { viewer.patience.hold() } else { 0 }
 }
 
+pub spec fn Party.has_viewer(self, token: Str) -> Bool {
+  any viewer in @viewers { viewer.token == token }
+}
+
 fn Party.find(self, token: Str) -> Int? {
   claim match result {
     some(seat) => 0 <= seat < @viewers.size and @viewers[seat].token == token
@@ -184,6 +194,11 @@ pub fn Party.join(edit self, token: Str, name: Name, edition: Edition) {
         or viewer.patience.left() == 0 and viewer.patience.until_renewal == 30_000)
   }
 
+  claim succeeds
+    == ((old self).has_viewer(token)
+      or (old @viewers.size < 16
+        and (edition.story_before(edition.length) - @playhead.length).abs() <= 1000))
+
   if @find(token) is not none { return }
   if @viewers.size >= max_viewers { fail Refusal.party_full }
   if (edition.story_length() - @playhead.length).abs() > max_length_difference {
@@ -195,11 +210,37 @@ pub fn Party.join(edit self, token: Str, name: Name, edition: Edition) {
 }
 
 pub fn Party.leave(edit self, token: Str) {
+  claim if (old self).has_viewer(token) {
+    succeeds
+  } else {
+    fails :not_joined and identical(self, old self)
+  }
+
+  claim identical(@viewers, (old @viewers).filter(viewer => viewer.token != token))
+  claim identical(@reactions, old @reactions)
+    and (@viewers.is_empty() or identical(@playhead, old @playhead))
+
   if @find(token) is none { fail Refusal.not_joined }
   @keep_viewers(viewer => viewer.token != token)
 }
 
 pub fn Party.act(edit self, token: Str, seq: Seq, action: Action) {
+  claim if not (old self).has_viewer(token) { fails :not_joined and identical(self, old self) }
+  claim if fails { identical(self, old self) }
+
+  // A viewer's new press is refused only for a reason of its own.
+  claim if (old self).find(token) is some(presser) and not (old self).has_done(token, seq) {
+    spec was = (old @viewers)[presser]
+    match action {
+      :play | :pause => succeeds
+      :react(react) => succeeds
+        == (react.position <= was.edition.length
+          and was.reactions_sent < 500
+          and (old @reactions).moments().size < 8000)
+      :seek(_) | :skip(_) => true  // See below.
+    }
+  }
+
   // An action that arrives again changes nothing.
   claim if (old self).has_done(token, seq) { identical(self, old self) }
   claim if succeeds { @has_done(token, seq) }
@@ -241,6 +282,7 @@ pub fn Party.act(edit self, token: Str, seq: Seq, action: Action) {
   }
 
   // No other press moves the group or overtakes anyone, and only play and pause start or stop it.
+  claim if action is not :react(_) { identical(@reactions, old @reactions) }
   claim if action is :play | :pause | :react(_) {
     @playhead.moment == old @playhead.moment and identical(@seeks, old @seeks)
   }
@@ -254,6 +296,7 @@ pub fn Party.act(edit self, token: Str, seq: Seq, action: Action) {
     (old self).find(token) is some(author)
       and @reactions.adds(old @reactions, (old @viewers)[author].name, react.text)
       and @reactions.moments().last() is some(attached)
+      and reactions.is_added_at(old @reactions, @reactions, attached)
       and @reactions.moments() == (old @reactions).moments() + [attached]
       and (old self).may_attach(
         max(reach((old @viewers)[author].edition, react.position), 0),
@@ -353,6 +396,20 @@ fn state_of(group: Group) -> GroupState {
 }
 
 pub fn Party.report(edit self, token: Str, seq: Seq, report: Report) -> Status {
+  claim if not (old self).has_viewer(token) { fails :not_joined and identical(self, old self) }
+
+  // A viewer's report is answered if it's new and possible.
+  claim if (old self).find(token) is some(asker) {
+    spec was = (old @viewers)[asker]
+    succeeds
+      == (seq > was.last_report
+        and report.stamp <= @now
+        and report.position <= was.edition.length
+        and every id in report.got {
+          not @reactions.is_unknown(id, reach(was.edition, report.position))
+        })
+  }
+
   // This goes by what the player said, and not by where it should be by now.
   claim if succeeds {
     (old self).find(token) is some(asker) and every reaction in result.reactions {

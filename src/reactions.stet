@@ -85,6 +85,14 @@ pub spec fn Reactions.adds(self, before: Reactions, from: Name, text: Comment) -
     and entry.text == text
 }
 
+// Says that `after` is `before` with one more reaction, which has its moment's next id.
+pub spec fn is_added_at(before: Reactions, after: Reactions, moment: Int) -> Bool {
+  after.entries.value.last() is some(entry)
+    and after.entries.value == before.entries.value + [entry]
+    and entry.moment == moment
+    and entry.id == moment * 8000 + count_at(before.entries.value, moment)
+}
+
 pub spec fn Reactions.moment_of(self, id: Size) -> Int? {
   @entries.value.get(try @places.value.get(id))?.moment
 }

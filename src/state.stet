@@ -4,7 +4,7 @@ import shared_state { SharedState, Table, Visitor }
 import ./edition { Edition }
 import ./party { Action, Party }
 import ./secrets { Ticket }
-import ./wire { Caller, Done, Join, Refusal, Report, Status, Welcome }
+import ./wire { Caller, Done, Join, Name, Refusal, Report, Status, Welcome }
 
 const max_parties = 10_000
 const max_parties_per_household = 50
@@ -19,6 +19,24 @@ pub type State { parties: Table<Text, Party> = Table() }
 fn State.visit_tables(edit self, edit visitor: Visitor) { @parties.visit(edit visitor) }
 
 pub fn new() -> SharedState<State> { shared_state.new(State {}, State.visit_tables) }
+
+// Says that every party but this one is as it was.
+spec fn State.changes_only(self, before: State, code: Str) -> Bool {
+  every other: Text {
+    other == code or identical(@parties.get(other), before.parties.get(other))
+  }
+}
+
+// Says that the caller has the token of a viewer in the party that they name.
+spec fn State.admits(self, caller: Caller) -> Bool {
+  @parties.get(caller.party) is some(party) and party.has_viewer(caller.token)
+}
+
+fn after_joining(take party: Party, token: Str, name: Name, edition: Edition, now: Size) -> Party {
+  party.advance_to(now)
+  party.join(token, name, edition)
+  party
+}
 
 // The party with this code, as it is at `now`.
 fn State.party(edit self, code: Str, now: Size) -> edit Party fails Refusal {
@@ -41,6 +59,22 @@ pub fn State.forget_idle_parties(edit self, now: Size) {
 }
 
 pub fn State.join(edit self, join: Join, ticket: Ticket, household: Addr, now: Size) -> Welcome {
+  claim @changes_only(old self, join.party else ticket.party)
+
+  // A party is entered only by its code, and opening one never replaces another.
+  claim if succeeds {
+    result.party == (join.party else ticket.party)
+      and result.token == ticket.token
+      and @parties.get(result.party) is some(party)
+      and party.has_viewer(ticket.token)
+      and if (old @parties).get(result.party) is some(was) {
+        Edition.of(join.length, join.inserts) is some(edition)
+          and identical(party, after_joining(was, ticket.token, join.name, edition, now))
+      } else {
+        join.party is none
+      }
+  }
+
   edition = Edition.of(join.length, join.inserts) else fail Refusal.bad_inserts
   code = join.party else ticket.party
   if join.party is none and not @parties.has(code) {
@@ -52,15 +86,27 @@ pub fn State.join(edit self, join: Join, ticket: Ticket, household: Addr, now: S
 }
 
 pub fn State.leave(edit self, caller: Caller, now: Size) -> Done {
+  claim @changes_only(old self, caller.party)
+  claim if succeeds { (old self).admits(caller) }
+  claim if succeeds {
+    @parties.get(caller.party) is some(party) and not party.has_viewer(caller.token)
+  }
+
   @party(caller.party, now).leave(caller.token)
   Done { seq: caller.seq }
 }
 
 pub fn State.act(edit self, caller: Caller, action: Action, now: Size) -> Done {
+  claim @changes_only(old self, caller.party)
+  claim if succeeds { (old self).admits(caller) }
+
   @party(caller.party, now).act(caller.token, caller.seq, action)
   Done { seq: caller.seq }
 }
 
 pub fn State.report(edit self, caller: Caller, report: Report, now: Size) -> Status {
+  claim @changes_only(old self, caller.party)
+  claim if succeeds { (old self).admits(caller) }
+
   @party(caller.party, now).report(caller.token, caller.seq, report)
 }

@@ -13,3 +13,11 @@ test "one household can't use up the server's parties, and gets idle ones back" 
   state.forget_idle_parties(900_001)
   state.open_for(1, "one more", now: 900_001)
 }
+
+test "forgetting an idle party leaves the others alone" {
+  var state = State {}
+  state.open_for(1, "idle")
+  state.open_for(1, "recent", now: 1)
+  state.forget_idle_parties(900_001)
+  expect state.parties.keys() == ["recent"]
+}

@@ -105,14 +105,6 @@ pub proof fn same_are_owed(
   }
 }
 
-// Says that `after` is `before` with one more reaction, which has its moment's next id.
-pub spec fn is_added_at(before: Reactions, after: Reactions, moment: Int) -> Bool {
-  after.entries.value.last() is some(entry)
-    and after.entries.value == before.entries.value + [entry]
-    and entry.moment == moment
-    and entry.id == moment * 8000 + count_at(before.entries.value, moment)
-}
-
 pub proof fn agree_after_adding_unseen(
   before: Reactions,
   after: Reactions,
