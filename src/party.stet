@@ -23,6 +23,14 @@ const max_stopped_gap = 1000
 
 pub type Action = play | pause | seek(Seek) | skip(Skip) | react(React)
 
+pub spec fn seen_by(press: Action) -> Int? {
+  match press {
+    :skip(skip) => skip.seen
+    :seek(seek) => seek.seen
+    :play | :pause | :react(_) => none
+  }
+}
+
 // A party has no timer. Each request first brings it up to the present, by `advance_to`.
 pub type Party {
   pub readonly opened_by: Addr,
@@ -378,7 +386,18 @@ spec fn Party.may_attach(self, own: Int, attached: Int) -> Bool {
   reaches_all and (attached == own or is_at_a_viewer) and own - 2000 <= attached <= own
 }
 
-spec fn Party.has_done(self, token: Str, seq: Seq) -> Bool {
+// Says that this viewer's copy has reached `moment` when it's at `position`.
+pub spec fn Party.has_shown(self, token: Str, position: Position, moment: Int) -> Bool {
+  any viewer in @viewers {
+    viewer.token == token and has_reached(viewer.edition, position, moment)
+  }
+}
+
+pub spec fn Party.overtakes(self, token: Str, seen: Int) -> Bool {
+  @seeks.is_overtaken(token, seen)
+}
+
+pub spec fn Party.has_done(self, token: Str, seq: Seq) -> Bool {
   @find(token) is some(seat) and seq <= @viewers[seat].last_action
 }
 

@@ -1,8 +1,10 @@
 // All the parties. A change runs on a draft, so if it's refused or panics, nothing has changed.
+part proofs/state
+
 import addr { Addr }
 import shared_state { SharedState, Table, Visitor }
 import ./edition { Edition }
-import ./party { Action, Party }
+import ./party { Action, Party, seen_by }
 import ./secrets { Ticket }
 import ./wire { Caller, Done, Join, Name, Refusal, Report, Status, Welcome }
 
@@ -27,15 +29,13 @@ spec fn State.changes_only(self, before: State, code: Str) -> Bool {
   }
 }
 
+spec fn State.holds(self, code: Str, party: Party) -> Bool {
+  identical(@parties.get(code), some(party))
+}
+
 // Says that the caller has the token of a viewer in the party that they name.
 spec fn State.admits(self, caller: Caller) -> Bool {
   @parties.get(caller.party) is some(party) and party.has_viewer(caller.token)
-}
-
-fn after_joining(take party: Party, token: Str, name: Name, edition: Edition, now: Size) -> Party {
-  party.advance_to(now)
-  party.join(token, name, edition)
-  party
 }
 
 // The party with this code, as it is at `now`.
@@ -88,8 +88,12 @@ pub fn State.join(edit self, join: Join, ticket: Ticket, household: Addr, now: S
 pub fn State.leave(edit self, caller: Caller, now: Size) -> Done {
   claim @changes_only(old self, caller.party)
   claim if succeeds { (old self).admits(caller) }
-  claim if succeeds {
-    @parties.get(caller.party) is some(party) and not party.has_viewer(caller.token)
+  claim if (old @parties).get(caller.party) is some(was) {
+    if after_leaving(was, caller, now) returns party {
+      succeeds and @holds(caller.party, party)
+    } else {
+      fails
+    }
   }
 
   @party(caller.party, now).leave(caller.token)
@@ -99,6 +103,36 @@ pub fn State.leave(edit self, caller: Caller, now: Size) -> Done {
 pub fn State.act(edit self, caller: Caller, action: Action, now: Size) -> Done {
   claim @changes_only(old self, caller.party)
   claim if succeeds { (old self).admits(caller) }
+  claim if (old @parties).get(caller.party) is some(was) {
+    if after_acting(was, caller, action, now) returns party {
+      succeeds and result.seq == caller.seq and @holds(caller.party, party)
+    } else {
+      fails
+    }
+  }
+
+  // A skip or a seek overtakes those that others pressed before hearing of it, which then fail.
+  claim if (old @parties).get(caller.party) is some(was)
+      and not was.has_done(caller.token, caller.seq)
+      and seen_by(action) is some(seen) {
+    if was.overtakes(caller.token, seen) {
+      fails
+    } else if succeeds {
+      @parties.get(caller.party) is some(party)
+        and every other: Text { other == caller.token or party.overtakes(other, now + 999) }
+    }
+  }
+
+  // A press that arrives again only lets time pass.
+  claim if succeeds
+      and (old @parties).get(caller.party) is some(was)
+      and was.has_done(caller.token, caller.seq) {
+    @holds(caller.party, after_waiting(was, now))
+  }
+
+  claim if succeeds {
+    @parties.get(caller.party) is some(party) and party.has_done(caller.token, caller.seq)
+  }
 
   @party(caller.party, now).act(caller.token, caller.seq, action)
   Done { seq: caller.seq }
@@ -107,6 +141,20 @@ pub fn State.act(edit self, caller: Caller, action: Action, now: Size) -> Done {
 pub fn State.report(edit self, caller: Caller, report: Report, now: Size) -> Status {
   claim @changes_only(old self, caller.party)
   claim if succeeds { (old self).admits(caller) }
+  claim if (old @parties).get(caller.party) is some(was) {
+    if after_reporting(was, caller, report, now) returns (party, status) {
+      succeeds and result == status and @holds(caller.party, party)
+    } else {
+      fails
+    }
+  }
+
+  // No spoilers.
+  claim if succeeds {
+    (old @parties).get(caller.party) is some(was) and every reaction in result.reactions {
+      was.has_shown(caller.token, report.position, reaction.moment)
+    }
+  }
 
   @party(caller.party, now).report(caller.token, caller.seq, report)
 }

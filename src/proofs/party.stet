@@ -61,14 +61,6 @@ pub fn two_skips_are_one(
   )
 }
 
-spec fn seen_by(press: Action) -> Int? {
-  match press {
-    :skip(skip) => skip.seen
-    :seek(seek) => seek.seen
-    :play | :pause | :react(_) => none
-  }
-}
-
 type Outcome = status(Status) | done | refused(Refusal)
 
 // Says that two parties differ only in reactions beyond `horizon`, and in who has sent and received
