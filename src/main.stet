@@ -7,12 +7,19 @@ import cli
 import io
 import net
 import serving
+import shared_state
 import tasks
 import ./secrets { Secrets }
 import ./state { Shared }
 import ./talk
 
 const max_request_size = 8192
+
+// Every datagram that's sent is the one reply of `handle_datagram`. Only `talk.answer`, which
+// checks the cookie, can have a request carried out.
+claim never uses Udp except [Udp.listen, Udp.receive, Udp.close, handle_datagram]
+claim never uses talk.run except [talk.answer]
+claim never uses shared_state.change except [talk.run, talk.forget_idle_parties]
 
 data Options is cli.Cli {
   listen: net.Address,  // where players send their datagrams
@@ -30,6 +37,19 @@ fn next_datagram(socket: net.Socket) -> tasks.Next<Datagram> {
 }
 
 fn handle_datagram(socket: net.Socket, secrets: Secrets, datagram: Datagram) {
+  // At most one datagram is sent, to the sender, and it's the answer to theirs.
+  claim never uses Udp except [Udp.reply]
+  claim Udp.reply.calls.size <= 1
+  claim before Udp.reply(_, to, bytes) {
+    to == datagram.sender
+      and datagram.sender.endpoint() is some(from)
+      and last talk.answer(secrets, from, datagram.bytes) returned some(answer)
+      and bytes == answer.bytes
+  }
+
+  // An answer is always sent.
+  claim talk.answer never returned some(_) or Udp.reply called
+
   // A sender on a Unix socket has no address to reply to.
   sender = datagram.sender.endpoint() else return
   reply = talk.answer(secrets, sender, datagram.bytes) else return

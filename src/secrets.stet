@@ -12,6 +12,8 @@ pub data Ticket { token: Text, party: Text }
 pub fn Secrets.random() -> Secrets { Secrets { key: Random.bytes(32) } }
 
 fn Secrets.code(self, purpose: Str, sender: Endpoint, request: [u8]) -> Text {
+  claim result.size == 32
+
   codec.hex(sha256.hmac_bytes(@key, concat(["{purpose} {sender} ", request]))[..16])
 }
 
@@ -21,11 +23,19 @@ pub fn Secrets.ticket(self, sender: Endpoint, request: [u8]) -> Ticket {
 
 // It's half as long as a token, so that the reply that offers it is smaller than a request.
 pub fn Secrets.cookie(self, sender: Endpoint) -> Text {
+  claim result.size == 16
+
   @code("cookie", sender, []).first_bytes(16)
 }
 
 pub fn Secrets.is_cookie(self, sender: Endpoint, given: Str) -> Bool {
+  claim result == (given == @cookie(sender))
+
   is_same(given, @cookie(sender))
 }
 
-pub fn is_same(given: Str, secret: Str) -> Bool { sha256.constant_time_eq(given, secret) }
+pub fn is_same(given: Str, secret: Str) -> Bool {
+  claim result == (given == secret)
+
+  sha256.constant_time_eq(given, secret)
+}

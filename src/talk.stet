@@ -19,6 +19,9 @@ const requests = rate.Rate { name: "requests", n: 2000, burst: 2000 }
 const max_detail_size = 160
 
 fn has_cookie(secrets: Secrets, sender: Endpoint, datagram: [u8]) -> Bool {
+  claim result
+    == (json.decode<Envelope>(datagram) returns sent and sent.cookie == secrets.cookie(sender))
+
   envelope = json.decode<Envelope>(datagram) catch _ { return false }
   secrets.is_cookie(sender, envelope.cookie)
 }
