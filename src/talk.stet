@@ -10,7 +10,7 @@ import server/config
 import server/rate
 import ./party { Action }
 import ./secrets { Secrets }
-import ./state { Shared }
+import ./state { Shared, State }
 import ./wire { Caller, Envelope, Heading, Invalid, Refusal, Refused, Reply, Request, Retry }
 
 // A player sends about four a second, and many may share an address.
@@ -41,6 +41,26 @@ pub fn answer(secrets: Secrets, sender: Endpoint, datagram: [u8]) -> Text? {
     run never called and (if result is some(reply) { reply.size <= datagram.size })
   }
 
+  // What's carried out is the datagram's own request, once, and the reply is what came of it.
+  claim run.calls.size <= 1
+  claim before run(request, key, from, bytes) {
+    json.decode<Request>(datagram) returns sent
+      and identical(request, sent)
+      and key == secrets
+      and from == sender
+      and bytes == datagram
+  }
+
+  claim every run returned reply { result == json.encode(reply) }
+  claim every run(request) failed reason {
+    result == json.encode(Reply.refused(Refused { reason, seq: request.seq() }))
+  }
+
+  // A request that has its cookie is dropped only if its address is over its rate.
+  claim if has_cookie(secrets, sender, datagram) and json.decode<Request>(datagram) returns _ {
+    run called or rate.spend returned false
+  }
+
   if not has_cookie(secrets, sender, datagram) { return offer_cookie(secrets, sender, datagram) }
   if not rate.spend(requests, "{household(sender)}", 1) { return none }
 
@@ -67,7 +87,41 @@ fn offer_cookie(secrets: Secrets, sender: Endpoint, datagram: [u8]) -> Text? {
   if reply.size <= datagram.size { reply } else { none }
 }
 
+spec fn is_press(request: Request, caller: Caller, action: Action) -> Bool {
+  match action {
+    :play => request is :play(asker) and asker == caller
+    :pause => request is :pause(asker) and asker == caller
+    :seek(seek) => request is :seek(it) and it.caller.value == caller and it.body.value == seek
+    :skip(skip) => request is :skip(it) and it.caller.value == caller and it.body.value == skip
+    :react(react) => request is :react(it) and it.caller.value == caller and it.body.value == react
+  }
+}
+
 fn run(request: Request, secrets: Secrets, sender: Endpoint, datagram: [u8]) -> Reply {
+  // The state is asked just what the request asks.
+  claim before State.report(_, caller, report) {
+    request is :report(asked) and caller == asked.caller.value and report == asked.body.value
+  }
+
+  claim before State.act(_, caller, action) { is_press(request, caller, action) }
+  claim before State.leave(_, caller) { request is :leave(asked) and caller == asked }
+  claim before State.join(_, join, ticket) {
+    request is :join(asked) and join == asked and ticket == secrets.ticket(sender, datagram)
+  }
+
+  // That's done in one change, and the reply is the state's own.
+  claim shared_state.change.calls.size <= 1
+  claim succeeds or config.has_memory_for_growth returned false or shared_state.change failed
+  claim if succeeds {
+    match request {
+      :join(_) => last State.join returned welcome and result == :welcome(welcome)
+      :leave(_) => last State.leave returned done and result == :done(done)
+      :report(_) => last State.report returned status and result == :status(status)
+      :play(_) | :pause(_) | :seek(_) | :skip(_) | :react(_) =>
+        last State.act returned done and result == :done(done)
+    }
+  }
+
   if request is :join(_) | :react(_) and not config.has_memory_for_growth() {
     fail Refusal.server_full
   }
