@@ -16,20 +16,22 @@ const max_per_status = 16  // No more would fit, even of the shortest.
 
 pub type Entry { id: Size, from: Name, moment: Int, text: Comment }
 
-// Only `due` lets a reaction out.
-pub type Reactions {
-  entries: Frozen<List<Frozen<Entry>>>,  // the oldest first
-  places: Frozen<Map<Size, Size>>,       // where each id is in `entries`
-}
+// The oldest come first. Only `due` lets a reaction out.
+pub type Reactions { entries: Frozen<List<Frozen<Entry>>> }
   // No two reactions have the same id.
-  claim every place, entry in @entries.value { @places.value.get(entry.id) == place }
-  claim every id, place in @places.value { @entries.value.get(place)?.id == id }
+  claim every i, a in @entries.value {
+    every j, b in @entries.value { i == j or a.id != b.id }
+  }
+
+  // Each moment's ids are used in order.
   claim @entries.value.size <= 8000
   claim every entry in @entries.value {
     0 <= entry.id - entry.moment * 8000 < count_at(@entries.value, entry.moment)
   }
   claim every id: Size {
-    @places.value.has(id) == (id % 8000 < count_at(@entries.value, id / 8000))
+    if id % 8000 < count_at(@entries.value, id / 8000) {
+      any entry in @entries.value { entry.id == id }
+    }
   }
 
 spec fn count_at(entries: [Frozen<Entry>], moment: Int) -> Int {
@@ -39,9 +41,7 @@ spec fn count_at(entries: [Frozen<Entry>], moment: Int) -> Int {
 // Which places in the list one viewer has acknowledged.
 pub type Received { flags: Frozen<List<Bool>> }
 
-pub fn Reactions.new() -> Reactions {
-  Reactions { entries: Frozen.of([]), places: Frozen.of(Map()) }
-}
+pub fn Reactions.new() -> Reactions { Reactions { entries: Frozen.of([]) } }
 
 pub fn Received.new() -> Received { Received { flags: Frozen.of([]) } }
 
@@ -94,18 +94,16 @@ pub spec fn is_added_at(before: Reactions, after: Reactions, moment: Int) -> Boo
 }
 
 pub spec fn Reactions.moment_of(self, id: Size) -> Int? {
-  @entries.value.get(try @places.value.get(id))?.moment
+  @entries.value.first_where(entry => entry.id == id)?.moment
 }
 
 // Each moment has its own run of ids. If one counter numbered them all, the gaps would tell a
 // viewer how much has been said about what's to come.
 pub fn Reactions.add(edit self, from: Name, moment: Int, text: Comment) {
-  place = @entries.value.size
-  if place >= max_reactions { fail Refusal.too_many_reactions }
+  if @entries.value.size >= max_reactions { fail Refusal.too_many_reactions }
   id = moment * max_reactions + @entries.value.count(entry => entry.moment == moment)
   entry = Frozen.of(Entry { id, from, moment, text })
   @entries.edit_value(entries => entries.push(entry))
-  @places.edit_value(places => places.set(id, place))
 }
 
 // Says that nothing has been acknowledged before it was said.
@@ -141,19 +139,26 @@ pub fn Received.acknowledge(
   // Just the reactions that are named stop being owed.
   claim if succeeds { reactions.acknowledges(old self, self, ids) }
 
-  for at, id in ids {
+  var missing = Set.of(ids)
+  for place, entry in reverse reactions.entries.value {
     invariant reactions.covers(self)
-    invariant every earlier in ids[..at] {
-      not reactions.is_unknown(earlier, reach(edition, position))
+    invariant every id: Size {
+      missing.has(id)
+        == (ids.has(id) and every i in place..reactions.entries.value.size {
+          reactions.entries.value[i].id != id
+        })
     }
 
-    invariant reactions.acknowledges(old self, self, ids[..at])
-
-    if reactions.places.value.get(id) is some(place) {
-      @mark(place, reactions.entries.value.size)
-    } else if id / max_reactions <= last_shown(edition, position) {
-      fail Refusal.no_such_reaction
+    invariant every i, it in reactions.entries.value {
+      @is_marked(i) == ((old self).is_marked(i) or (i >= place and ids.has(it.id)))
     }
+
+    if missing.is_empty() { return }
+    if missing.swap_remove(entry.id) { @mark(place, reactions.entries.value.size) }
+  }
+
+  if missing.any(id => id / max_reactions <= last_shown(edition, position)) {
+    fail Refusal.no_such_reaction
   }
 }
 

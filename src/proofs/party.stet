@@ -69,8 +69,8 @@ spec fn look_alike(a: Party, b: Party, seat: Int, horizon: Int) -> Bool {
   identical(a.playhead, b.playhead)
     and identical(a.seeks, b.seeks)
     and a.now == b.now
+    and have_same_viewers(a, b)
     and 0 <= seat < a.viewers.size
-    and a.viewers.size == b.viewers.size
     and reactions.agree(
       a.reactions,
       a.viewers[seat].received,
@@ -78,15 +78,17 @@ spec fn look_alike(a: Party, b: Party, seat: Int, horizon: Int) -> Bool {
       b.viewers[seat].received,
       horizon,
     )
-    and every i, viewer in a.viewers {
-      spec other = b.viewers[i]
-      identical(viewer, Viewer {
-        ..other,
-        received: viewer.received,
-        last_action: viewer.last_action,
-        reactions_sent: viewer.reactions_sent,
-      })
-    }
+}
+
+spec fn have_same_viewers(a: Party, b: Party) -> Bool {
+  a.viewers.size == b.viewers.size and every i, viewer in a.viewers {
+    identical(viewer, Viewer {
+      ..b.viewers[i],
+      received: viewer.received,
+      last_action: viewer.last_action,
+      reactions_sent: viewer.reactions_sent,
+    })
+  }
 }
 
 // In two such parties, a report from before the horizon gets the same status or the same refusal,
@@ -229,6 +231,17 @@ pub fn hides_it_from_a_press(
     )
   }
 
+  // Each part of `look_alike` is shown by itself, which keeps the search short.
+  spec is_done = applies and told_a is :done
+  prove if is_done { identical(a.playhead, b.playhead) }
+  prove if is_done { identical(a.seeks, b.seeks) and a.now == b.now }
+  prove if is_done { have_same_viewers(a, b) }
+  prove if is_done {
+    identical(a.viewers[seat].received, was_a.viewers[seat].received)
+      and identical(b.viewers[seat].received, was_b.viewers[seat].received)
+  }
+
+  prove if is_done { look_alike(a, b, seat, horizon) }
   proof_only(
     if applies {
       told_a == told_b and (told_a is :refused(_) or look_alike(a, b, seat, horizon))
