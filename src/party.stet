@@ -446,6 +446,13 @@ pub fn Party.report(edit self, token: Str, seq: Seq, report: Report) -> Status {
       )
   }
 
+  // Which of them fit is all up to `due`.
+  claim if succeeds {
+    (old self).find(token) is some(asker)
+      and result.reactions
+        == @reactions.due(@viewers[asker].received, @viewers[asker].edition, report.position)
+  }
+
   // Only those that the report names stop being owed.
   claim if succeeds {
     (old self).find(token) is some(asker)

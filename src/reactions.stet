@@ -4,6 +4,7 @@
 // none. The lists are Frozen because every request copies its party, and few requests change them.
 part proofs/reactions
 
+import bitset { BitSet }
 import json
 import ./edition { Edition, Position }
 import ./wire { Comment, Name, Reaction, Refusal }
@@ -38,16 +39,20 @@ spec fn count_at(entries: [Frozen<Entry>], moment: Int) -> Int {
   entries.count(entry => entry.moment == moment)
 }
 
-// Which places in the list one viewer has acknowledged.
-pub type Received { flags: Frozen<List<Bool>> }
+// Which places in the list one viewer has acknowledged. This has to stay small, since it grows even
+// when memory is low.
+pub type Received { places: Frozen<BitSet> }
 
 pub fn Reactions.new() -> Reactions { Reactions { entries: Frozen.of([]) } }
 
-pub fn Received.new() -> Received { Received { flags: Frozen.of([]) } }
+pub fn Received.new() -> Received { Received { places: Frozen.of(BitSet()) } }
 
-fn Received.has(self, place: Int) -> Bool { @flags.value.get(place) == true }
+fn Received.has(self, place: Int) -> Bool { @places.value.has(place) }
 
-spec fn Received.is_marked(self, place: Int) -> Bool { @flags.value.get(place) == true }
+// A proof's lists have no limit, so its places needn't fit in an Int.
+spec fn Received.is_marked(self, place: Int) -> Bool {
+  0 <= place < 8000 and @places.value.has(place)
+}
 
 // The moment just after an insert hasn't been shown while the insert is still playing. So this is
 // -1 during a recap at the very start.
@@ -108,12 +113,12 @@ pub fn Reactions.add(edit self, from: Name, moment: Int, text: Comment) {
 
 // Says that nothing has been acknowledged before it was said.
 pub spec fn Reactions.covers(self, received: Received) -> Bool {
-  received.flags.value.size <= @entries.value.size
+  every place: Size { place < @entries.value.size or not received.has(place) }
 }
 
 pub spec fn Reactions.acknowledges(self, before: Received, after: Received, ids: [Size]) -> Bool {
   every place, entry in @entries.value {
-    after.is_marked(place) == (before.is_marked(place) or ids.has(entry.id))
+    after.has(place) == (before.has(place) or ids.has(entry.id))
   }
 }
 
@@ -150,11 +155,11 @@ pub fn Received.acknowledge(
     }
 
     invariant every i, it in reactions.entries.value {
-      @is_marked(i) == ((old self).is_marked(i) or (i >= place and ids.has(it.id)))
+      @has(i) == ((old self).has(i) or (i >= place and ids.has(it.id)))
     }
 
     if missing.is_empty() { return }
-    if missing.swap_remove(entry.id) { @mark(place, reactions.entries.value.size) }
+    if missing.swap_remove(entry.id) { @mark(place) }
   }
 
   if missing.any(id => id / max_reactions <= last_shown(edition, position)) {
@@ -162,12 +167,8 @@ pub fn Received.acknowledge(
   }
 }
 
-fn Received.mark(edit self, place: Size, count: Size) {
-  if @has(place) { return }
-  @flags.edit_value(flags => {
-    flags.grow_to(count, false)
-    flags[place] = true
-  })
+fn Received.mark(edit self, place: Size) {
+  if not @has(place) { _ = @places.edit_value(places => places.add(place)) }
 }
 
 // What a viewer has reached and not yet acknowledged, with the newest first.

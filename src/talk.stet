@@ -18,6 +18,10 @@ const requests = rate.Rate { name: "requests", n: 2000, burst: 2000 }
 
 const max_detail_size = 160
 
+// Reports are never refused for want of memory, so room is kept for what they add, and for the
+// copies that a change makes.
+const spare_memory = 4 << 20
+
 fn has_cookie(secrets: Secrets, sender: Endpoint, datagram: [u8]) -> Bool {
   claim result
     == (json.decode<Envelope>(datagram) returns sent and sent.cookie == secrets.cookie(sender))
@@ -122,7 +126,7 @@ fn run(request: Request, secrets: Secrets, sender: Endpoint, datagram: [u8]) -> 
     }
   }
 
-  if request is :join(_) | :react(_) and not config.has_memory_for_growth() {
+  if request is :join(_) | :react(_) and not config.has_memory_for_growth(spare_memory) {
     fail Refusal.server_full
   }
 

@@ -131,6 +131,14 @@ pub fn hides_what_is_not_reached(
       reached,
       horizon,
     )
+    reactions.same_are_due(
+      a.reactions,
+      a.viewers[seat].received,
+      b.reactions,
+      b.viewers[seat].received,
+      a.viewers[seat].edition,
+      report.position,
+    )
     prove look_alike(a, b, seat, horizon)
   }
 

@@ -105,6 +105,21 @@ pub proof fn same_are_owed(
   }
 }
 
+pub proof fn same_are_due(
+  a: Reactions,
+  got_a: Received,
+  b: Reactions,
+  got_b: Received,
+  edition: Edition,
+  position: Position,
+) {
+  require a.owed(got_a, reach(edition, position)) == b.owed(got_b, reach(edition, position))
+  claim if a.due(got_a, edition, position) returns due_a
+      and b.due(got_b, edition, position) returns due_b {
+    due_a == due_b
+  }
+}
+
 pub proof fn agree_after_adding_unseen(
   before: Reactions,
   after: Reactions,
