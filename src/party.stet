@@ -402,6 +402,16 @@ pub spec fn Party.has_done(self, token: Str, seq: Seq) -> Bool {
 }
 
 fn Party.group(self) -> Group {
+  claim result.moment == @playhead.moment and (result.starts_in is none) == @playhead.is_paused
+
+  // It starts after its countdown, or after the longest hold if that's later.
+  claim if result.starts_in is some(delay) {
+    delay >= @playhead.countdown
+      and (every viewer in @viewers { delay >= viewer.patience.hold() })
+      and (delay == @playhead.countdown
+        or any viewer in @viewers { delay == viewer.patience.hold() })
+  }
+
   Group {
     moment: @playhead.moment,
     starts_in: @playhead.starts_in(@hold()),
@@ -493,6 +503,17 @@ pub fn Party.report(edit self, token: Str, seq: Seq, report: Report) -> Status {
       and 0 <= reckoned.position - report.position <= (@now - report.stamp) * report.speed / 1000
       and reckoned.position + reckoned.buffered == report.position + report.buffered
       and @viewers[asker].patience.is_for(found)
+  }
+
+  // The status is about the group as it is, and its order steers this player to it.
+  claim if succeeds {
+    result.seq == seq
+      and result.stamp == @now
+      and result.moment == @playhead.moment
+      and (result.group is :paused) == @playhead.is_paused
+      and (old self).find(token) is some(asker)
+      and last Viewer.hear returned reckoned
+      and result.order == steering.steer(@viewers[asker].edition, reckoned, @group())
   }
 
   // A report changes nothing but its own viewer.
