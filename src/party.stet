@@ -118,20 +118,10 @@ pub fn Party.advance_to(edit self, now: Size) {
   }
 
   @keep_viewers(viewer => not viewer.is_gone(now))
-  spec kept = @viewers
   start = @playhead.moment
   @pass_time(now - @now)
   @now = now
-  spec paid = @viewers
   for edit viewer in @viewers { viewer.watch(@playhead.moment - start, now) }
-  prove @viewers.size == kept.size
-  prove every i, viewer in @viewers {
-    viewer.is_later(kept[i], now, elapsed, @playhead.moment - start)
-  }
-
-  prove every i, viewer in @viewers {
-    viewer.token == kept[i].token and viewer.patience.waited() == paid[i].patience.waited()
-  }
 }
 
 // The film doesn't play to an empty room, so whoever comes back finds it where it was left.

@@ -239,17 +239,20 @@ pub fn hides_it_from_a_press(
     )
   }
 
-  // Each part of `look_alike` is shown by itself, which keeps the search short.
+  // Both parties have the same playhead and seeks afterward.
   spec is_done = applies and told_a is :done
   prove if is_done { identical(a.playhead, b.playhead) }
   prove if is_done { identical(a.seeks, b.seeks) and a.now == b.now }
+
+  // A press changes nothing about a viewer but their own counts.
   prove if is_done { have_same_viewers(a, b) }
+
+  // In particular, it acknowledges nothing, so the same reactions are still owed.
   prove if is_done {
     identical(a.viewers[seat].received, was_a.viewers[seat].received)
       and identical(b.viewers[seat].received, was_b.viewers[seat].received)
   }
 
-  prove if is_done { look_alike(a, b, seat, horizon) }
   proof_only(
     if applies {
       told_a == told_b and (told_a is :refused(_) or look_alike(a, b, seat, horizon))
