@@ -21,6 +21,10 @@ spec fn are_in_order(inserts: [Insert]) -> Bool {
 
 // Returns none unless the inserts are in order, apart, not empty and inside the copy.
 pub fn Edition.of(length: Position, inserts: [Insert]) -> Edition? {
+  claim (result is not none)
+    == (are_in_order(inserts) and every insert in inserts { insert.to <= length })
+  claim if result is some(edition) { edition.length == length and edition.inserts == inserts }
+
   var end = 0
   for insert in inserts {
     if not (end <= insert.from < insert.to <= length) { return none }

@@ -47,7 +47,8 @@ fn handle_datagram(socket: net.Socket, secrets: Secrets, datagram: Datagram) {
       and bytes == answer.bytes
   }
 
-  // An answer is always sent.
+  // Every datagram from an address is looked at, and an answer is always sent.
+  claim datagram.sender.endpoint() is none or talk.answer called
   claim talk.answer never returned some(_) or Udp.reply called
 
   // A sender on a Unix socket has no address to reply to.

@@ -60,6 +60,16 @@ pub type Party {
     }
   }
 
+  // Only a press adds a reaction, and only a report acknowledges one.
+  claim every pub method except [act] { identical(@reactions, old @reactions) }
+  claim every pub method except [report] {
+    every viewer in @viewers {
+      every was in old @viewers {
+        viewer.token != was.token or identical(viewer.received, was.received)
+      }
+    }
+  }
+
   // Nobody else can cost a viewer their seat.
   claim every pub method except [advance_to, leave] {
     every was in old @viewers { @has_viewer(was.token) }
@@ -83,7 +93,7 @@ pub fn Party.advance_to(edit self, now: Size) {
   spec elapsed = now - old @now
   spec began = old @playhead.moment
   claim @now == now and began <= @playhead.moment <= began + elapsed
-  claim identical(@reactions, old @reactions) and identical(@seeks, old @seeks)
+  claim identical(@seeks, old @seeks)
 
   // Just those who have been silent for two minutes lose their seats, and only an empty party
   // pauses.

@@ -72,6 +72,7 @@ pub spec fn Patience.waited(self) -> Int { @totals.stalls + @totals.breaks }
 
 pub fn Patience.hold(self) -> Size {
   claim result <= @left()
+  claim result >= @stalls.hold and result >= @breaks.hold
 
   max(@stalls.hold, @breaks.hold)
 }
@@ -134,6 +135,15 @@ pub fn Patience.earn(edit self, played: Size) {
   claim if not old @is_ready { identical(self, old self) }
   claim if @left() != old @left() { played >= old @until_renewal and @until_renewal == 300_000 }
   claim @until_renewal >= old @until_renewal - played
+
+  // Watching along does earn the allowances back.
+  claim if old @is_ready {
+    if played < old @until_renewal {
+      @until_renewal == old @until_renewal - played
+    } else {
+      @left() == 260_000
+    }
+  }
 
   if not @is_ready { return }
   @totals = proof_only(Totals { ..@totals, watched: @totals.watched + played })
