@@ -74,3 +74,27 @@ test "no reply is offered a cookie, even if it has a cookie and a seq" (reply: R
   _ = disguised.put("seq", json.from_int(1))
   expect answer(secrets, sender, disguised.json()) is none
 }
+
+fn is_answered(secrets: Secrets, from: Endpoint) -> Bool {
+  request = `{"type":"play","party":"","token":"","seq":1,"cookie":"` + secrets.cookie(from) + `"}`
+  answer(secrets, from, request) is not none
+}
+
+test "a household gets 2,000 requests a second, and forged ones don't use them up" {
+  secrets = Secrets.random()
+  (home, same_home, next_door) = each(
+    (addr.Addr.v4(1), addr.Addr.v6(0, 0xffff_0000_0001), addr.Addr.v4(2)),
+    (:v6(7, 1), :v6(7, 2), :v6(8, 1)),
+  )
+  from = Endpoint { address: home, port: 1 }
+  for _ in 0..10 {
+    _ = answer(secrets, from, `{"type":"play","party":"","token":"","seq":1}`)
+  }
+
+  for _ in 0..2000 { expect is_answered(secrets, from) }
+
+  expect not is_answered(secrets, Endpoint { address: same_home, port: 2 })
+  expect is_answered(secrets, Endpoint { address: next_door, port: 1 })
+  _ = tasks.sleep(1s)
+  expect is_answered(secrets, from)
+}
