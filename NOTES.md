@@ -5,6 +5,10 @@
   anything without one "still" gets no reply. But a request with nothing else wrong has always been
   offered its cookie, and a player that relies on that would see a dead server. So we still offer
   it. To stop, drop the second half of `is_request` in src/talk.stet.
+- **Should a join that's repeated after its viewer has left be refused?** Today it seats them again
+  with the same token and a fresh count, so an old press that's repeated after it would count twice,
+  against rule 5. The network would have to hold the join back for the viewer's whole stay. We can't
+  tell that from a player that comes back with the same `seq`, and refusing would lock that one out.
 
 ## Rules that must always hold
 1. Nobody is sent a reaction to a moment they haven't reached.
@@ -16,7 +20,7 @@
 7. What one of us says while we're stopped together, in a pause or at the end, reaches all who are
    stopped with us, without anyone pressing play.
 8. A reply gives away nothing about a reaction that its viewer hasn't reached, not even that there
-   is one. The limits are the exception: a party's 8,001st reaction is refused, wherever the rest are.
+   is one. The exceptions are the refusals when a party has 8,000 reactions, or memory is low.
 
 ## Other rules
 - There are no accounts, and nothing is encrypted. Anyone who can reach the port may open a party,

@@ -68,29 +68,55 @@ them are sent it. That is its one moment, for everyone and for good. So someone 
 was still from before they stopped may not be sent it until they play on.
 
 ## What's proved
+The rules are proved of a party. It's also proved that a request does just that to the party that it
+names, and that the one datagram sent back is the JSON of that result.
+
 - **No spoilers.** Each reaction in a status is to a moment that the player's report says it has
-  reached. What follows a break isn't reached during the break.
+  reached. What follows a break isn't reached during the break. The player is taken at its word.
+- **No hints either.** Take two parties that differ only in what's been said about moments that a
+  viewer hasn't reached. That viewer's report or press gets the same reply in both, ids and refusals
+  included, and the two still differ only in that. The exception is a reaction to a party that has
+  its 8,000. The proof is about one request at one instant. It leaves out joining, leaving, the time
+  between requests, low memory, and how long a reply takes.
+- **Reactions arrive.** A viewer is owed every reaction that they've reached, until their own report
+  lists it in `got`. While they're owed any, each status starts with the newest of them, with its
+  author and text as they were given. No two have the same id. How many fit is only tested.
 - **Heard when stopped.** A reaction within 1 s of a paused or ended group is attached to a moment
-  that all who are stopped with the group have reached. That's its own moment or one of theirs, and
-  0 to 2 s before its own. Any other reaction is attached to its own moment. A status shows the
-  moment that was attached. That a reaction is sent once it's reached is only tested.
-- **One skip.** A skip moves the group by its distance, as far as the story's ends. It makes every
-  other viewer's skip fail if that was pressed before hearing of it, or less than a second after.
-- **Limited holds.** Whenever a playing story loses more than its half-second countdown, some
-  viewer's allowance pays for all of it. An allowance is at most 20 s for stalls and 4 minutes for
-  breaks, stalling never adds to it, and it's only renewed for a viewer who counts as ready. Who
-  counts as ready, the counting of time, and the totals over an evening are only tested.
+  that all who are stopped with the group have reached, so they're all owed it. That's its own
+  moment or one of theirs, and 0 to 2 s before its own. Any other reaction is attached to its own
+  moment. A status shows the moment that was attached.
+- **One skip.** A skip moves the group by its distance, and a seek to the moment at that position in
+  the seeker's copy, as far as the story's ends. Either makes every other viewer's skip or seek fail
+  if that was pressed before hearing of it, or less than a second after, however late it arrives.
+- **Limited holds.** Whenever a playing story loses more than its half-second countdown, all of that
+  is added to the total of a viewer that it was holding for. Over their whole stay, a viewer's total
+  is at most 20 s for stalls and 4 minutes for breaks, and as much again for each 5 minutes of story
+  played while they were ready. Ready means that their latest report is at most 2 s old, and put
+  them within 1 s of the group, with enough loaded, and outside any break that can't be skipped.
+  Someone who leaves and joins again is a new viewer, with no allowance at first if the film is
+  playing. Pauses and seeks aren't limited.
 - **The same moment.** The map from a copy to the story counts exactly what isn't inserted. An order
   to `play` the story goes only to a player that's reckoned to be within a second of the group, at a
   speed within 5% of normal. A jump lands in the story, within a second of the group. (If a copy is
   a few frames short and has run out, its end stands for the group.) In a pause, no order starts a
   player. Bounds that hold a steady clock's true offset still hold it after each report.
 - **One press counts once.** A play, pause, seek, skip or reaction is carried out only if its `seq`
-  is above that of the viewer's latest one, and then becomes their latest.
-- **No floods.** A datagram without its address's cookie is never carried out, and its reply is no
-  larger than it was. The cookie's own check is only tested.
+  is above that of the viewer's latest one, and then becomes their latest. That never goes back
+  while they keep their seat.
+- **No strangers.** A party is joined only by its code. Any other request is refused unless it has
+  the token of a viewer in that party. No request changes another party. A viewer loses their seat
+  only by leaving or by 2 minutes of silence. Forgetting idle parties is only tested.
+- **No floods.** A datagram is carried out only if it has exactly its address's cookie. Without
+  that, its reply is no larger than it was. A reply goes only to the sender.
+- **Good requests work.** A join, a new report, a new press or a leave is accepted, unless it's
+  impossible, overtaken or over a limit. Opening a party is only tested.
 
-Only tested: that simulated players with drifting clocks, on a network that loses and delays
-datagrams, stay within 80 ms of each other; tokens, quotas and timeouts; the JSON; and the largest
-party and the fullest server, on real sockets. Arithmetic and indexes are checked at run time, and a
-failure there loses just that datagram.
+The proofs stop at the libraries. They trust that a refused change is dropped and any other is kept,
+and that nobody can guess an HMAC. Tests check that cookies, tokens and codes are made by one, and
+that a change is given the server's time.
+
+Also only tested: that simulated players with drifting clocks, on a network that loses and delays
+datagrams, stay within 80 ms of each other; the limits on parties and on requests a second; how the
+JSON is spelled; and, on real sockets, the largest party, the fullest server and the refusal when
+memory is low. Arithmetic and indexes are checked at run time, and a failure there loses just that
+datagram.
