@@ -112,8 +112,8 @@ names, and that the one datagram sent back is the JSON of that result.
   impossible, overtaken or over a limit. Opening a party is only tested.
 
 The proofs stop at the libraries. They trust that a refused change is dropped and any other is kept,
-and that nobody can guess an HMAC. Tests check that cookies, tokens and codes are made by one, and
-that a change is given the server's time.
+and that nobody can guess an HMAC. Tests check that cookies, tokens and codes are made by one, that
+a change is given the server's time, and that a party's reason for refusing is the one that's sent.
 
 Also only tested: that simulated players with drifting clocks, on a network that loses and delays
 datagrams, stay within 80 ms of each other; the limits on parties and on requests a second; how the

@@ -75,6 +75,13 @@ pub fn State.join(edit self, join: Join, ticket: Ticket, household: Addr, now: S
       }
   }
 
+  // Whoever has the code is let in, if the party will have them.
+  claim if join.party is some(named)
+      and (old @parties).get(named) is some(was)
+      and Edition.of(join.length, join.inserts) is some(film) {
+    succeeds == (after_joining(was, ticket.token, join.name, film, now) returns _)
+  }
+
   edition = Edition.of(join.length, join.inserts) else fail Refusal.bad_inserts
   code = join.party else ticket.party
   if join.party is none and not @parties.has(code) {

@@ -1,5 +1,5 @@
 #!/usr/bin/env python3
-"""Fills a server that has little memory. It has to refuse what's new, and keep its parties going."""
+"""Fills a server that has little memory. It has to refuse what's new, and carry on."""
 import os
 import subprocess
 import sys
