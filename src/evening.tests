@@ -264,3 +264,19 @@ test "friends hear each other in a pause and at the end, wherever their players 
   expect evening.friends[1].position() == evening.friends[1].length()
   evening.expect_all_heard(seq: 6, in_all: 6)
 }
+
+test "a viewer who is behind when the story ends still gets to its end, and hears what's said" {
+  trailers = Insert { from: story, to: story + 60_000, skippable: true }
+  var evening = Evening(each(1, 2, 3), [ann(), Friend { ..cat(), inserts: [trailers] }])
+  evening.party.act("ann", 1, :play)
+  while evening.friends[1].loaded_to < story - 5000 { evening.run_for(tick) }
+
+  evening.friends[1].download_speed = 0
+  evening.run_for(60_000)
+  evening.party.act("ann", 2, :react(React { position: story, text: "what an ending" }))
+
+  evening.friends[1].download_speed = 3
+  evening.run_for(60_000)
+  expect evening.friends[1].moment() == story
+  expect evening.friends[1].reactions_seen.size == 1
+}
