@@ -135,6 +135,14 @@ pub fn steer(edition: Edition, player: Player, group: Group) -> Order {
     result is :wait(Wait { until: none }) | :jump(Jump { until: none, .. })
   }
 
+  // Outside a pause, nobody is left waiting for what may never come. They're short of the 2 s that
+  // any player can load, or are at the end, or the group is moving and will soon be 10 s ahead.
+  claim if result is :wait(Wait { until: none }) and group.starts_in is some(delay) {
+    spec behind = moment - edition.story_before(player.position)
+    player.buffered < min(2000, edition.length - player.position)
+      or if group.has_ended { behind <= 0 } else { delay == 0 and 0 < behind <= 10_000 }
+  }
+
   stop = Order.wait(Wait { until: none })
   insert = edition.insert_at(player.position)
   if insert?.skippable == false {
