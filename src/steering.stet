@@ -12,8 +12,8 @@ const max_lead = 250        // A player that's further ahead stops for a moment.
 const max_gap = 1000        // A player that's further away jumps.
 const jump_time = 500       // A jump aims this far ahead of a moving group.
 
-// A jump empties the buffer. So a player that's at most this far behind first loads what it missed,
-// or on a slow line it would jump again and again, and never play.
+// A jump empties the buffer. So a player that's at most this far behind a playing group first loads
+// what it missed, or on a slow line it would jump again and again, and never play.
 const max_lag_while_loading = 10_000
 
 // It takes more buffer to start than to keep going, so that a slow line doesn't stutter.
@@ -106,7 +106,8 @@ fn jump_to(moment: Int, edition: Edition, player: Player, group: Group) -> Order
 fn rejoin(edition: Edition, player: Player, group: Group) -> Order {
   lead = max(jump_time - (group.starts_in else jump_time), 0)
   target = min(goal(edition, group) + lead, edition.story_length())
-  is_lagging = group.starts_in == 0 and -max_lag_while_loading <= gap(edition, player, group) < 0
+  is_playing = group.starts_in == 0 and not group.has_ended
+  is_lagging = is_playing and -max_lag_while_loading <= gap(edition, player, group) < 0
   if is_lagging and not can_play_from(edition.position_of(target), edition, player) {
     return :wait(Wait { until: none })
   }
