@@ -225,6 +225,18 @@ test "the group sits out a break that can't be skipped, for up to four minutes" 
   expect lost == expected
 }
 
+test "a line that dies during a break holds the group for 20 s, like any other stall" {
+  var party = party_of(["ann"])
+  party.join_with("bob", hour + 10_000, [Insert { from: 0, to: 10_000, skippable: false }])
+  party.act("ann", 1, :play)
+  speed = each(0, 1000)
+  lost = party.watch(280_000, it => {
+    _ = it.report_next("bob", it.reading(5000, speed, buffered: 0))
+  })
+
+  expect lost == 20_000
+}
+
 test "one viewer can't use up the party's reactions" {
   var party = party_of(["ann", "bob"])
   wow = Action.react(React { position: 0, text: "wow" })
