@@ -83,6 +83,9 @@ pub fn condition(edition: Edition, player: Player, group: Group) -> Condition {
     result, edition, player.position, player.buffered, player.is_moving, group.moment,
   )
 
+  // A player that has run out is stalled wherever it is, so it can't use the time for breaks.
+  claim if player.buffered == 0 and player.position < edition.length { result is :stalled }
+
   if edition.insert_at(player.position) is some(insert) and not insert.skippable {
     return if player.is_moving { :in_break(insert.to - player.position) } else { :stalled }
   }
