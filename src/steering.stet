@@ -51,8 +51,8 @@ fn can_play_from(position: Int, edition: Edition, player: Player) -> Bool {
   player.position + player.buffered >= min(position + needed, edition.length)
 }
 
-// A player that's going through a break is waited for until it ends. Any other is ready if it's
-// within a second of the group and has enough loaded, and is stalled if not.
+// A player with enough loaded is waited for if it's going through a break, and otherwise is ready
+// if it's within a second of the group. Any other is stalled.
 pub spec fn is_condition(
   condition: Condition,
   edition: Edition,
@@ -61,8 +61,9 @@ pub spec fn is_condition(
   is_moving: Bool,
   moment: Int,
 ) -> Bool {
+  needed = min(if is_moving { 500 } else { 2000 }, edition.length - position)
   if edition.break_left(position) is some(left) {
-    return if is_moving {
+    return if is_moving and buffered >= needed {
       condition is :in_break(remaining) and remaining == left
     } else {
       condition is :stalled
@@ -70,7 +71,6 @@ pub spec fn is_condition(
   }
 
   distance = edition.story_before(position) - min(moment, edition.story_before(edition.length))
-  needed = min(if is_moving { 500 } else { 2000 }, edition.length - position)
   if distance.abs() <= 1000 and buffered >= needed {
     condition is :ready
   } else {
@@ -86,12 +86,12 @@ pub fn condition(edition: Edition, player: Player, group: Group) -> Condition {
   // A player that has run out is stalled wherever it is, so it can't use the time for breaks.
   claim if player.buffered == 0 and player.position < edition.length { result is :stalled }
 
+  if not can_play_from(player.position, edition, player) { return :stalled }
   if edition.insert_at(player.position) is some(insert) and not insert.skippable {
     return if player.is_moving { :in_break(insert.to - player.position) } else { :stalled }
   }
 
-  is_near = gap(edition, player, group).abs() <= max_gap
-  if is_near and can_play_from(player.position, edition, player) { :ready } else { :stalled }
+  if gap(edition, player, group).abs() <= max_gap { :ready } else { :stalled }
 }
 
 // `lead` is how far the player is ahead, and is negative if it's behind.

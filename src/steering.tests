@@ -80,5 +80,7 @@ test condition_at {
   80_000, 50_000, false, 1999    => :stalled
   689_800, 600_000, false, 200   => :ready
   140_000, 100_000, true, 30_000 => :in_break(50_000)
+  140_000, 100_000, true, 500    => :in_break(50_000)
+  140_000, 100_000, true, 499    => :stalled
   140_000, 100_000, false, 9000  => :stalled
 }
