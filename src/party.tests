@@ -237,6 +237,25 @@ test "a line that dies during a break holds the group for 20 s, like any other s
   expect lost == 20_000
 }
 
+test "nobody is waited for once the story has ended, and the end uses no patience" {
+  var party = party_of(["ann"])
+  party.join_with("bob", hour + 60_000, [
+    Insert { from: hour, to: hour + 60_000, skippable: false },
+  ])
+  party.act("ann", 1, seek(hour - 1000, seen: 0))
+  party.act("ann", 2, :play)
+  party.advance_to(1500)
+
+  // Bob is in his closing advertisements, and Ann has a few frames to go.
+  _ = party.report_next("bob", party.reading(hour))
+  expect party.report_next("ann", party.reading(hour - 200))
+    is Status { group: :ended, waiting_for: none, order: :play(_), .. }
+
+  _ = party.watch(60_000, _ => {})
+  party.act("ann", 3, seek(0, seen: party.now))
+  expect party.watch(60_000, bob_stalls) == 20_000
+}
+
 test "one viewer can't use up the party's reactions" {
   var party = party_of(["ann", "bob"])
   wow = Action.react(React { position: 0, text: "wow" })
