@@ -127,6 +127,15 @@ pub fn Party.advance_to(edit self, now: Size) {
       or @playhead.moment - began <= max(elapsed - was.patience.hold(), 0)
   }
 
+  // Nobody is charged for time in which the story wouldn't have moved anyway.
+  claim if old @playhead.is_paused or began == @playhead.length {
+    every viewer in @viewers {
+      any was in old @viewers {
+        was.token == viewer.token and viewer.patience.waited() == was.patience.waited()
+      }
+    }
+  }
+
   @keep_viewers(viewer => not viewer.is_gone(now))
   start = @playhead.moment
   @pass_time(now - @now)
@@ -411,6 +420,9 @@ fn Party.group(self) -> Group {
       and (delay == @playhead.countdown
         or any viewer in @viewers { delay == viewer.patience.hold() })
   }
+
+  // With no story left, there's nothing to wait for anyone for.
+  claim if @playhead.moment == @playhead.length { (result.starts_in else 0) <= @playhead.countdown }
 
   Group {
     moment: @playhead.moment,
