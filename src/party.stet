@@ -165,20 +165,24 @@ fn Party.pass_time(edit self, elapsed: Size) {
   }
 
   // Each viewer is charged for as long as the group held for them.
+  spec was_stopped = old @playhead.is_paused or old @playhead.moment == old @playhead.length
   claim @viewers.size == old @viewers.size and every i, viewer in @viewers {
     spec was = (old @viewers)[i]
     identical(viewer, Viewer { ..was, patience: viewer.patience })
-      and viewer.patience.has_spent(was.patience, if @playhead.is_paused { 0 } else { elapsed })
+      and viewer.patience.has_spent(was.patience, if was_stopped { 0 } else { elapsed })
   }
 
   if @playhead.is_paused { return }
+  had_ended = @playhead.has_ended()
   @playhead.advance(elapsed, @hold())
+  if had_ended { return }
   for edit viewer in @viewers { viewer.patience.spend(elapsed) }
 }
 
 fn Party.slowest(self) -> read Viewer? { @viewers.max_by(viewer => viewer.patience.hold()) }
 
 fn Party.hold(self) -> Size {
+  if @playhead.has_ended() { return 0 }
   if @slowest() is some(viewer) { viewer.patience.hold() } else { 0 }
 }
 
@@ -416,18 +420,19 @@ fn Party.group(self) -> Group {
   // It starts after its countdown, or after the longest hold if that's later.
   claim if result.starts_in is some(delay) {
     delay >= @playhead.countdown
-      and (every viewer in @viewers { delay >= viewer.patience.hold() })
+      and (@playhead.moment == @playhead.length
+        or every viewer in @viewers { delay >= viewer.patience.hold() })
       and (delay == @playhead.countdown
         or any viewer in @viewers { delay == viewer.patience.hold() })
   }
 
-  // With no story left, there's nothing to wait for anyone for.
+  // With no story left, nobody is waited for.
   claim if @playhead.moment == @playhead.length { (result.starts_in else 0) <= @playhead.countdown }
 
   Group {
     moment: @playhead.moment,
     starts_in: @playhead.starts_in(@hold()),
-    has_ended: @playhead.moment == @playhead.length,
+    has_ended: @playhead.has_ended(),
   }
 }
 

@@ -13,6 +13,8 @@ pub type Playhead {
 
 pub fn Playhead.new(length: Size) -> Playhead { Playhead { length } }
 
+pub fn Playhead.has_ended(self) -> Bool { @moment == @length }
+
 pub fn Playhead.pause(edit self) { @is_paused = true }
 
 // Two people who both press play start the film once.
