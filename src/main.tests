@@ -315,6 +315,20 @@ test "a token stops working when its viewer leaves, or is silent for two minutes
   })
 }
 
+test "a skip counts once, even if it and its viewer's join are repeated after they've left" {
+  with_server(() => {
+    var ann = Player("Ann")
+    bob = Player("Bob", ann.party)
+    skip = `,"by":10000,"seen":0`
+    expect text_at(bob.ask("skip", 1, skip), "type") == "done"
+    expect text_at(bob.ask("leave", 2), "type") == "done"
+
+    expect text_at(bob.client.join("Bob", ann.party), "type") == "welcome"
+    _ = bob.ask("skip", 1, skip)
+    expect int_at(ann.report(0), "moment") == 10_000
+  })
+}
+
 test "a party is kept for 15 minutes after its last request" {
   with_server(() => {
     party = Player("Ann").party
