@@ -98,3 +98,54 @@ test "a household gets 2,000 requests a second, and forged ones don't use them u
   _ = tasks.sleep(1s)
   expect is_answered(secrets, from)
 }
+
+// `fields` is the inside of a JSON object.
+fn ask(secrets: Secrets, fields: Str) -> Reply {
+  datagram = "\{\"cookie\":\"{secrets.cookie(sender)}\",{fields}}"
+  json.decode<Reply>(answer(secrets, sender, datagram) else panic("no reply"))
+}
+
+fn fields_from(seat: wire.Welcome, seq: Int, fields: Str) -> Text {
+  "\"party\":\"{seat.party}\",\"token\":\"{seat.token}\",\"seq\":{seq},{fields}"
+}
+
+type Traffic = comes_or_goes | skips | is_repeated(which: u8)
+type Visits = List<Traffic> where it.size <= 200  // Ann's silence stays under two minutes.
+
+// Bob's join is the same each time, so a new one can't be told from one that's repeated.
+test "whatever the network repeats, each skip counts once, and a viewer can come back and stay" (
+  visits: Visits,
+) {
+  secrets = Secrets.random()
+  :welcome(ann) =
+    ask(secrets, `"type":"join","seq":1,"name":"Ann","length":600000`) else panic("Ann is refused")
+  join = `"type":"join","seq":1,"name":"Bob","length":600000,"party":` + json.quote(ann.party)
+  var bob: wire.Welcome? = none, sent = List<Text>(), skips = 0
+  for i, traffic in visits {
+    if traffic is :is_repeated(which) {
+      if not sent.is_empty() { _ = ask(secrets, sent[Int(which) % sent.size]) }
+      continue
+    }
+
+    fields = match bob {
+      none => join
+      some(seat) if traffic is :skips =>
+        fields_from(seat, i + 1, `"type":"skip","by":1,"seen":` + "{now()}")
+      some(seat) => fields_from(seat, i + 1, `"type":"leave"`)
+    }
+
+    sent.push(fields)
+    match ask(secrets, fields) {
+      :welcome(seat) => bob = seat
+      :done(_) if traffic is :skips => skips += 1
+      :done(_) => {
+        bob = none
+        _ = tasks.sleep(1s)  // His skips would otherwise overtake those from his next seat.
+      }
+      else => panic("Bob is refused")
+    }
+  }
+
+  report = `"type":"report","clock":0,"position":0,"speed":0,"buffered":0,"stamp":0,"heard_at":0`
+  expect ask(secrets, fields_from(ann, 1, report)) is :status(status) and status.moment == skips
+}
