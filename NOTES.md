@@ -5,10 +5,6 @@
   anything without one "still" gets no reply. But a request with nothing else wrong has always been
   offered its cookie, and a player that relies on that would see a dead server. So we still offer
   it. To stop, drop the second half of `is_request` in src/talk.stet.
-- **Should a join that's repeated after its viewer has left be refused?** Today it seats them again
-  with the same token and a fresh count, so an old press that's repeated after it would count twice,
-  against rule 5. The network would have to hold the join back for the viewer's whole stay. We can't
-  tell that from a player that comes back with the same `seq`, and refusing would lock that one out.
 
 ## Rules that must always hold
 1. Nobody is sent a reaction to a moment they haven't reached.
@@ -47,6 +43,7 @@
 - Of the reactions that are due, the newest are sent first. A rewind doesn't send any again.
 - A viewer who doesn't report for 2 minutes has to join again. An empty party pauses, and is
   forgotten about 15 minutes after its last request.
+- A join that's repeated gets the same seat and token. Once that seat is gone, it gets new ones.
 - A party has at most 16 viewers and 8,000 reactions. A viewer has at most 64 inserts and 500
   reactions. A name has up to 24 bytes and needn't be unique, and a reaction has up to 280.
 - The server has at most 10,000 parties. An IPv4 address or an IPv6 /64 may have opened 50 of them,

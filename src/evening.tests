@@ -108,7 +108,7 @@ fn Evening.new(seed: u8, take friends: List<Friend>) -> Evening {
   var party = Party(story, opened_by: :v4(1), now: 0)
   for edit friend in friends {
     edition = Edition.of(friend.length(), friend.inserts) else panic("it's valid")
-    party.join(friend.name, friend.name, edition)
+    _ = party.join(friend.name, friend.name, friend.name, edition)
     friend.heard_at = friend.clock(0)
   }
 

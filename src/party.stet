@@ -42,7 +42,7 @@ pub type Party {
 }
   claim @viewers.size <= 16
   claim every i, a in @viewers {
-    every j, b in @viewers { i == j or a.token != b.token }
+    every j, b in @viewers { i == j or (a.token != b.token and a.join_id != b.join_id) }
   }
   claim every viewer in @viewers { @reactions.covers(viewer.received) }
 
@@ -199,14 +199,28 @@ fn Party.find(self, token: Str) -> Int? {
   @viewers.find_where(viewer => secrets.is_same(token, viewer.token))
 }
 
-// Joining again with the same token changes nothing.
-pub fn Party.join(edit self, token: Str, name: Name, edition: Edition) {
+pub spec fn Party.has_seat(self, join_id: Str, token: Str) -> Bool {
+  any viewer in @viewers { viewer.join_id == join_id and viewer.token == token }
+}
+
+pub fn Party.has_joined(self, join_id: Str) -> Bool {
+  @viewers.any(viewer => viewer.join_id == join_id)
+}
+
+// Returns the seat's token. A join that already has a seat changes nothing.
+pub fn Party.join(edit self, join_id: Str, token: Str, name: Name, edition: Edition) -> Text {
+  require @has_joined(join_id) or @find(token) is none
+
+  // Nobody is told another viewer's token.
+  claim if succeeds { @has_seat(join_id, result) }
+
   claim identical(@playhead, old @playhead) and identical(@reactions, old @reactions)
-  claim if fails or (old self).find(token) is not none {
+  claim if fails or (old self).has_joined(join_id) {
     identical(self, old self)
   } else {
     @viewers.last() is some(viewer)
       and identical(@viewers[..@viewers.size - 1], old @viewers[..])
+      and viewer.join_id == join_id
       and viewer.token == token
       and viewer.name == name
       and identical(viewer.edition, edition)
@@ -216,18 +230,19 @@ pub fn Party.join(edit self, token: Str, name: Name, edition: Edition) {
   }
 
   claim succeeds
-    == ((old self).has_viewer(token)
+    == ((old self).has_joined(join_id)
       or (old @viewers.size < 16
         and (edition.story_before(edition.length) - @playhead.length).abs() <= 1000))
 
-  if @find(token) is not none { return }
+  if @viewers.first_where(it => it.join_id == join_id) is some(seated) { return seated.token }
   if @viewers.size >= max_viewers { fail Refusal.party_full }
   if (edition.story_length() - @playhead.length).abs() > max_length_difference {
     fail Refusal.different_story
   }
 
   patience = if @playhead.is_paused { Patience.full() } else { Patience.for_latecomer() }
-  @viewers.push(Viewer { token, name, edition, patience, last_heard: @now })
+  @viewers.push(Viewer { join_id, token, name, edition, patience, last_heard: @now })
+  token
 }
 
 pub fn Party.leave(edit self, token: Str) {
@@ -302,6 +317,11 @@ pub fn Party.act(edit self, token: Str, seq: Seq, action: Action) {
     }
   }
 
+  // Neither overtakes anything else.
+  claim if action is :seek(_) | :skip(_) and succeeds and not (old self).has_done(token, seq) {
+    identical(@seeks, (old @seeks).with_seek(token, @now))
+  }
+
   // No other press moves the group or overtakes anyone, and only play and pause start or stop it.
   claim if action is not :react(_) { identical(@reactions, old @reactions) }
   claim if action is :play | :pause | :react(_) {
@@ -310,6 +330,12 @@ pub fn Party.act(edit self, token: Str, seq: Seq, action: Action) {
 
   claim if succeeds and not (old self).has_done(token, seq) {
     @playhead.is_paused == (action is :pause or (old @playhead.is_paused and action is not :play))
+  }
+
+  // Only a move or a start begins a countdown, so no other press can hold up a playing group.
+  claim if succeeds and not (old self).has_done(token, seq) {
+    spec starts = action is :seek(_) | :skip(_) or (action is :play and old @playhead.is_paused)
+    @playhead.countdown == if starts { 500 } else { old @playhead.countdown }
   }
 
   // A reaction is attached to the right moment, and the earlier ones stay where they are.
@@ -346,7 +372,7 @@ pub fn Party.act(edit self, token: Str, seq: Seq, action: Action) {
 fn Party.move_to(edit self, moment: Int, token: Str, seen: Int) {
   if seen > @now { fail Refusal.bad_stamp }
   if @seeks.is_overtaken(token, seen) { fail Refusal.overtaken }
-  @seeks.record(token, @now)
+  @seeks = @seeks.with_seek(token, @now)
   @playhead.seek(moment)
 }
 

@@ -2,12 +2,10 @@ import ./edition { Insert, Position }
 
 const hour = 3_600_000
 
-fn plain_copy() -> Edition { Edition.of(hour, []) else panic("it's valid") }
-
 // Each viewer's token is their name.
 fn party_of(names: [Str]) -> Party {
   var party = Party(hour, opened_by: :v4(1), now: 0)
-  for name in names { party.join(name, name, plain_copy()) }
+  for name in names { party.join_with(name, hour, []) }
   party
 }
 
@@ -198,14 +196,14 @@ test "a stalled viewer gets no more time by joining again while the film plays" 
   var party = playing_party()
   expect party.watch(60_000, bob_stalls) == 20_000
   if each(false, true) { party.leave("bob") }
-  party.join("bob", "bob", plain_copy())
+  party.join_with("bob", hour, [])
   expect party.watch(60_000, bob_stalls) == 0
 }
 
 test "a latecomer isn't waited for until they've watched for 30 s" {
   var party = party_of(["ann"])
   party.act("ann", 1, :play)
-  party.join("bob", "bob", plain_copy())
+  party.join_with("bob", hour, [])
   expect party.watch(10_000, bob_stalls) == start_notice
   expect party.watch(30_000, bob_keeps_up) == 0
   expect party.watch(60_000, bob_stalls) == 20_000
@@ -215,7 +213,7 @@ test "the group sits out a break that can't be skipped, for up to four minutes" 
   (length, expected) = each((90_000, 90_000 + start_notice), (600_000, 240_000))
   ads = Insert { from: 0, to: length, skippable: false }
   var party = party_of(["ann"])
-  party.join("bob", "bob", Edition.of(hour + length, [ads]) else panic("it's valid"))
+  party.join_with("bob", hour + length, [ads])
   party.act("ann", 1, :play)
   lost = party.watch(600_000, it => {
     position = if it.now < length { it.now } else { length + it.playhead.moment }
@@ -283,7 +281,7 @@ fn paused_party(names: [Str]) -> Party {
 }
 
 fn Party.join_with(edit self, name: Str, length: Position, inserts: [Insert]) {
-  @join(name, name, Edition.of(length, inserts) else panic("it's valid"))
+  _ = @join(name, name, name, Edition.of(length, inserts) else panic("it's valid"))
 }
 
 fn Party.act_next(edit self, token: Str, action: Action) {
@@ -315,7 +313,7 @@ test "a reaction in a pause reaches a friend who stopped a little earlier, and k
     expect sent.map(reaction => (reaction.moment, reaction.position)) == [(8601, shown_at)]
   }
 
-  party.join("cat", "cat", plain_copy())
+  party.join_with("cat", hour, [])
   expect party.heard_at("cat", 8600) == []
   expect party.heard_at("cat", 8601) == [8601]
 }

@@ -1,13 +1,17 @@
-// Codes that nobody can guess. Each is derived from a key that lasts as long as the process, so a
-// request that arrives twice gets the same code both times, with nothing to remember.
+// Codes that nobody can guess. A token is random. The others are derived from a key that lasts as
+// long as the process, so a request that arrives twice gets the same, with nothing to remember.
 import addr { Endpoint }
 import codec
 import sha256
 
 pub type Secrets { key: List<u8> }
 
-// What a request to join is given: a viewer's token, and a code to use if it opens a party.
-pub data Ticket { token: Text, party: Text }
+// What a request to join is given.
+pub data Ticket {
+  join_id: Text,  // by which a repeat finds its seat
+  party: Text,    // a code, if it opens a party
+  token: Text,    // if it takes a new seat, where nothing sent from an earlier one may count
+}
 
 pub fn Secrets.random() -> Secrets { Secrets { key: Random.bytes(32) } }
 
@@ -18,7 +22,11 @@ fn Secrets.code(self, purpose: Str, sender: Endpoint, request: [u8]) -> Text {
 }
 
 pub fn Secrets.ticket(self, sender: Endpoint, request: [u8]) -> Ticket {
-  Ticket { token: @code("token", sender, request), party: @code("party", sender, request) }
+  Ticket {
+    join_id: @code("join", sender, request),
+    party: @code("party", sender, request),
+    token: codec.hex(Random.bytes(16)),
+  }
 }
 
 // It's half as long as a token, so that the reply that offers it is smaller than a request.

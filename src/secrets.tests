@@ -4,10 +4,14 @@ const ann = Endpoint { address: :v4(0x7f00_0001), port: 9000 }
 test "each code is an HMAC of its purpose, its sender and its request" {
   secrets = Secrets { key: copy "k".repeat(32).bytes }
   expect secrets.cookie(ann) == "5e5e02e66847c649"
-  expect secrets.ticket(ann, "join") == Ticket {
-    token: "066f007330617c463cc2de3583ad1a1e",
-    party: "f601e50a2b7685af36511028fe51eab6",
-  }
+  expect secrets.ticket(ann, "join").join_id == "9f9e24d5c97b11aa397cbb39e4a52563"
+  expect secrets.ticket(ann, "join").party == "f601e50a2b7685af36511028fe51eab6"
+}
+
+test "each ticket has a new token of 128 bits" {
+  secrets = Secrets.random()
+  tokens = List.filled_by(100, _ => secrets.ticket(ann, "join").token)
+  expect Set.of(tokens).size == 100 and tokens.all(token => token.size == 32)
 }
 
 test "no other sender, and no other run of the server, gets the same codes" (
@@ -17,7 +21,8 @@ test "no other sender, and no other run of the server, gets the same codes" (
   secrets = Secrets.random()
   for other in [b, Endpoint { ..a, port: b.port }, Endpoint { ..a, address: b.address }] {
     expect secrets.is_cookie(other, secrets.cookie(a)) == (other == a)
-    expect (secrets.ticket(other, "join").token == secrets.ticket(a, "join").token) == (other == a)
+    expect (secrets.ticket(other, "join").join_id == secrets.ticket(a, "join").join_id)
+      == (other == a)
   }
 
   expect not Secrets.random().is_cookie(a, secrets.cookie(a))

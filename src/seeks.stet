@@ -22,19 +22,18 @@ pub fn Seeks.is_overtaken(self, viewer: Str, seen: Int) -> Bool {
   other_at is some(at) and seen < at + reaction_time
 }
 
-pub fn Seeks.record(edit self, viewer: Str, now: Size) {
+pub fn Seeks.with_seek(self, viewer: Str, now: Size) -> Seeks {
   require (@latest_at else 0) <= now
 
   // This seek overtakes what others press until a second from now, and nothing else. What's once
   // overtaken stays so, however late it arrives.
   claim every other: Text {
     every seen: Int {
-      @is_overtaken(other, seen)
-        == ((old self).is_overtaken(other, seen) or (other != viewer and seen < now + 1000))
+      result.is_overtaken(other, seen)
+        == (@is_overtaken(other, seen) or (other != viewer and seen < now + 1000))
     }
   }
 
-  if viewer != @latest_by { @other_at = @latest_at }
-  @latest_by = viewer
-  @latest_at = now
+  other_at = if viewer == @latest_by { @other_at } else { @latest_at }
+  Seeks { latest_by: viewer, latest_at: now, other_at }
 }

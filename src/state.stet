@@ -64,12 +64,11 @@ pub fn State.join(edit self, join: Join, ticket: Ticket, household: Addr, now: S
   // A party is entered only by its code, and opening one never replaces another.
   claim if succeeds {
     result.party == (join.party else ticket.party)
-      and result.token == ticket.token
       and @parties.get(result.party) is some(party)
-      and party.has_viewer(ticket.token)
+      and party.has_seat(ticket.join_id, result.token)
       and if (old @parties).get(result.party) is some(was) {
         Edition.of(join.length, join.inserts) is some(edition)
-          and identical(party, after_joining(was, ticket.token, join.name, edition, now))
+          and identical(party, after_joining(was, ticket, join.name, edition, now))
       } else {
         join.party is none
       }
@@ -79,7 +78,7 @@ pub fn State.join(edit self, join: Join, ticket: Ticket, household: Addr, now: S
   claim if join.party is some(named)
       and (old @parties).get(named) is some(was)
       and Edition.of(join.length, join.inserts) is some(film) {
-    succeeds == (after_joining(was, ticket.token, join.name, film, now) returns _)
+    succeeds == (after_joining(was, ticket, join.name, film, now) returns _)
   }
 
   edition = Edition.of(join.length, join.inserts) else fail Refusal.bad_inserts
@@ -88,8 +87,8 @@ pub fn State.join(edit self, join: Join, ticket: Ticket, household: Addr, now: S
     @open(code, Party(edition.story_length(), household, now))
   }
 
-  @party(code, now).join(ticket.token, join.name, edition)
-  Welcome { seq: join.seq, party: code, token: ticket.token, stamp: now }
+  token = @party(code, now).join(ticket.join_id, ticket.token, join.name, edition)
+  Welcome { seq: join.seq, party: code, token, stamp: now }
 }
 
 pub fn State.leave(edit self, caller: Caller, now: Size) -> Done {

@@ -110,7 +110,10 @@ fn run(request: Request, secrets: Secrets, sender: Endpoint, datagram: [u8]) -> 
   claim before State.act(_, caller, action) { is_press(request, caller, action) }
   claim before State.leave(_, caller) { request is :leave(asked) and caller == asked }
   claim before State.join(_, join, ticket) {
-    request is :join(asked) and join == asked and ticket == secrets.ticket(sender, datagram)
+    request is :join(asked)
+      and join == asked
+      and last Secrets.ticket(secrets, sender, datagram) returned given
+      and ticket == given
   }
 
   // That's done in one change, and the reply is the state's own.

@@ -11,6 +11,7 @@ const max_absence = 120_000
 const max_reactions_each = 500
 
 pub data Viewer {
+  join_id: Text,
   token: Text,
   name: Name,
   edition: Edition,
@@ -26,7 +27,7 @@ pub data Viewer {
 
 // Says that this may be what has become of `was`.
 pub spec fn Viewer.follows(self, was: Viewer) -> Bool {
-  identical(@edition, was.edition) and @last_action >= was.last_action
+  @join_id == was.join_id and identical(@edition, was.edition) and @last_action >= was.last_action
 }
 
 // Says what time does to a viewer, if the story `played` for part of what has `elapsed`. One who

@@ -43,7 +43,7 @@ pub type Request =
 pub Request is Json { tag = :member("type") }
 
 // Without a party's code, this opens a new party. A join that's repeated byte for byte gets the
-// same seat, so a player that wants a fresh one picks a new `seq`.
+// same seat while that lasts, so a player that wants a second one picks a new `seq`.
 pub data Join { seq: Seq, party: Text?, name: Name, length: Position, inserts: Inserts = [] }
 
 pub type Inserts = List<Insert> where it.size <= max_inserts

@@ -7,9 +7,15 @@ fn after_waiting(take party: Party, now: Size) -> Party {
   party
 }
 
-fn after_joining(take party: Party, token: Str, name: Name, edition: Edition, now: Size) -> Party {
+fn after_joining(
+  take party: Party,
+  ticket: Ticket,
+  name: Name,
+  edition: Edition,
+  now: Size,
+) -> Party {
   party.advance_to(now)
-  party.join(token, name, edition)
+  _ = party.join(ticket.join_id, ticket.token, name, edition)
   party
 }
 
