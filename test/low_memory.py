@@ -12,6 +12,19 @@ SERVER = ("127.0.0.1", int(os.environ["PORT"]))
 HOUR = 3_600_000
 
 
+class RecordingLink(Link):
+    """Keeps the latest request of each type that was carried out."""
+
+    def __init__(self, *arguments):
+        super().__init__(*arguments)
+        self.carried_out = {}
+
+    def ask(self, request):
+        reply = super().ask(request)
+        self.carried_out[request["type"]] = request
+        return reply
+
+
 def refusal_of(request):
     try:
         request()
@@ -22,7 +35,7 @@ def refusal_of(request):
 def fill(players, text):
     """Seats viewers, 16 to a party, and has each say 500 things. It ends when one is refused."""
     for i in range(1000):
-        link = Link(SERVER, f"127.1.{i // 250}.{i % 250 + 1}")
+        link = RecordingLink(SERVER, f"127.1.{i // 250}.{i % 250 + 1}")
         players.append(Player(link, "Ann", HOUR, party=players[-1].party if i % 16 else None))
         for _ in range(500):
             players[-1].ask("react", position=0, text=text)
@@ -48,6 +61,10 @@ def parties_go_on_when_memory_is_full(text):
     assert refusal_of(lambda: Player(Link(SERVER), "Bob", HOUR)) == "server_full"
     assert refusal_of(lambda: Player(Link(SERVER), "Bob", HOUR, party=last.party)) == "server_full"
     assert refusal_of(lambda: last.ask("react", position=0, text=text)) == "server_full"
+
+    # Their replies might have been lost, and repeating them adds nothing.
+    assert first.link.ask(first.link.carried_out["react"])["type"] == "done"
+    assert first.link.ask(first.link.carried_out["join"])["token"] == first.token
 
     for line in ["play", "pause", "seek 100", "skip -10"]:
         first.command(line)
