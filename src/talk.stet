@@ -116,9 +116,9 @@ fn run(request: Request, secrets: Secrets, sender: Endpoint, datagram: [u8]) -> 
       and ticket == given
   }
 
-  // That's done in one change, and the reply is the state's own.
+  // That's done in one change, and the reply or the refusal is the state's own.
   claim shared_state.change.calls.size <= 1
-  claim succeeds or config.has_memory_for_growth returned false or shared_state.change failed
+  claim succeeds or shared_state.change failed
   claim if succeeds {
     match request {
       :join(_) => last State.join returned welcome and result == :welcome(welcome)
