@@ -48,5 +48,5 @@
   reactions. A name has up to 24 bytes and needn't be unique, and a reaction has up to 280.
 - The server has at most 10,000 parties. An IPv4 address or an IPv6 /64 may have opened 50 of them,
   and may send 2,000 requests a second, beyond which they're dropped.
-- Within 4 MB of 70% of its memory limit (`STET_MEMORY`), the server refuses every join and reaction
-  as `server_full`, even a repeat of one that it has carried out. Its parties go on.
+- Within 4 MB of 70% of its memory limit (`STET_MEMORY`), the server refuses new joins and reactions
+  as `server_full`. It still answers a repeat of one that it has carried out, and its parties go on.

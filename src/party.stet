@@ -436,7 +436,7 @@ pub spec fn Party.overtakes(self, token: Str, seen: Int) -> Bool {
   @seeks.is_overtaken(token, seen)
 }
 
-pub spec fn Party.has_done(self, token: Str, seq: Seq) -> Bool {
+pub fn Party.has_done(self, token: Str, seq: Seq) -> Bool {
   @find(token) is some(seat) and seq <= @viewers[seat].last_action
 }
 

@@ -58,7 +58,14 @@ pub fn State.forget_idle_parties(edit self, now: Size) {
   @parties.retain((_, party) => now - party.now <= max_idle_time)
 }
 
-pub fn State.join(edit self, join: Join, ticket: Ticket, household: Addr, now: Size) -> Welcome {
+pub fn State.join(
+  edit self,
+  join: Join,
+  ticket: Ticket,
+  household: Addr,
+  now: Size,
+  has_memory: Bool,
+) -> Welcome {
   claim @changes_only(old self, join.party else ticket.party)
 
   // A party is entered only by its code, and opening one never replaces another.
@@ -74,11 +81,13 @@ pub fn State.join(edit self, join: Join, ticket: Ticket, household: Addr, now: S
       }
   }
 
-  // Whoever has the code is let in, if the party will have them.
+  // Whoever has the code is let in, if the party will have them. Only a new seat needs memory.
   claim if join.party is some(named)
       and (old @parties).get(named) is some(was)
       and Edition.of(join.length, join.inserts) is some(film) {
-    succeeds == (after_joining(was, ticket, join.name, film, now) returns _)
+    succeeds
+      == ((after_joining(was, ticket, join.name, film, now) returns _)
+        and (has_memory or after_waiting(was, now).has_joined(ticket.join_id)))
   }
 
   edition = Edition.of(join.length, join.inserts) else fail Refusal.bad_inserts
@@ -87,7 +96,9 @@ pub fn State.join(edit self, join: Join, ticket: Ticket, household: Addr, now: S
     @open(code, Party(edition.story_length(), household, now))
   }
 
-  token = @party(code, now).join(ticket.join_id, ticket.token, join.name, edition)
+  edit party = @party(code, now)
+  if not has_memory and not party.has_joined(ticket.join_id) { fail Refusal.server_full }
+  token = party.join(ticket.join_id, ticket.token, join.name, edition)
   Welcome { seq: join.seq, party: code, token, stamp: now }
 }
 
@@ -106,11 +117,15 @@ pub fn State.leave(edit self, caller: Caller, now: Size) -> Done {
   Done { seq: caller.seq }
 }
 
-pub fn State.act(edit self, caller: Caller, action: Action, now: Size) -> Done {
+pub fn State.act(edit self, caller: Caller, action: Action, now: Size, has_memory: Bool) -> Done {
   claim @changes_only(old self, caller.party)
   claim if succeeds { (old self).admits(caller) }
+
+  // Only a new reaction needs memory. Any other press is up to the party.
   claim if (old @parties).get(caller.party) is some(was) {
-    if after_acting(was, caller, action, now) returns party {
+    if not has_memory and action is :react(_) and not was.has_done(caller.token, caller.seq) {
+      fails
+    } else if after_acting(was, caller, action, now) returns party {
       succeeds and result.seq == caller.seq and @holds(caller.party, party)
     } else {
       fails
@@ -140,7 +155,19 @@ pub fn State.act(edit self, caller: Caller, action: Action, now: Size) -> Done {
     @parties.get(caller.party) is some(party) and party.has_done(caller.token, caller.seq)
   }
 
-  @party(caller.party, now).act(caller.token, caller.seq, action)
+  spec stored = @parties.get(caller.party)
+  edit party = @party(caller.party, now)
+
+  // The time that has passed doesn't change whether this press is new.
+  prove if stored is some(was) and party.has_viewer(caller.token) {
+    party.has_done(caller.token, caller.seq) == was.has_done(caller.token, caller.seq)
+  }
+
+  if not has_memory and action is :react(_) and not party.has_done(caller.token, caller.seq) {
+    fail Refusal.server_full
+  }
+
+  party.act(caller.token, caller.seq, action)
   Done { seq: caller.seq }
 }
 

@@ -1,6 +1,12 @@
 fn State.open_for(edit self, household: u32, code: Str, now: Size = 0) {
   join = Join { seq: 1, party: none, name: "Ann", length: 1000 }
-  _ = @join(join, Ticket { join_id: code, party: code, token: "token" }, :v4(household), now)
+  _ = @join(
+    join,
+    Ticket { join_id: code, party: code, token: "token" },
+    :v4(household),
+    now,
+    has_memory: true,
+  )
 }
 
 test "one household can't use up the server's parties, and gets idle ones back" {

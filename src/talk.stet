@@ -116,6 +116,15 @@ fn run(request: Request, secrets: Secrets, sender: Endpoint, datagram: [u8]) -> 
       and ticket == given
   }
 
+  // It's told the truth about memory.
+  claim before State.join(has_memory: told) {
+    last config.has_memory_for_growth returned found and told == found
+  }
+
+  claim before State.act(has_memory: told) {
+    last config.has_memory_for_growth returned found and told == found
+  }
+
   // That's done in one change, and the reply or the refusal is the state's own.
   claim shared_state.change.calls.size <= 1
   claim succeeds or shared_state.change failed
@@ -129,17 +138,14 @@ fn run(request: Request, secrets: Secrets, sender: Endpoint, datagram: [u8]) -> 
     }
   }
 
-  if request is :join(_) | :react(_) and not config.has_memory_for_growth(spare_memory) {
-    fail Refusal.server_full
-  }
-
   match request {
     :join(join) => {
       ticket = secrets.ticket(sender, datagram)
+      has_memory = config.has_memory_for_growth(spare_memory)
       :welcome(
         shared_state.change(
           Shared,
-          (state, _) => state.join(join, ticket, household(sender), now()),
+          (state, _) => state.join(join, ticket, household(sender), now(), has_memory),
         )
       )
     }
@@ -156,7 +162,8 @@ fn run(request: Request, secrets: Secrets, sender: Endpoint, datagram: [u8]) -> 
 }
 
 fn act(caller: Caller, action: Action) -> Reply {
-  :done(shared_state.change(Shared, (state, _) => state.act(caller, action, now())))
+  has_memory = config.has_memory_for_growth(spare_memory)
+  :done(shared_state.change(Shared, (state, _) => state.act(caller, action, now(), has_memory)))
 }
 
 // Runs until it's canceled.

@@ -51,6 +51,7 @@ pub fn second_skip_is_refused(
   second: Caller,
   second_press: Action,
   arrives: Size,
+  has_memory: (Bool, Bool),
 ) -> ProofOnly<Bool> fails nothing {
   claim result
 
@@ -60,9 +61,9 @@ pub fn second_skip_is_refused(
     and seen_by(first_press) is not none
     and seen_by(second_press) is some(seen)
     and seen < now + 1000
-  _ = state.act(first, first_press, now) catch _ { return proof_only(true) }
+  _ = state.act(first, first_press, now, has_memory.0) catch _ { return proof_only(true) }
   spec is_new =
     state.parties.get(second.party) is some(moved) and not moved.has_done(second.token, second.seq)
-  _ = state.act(second, second_press, arrives) catch _ { return proof_only(true) }
+  _ = state.act(second, second_press, arrives, has_memory.1) catch _ { return proof_only(true) }
   proof_only(not (applies and is_new))
 }
