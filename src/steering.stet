@@ -134,6 +134,23 @@ pub fn steer(edition: Edition, player: Player, group: Group) -> Order {
     edition.is_story(jump.to) and (edition.story_before(jump.to) - moment).abs() <= 1000
   }
 
+  // A player is started just when the group gets to where it will stand.
+  claim if group.starts_in is some(delay) {
+    spec start = player.clock + delay - moment
+    match result {
+      :wait(wait) =>
+        wait.until is none or wait.until == start + edition.story_before(player.position)
+      :jump(jump) => jump.until == start + edition.story_before(jump.to)
+      :play(_) => true
+    }
+  }
+
+  // One that's early is slowed and one that's late is hurried, unless it's within 20 ms.
+  claim if result is :play(play) and edition.is_story(player.position) {
+    spec early = edition.story_before(player.position) - moment + (group.starts_in else 0)
+    (play.speed < 1000) == (early > 20) and (play.speed > 1000) == (early < -20)
+  }
+
   // A pause stops everyone.
   claim if group.starts_in is none {
     result is :wait(Wait { until: none }) | :jump(Jump { until: none, .. })
