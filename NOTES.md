@@ -1,6 +1,10 @@
 # Notes
 
 ## Open questions
+- **Should a jump aim further ahead for a player that loads slowly?** It aims 0.5 s ahead, and the
+  player then loads what it missed. One that buffers only 4 s, and takes 1.5 s to start loading,
+  never catches up once it's left behind, so README.md asks for 12.5 s. Aiming some seconds ahead
+  would mend that, but its viewer would stand at a scene that their friends haven't reached.
 - **Should a good request with no text `cookie` be ignored?** The ticket on bad joins says that
   anything without one "still" gets no reply. But a request with nothing else wrong has always been
   offered its cookie, and a player that relies on that would see a dead server. So we still offer

@@ -54,7 +54,8 @@ last:
 | `jump` | goes to the position `to`, and then waits in the same way |
 
 Ignore a status that's older than one you've obeyed, or that answers a report from before your last
-jump. A player has to be able to buffer at least 2 s.
+jump. A player has to be able to buffer at least 2 s. If loading that after a jump can take over half
+a second, it needs room for 12.5 s, or it may never catch up with a group that isn't waiting.
 
 ## A reaction's moment
 A reaction's own moment is the last that its author has been shown, and it's usually attached there.

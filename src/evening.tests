@@ -14,6 +14,7 @@ type Friend {
   longer_by: Int = 0,  // than the party's story
   clock_ahead: Int,
   drift_per_million: Int,
+  buffer_size: Int = 15_000,
   download_speed: Int = 3,  // as a multiple of normal speed
   load_delay: Int = 300,    // after a jump out of the buffer
   micros: Int = 0,          // the position, finely enough for a slight change of speed
@@ -45,7 +46,8 @@ fn Friend.moment(self) -> Int {
 
 fn Friend.run(edit self, now: Int) {
   if now >= @loads_from {
-    @loaded_to = min(@loaded_to + @download_speed * tick, min(@position() + 15_000, @length()))
+    @loaded_to =
+      min(@loaded_to + @download_speed * tick, min(@position() + @buffer_size, @length()))
   }
 
   @micros = min(@micros + @speed * tick, @loaded_to * 1000)
@@ -226,6 +228,19 @@ test "the group leaves a dead line behind, and that viewer catches up when it's 
 
   evening.friends[1].download_speed = 3
   evening.run_for(30_000)
+  evening.expect_together()
+}
+
+test "a viewer who is left behind catches up with a quick line, or with room for 12.5 s" {
+  (load_delay, buffer_size) = each((300, 2000), (1500, 12_500), (6000, 12_500))
+  straggler = Friend { ..cat(), load_delay, buffer_size, download_speed: 0 }
+  var evening = Evening(each(1, 2, 3), [ann(), straggler])
+  evening.party.act("ann", 1, :play)
+  evening.run_for(40_000)
+
+  // With a small buffer, a late datagram can spoil a jump, and the next is 10 s later.
+  evening.friends[1].download_speed = 3
+  evening.run_for(60_000)
   evening.expect_together()
 }
 
