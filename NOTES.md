@@ -5,6 +5,16 @@
   player then loads what it missed. One that buffers only 4 s, and takes 1.5 s to start loading,
   never catches up once it's left behind, so README.md asks for 12.5 s. Aiming some seconds ahead
   would mend that, but its viewer would stand at a scene that their friends haven't reached.
+- **Should limits follow a person who leaves and joins again?** They're for each seat. So someone
+  who keeps rejoining can stall the group 20 s for each 30 s that they watch, and can use up the
+  party's 8,000 reactions alone. Without accounts, we could only share the limits among all at one
+  address, or make every latecomer watch for 5 minutes before they're waited for.
+- **Should skipping a recap also skip a break that comes straight after it?** Today the jump lands
+  after both, as a seek does, even if the break can't be skipped. Otherwise it would land at the
+  break's start, and the group would sit that out.
+- **May a full party's refusal hint at what's to come?** It tells a viewer that 8,000 things have
+  been said, some perhaps about later scenes. Avoiding that means reserving 500 for each seat ever
+  taken, and so giving none to a party's 17th join.
 - **Should a good request with no text `cookie` be ignored?** The ticket on bad joins says that
   anything without one "still" gets no reply. But a request with nothing else wrong has always been
   offered its cookie, and a player that relies on that would see a dead server. So we still offer
@@ -36,12 +46,14 @@
 - Seeks race as skips do, in either direction: the first to arrive wins, and the other is refused as
   `overtaken`. One person's own presses all count. For play and pause, the last to arrive wins.
 - A viewer is stalled if they're over 1 s from the group, silent for 2 s, or short of buffer, which
-  means under 2 s to start and under 0.5 s to keep going.
+  means under 2 s to start and under 0.5 s to keep going. In a break that can't be skipped, the
+  distance doesn't count, but standing still does. One who has never reported isn't waited for.
 - A viewer's 20 s for stalls and 4 minutes for breaks are renewed after each 5 minutes of watching
-  along. A pause uses none. The half second before the group starts again is charged too.
-- Someone who joins while the film is playing isn't waited for until they've watched for 30 s.
+  along. A pause uses none, nor does the end. The half second before a restart is charged too.
+- Someone who joins outside a pause isn't waited for until they've watched for 30 s.
 - A viewer who is left behind jumps to the group, and misses what's between.
 - In an insert, a reaction's own moment is the one before the insert. Its author is sent it too.
+  But in an insert before the story it's 0, which its author reaches only afterward.
 - A reaction has the same id for everyone: 8,000 times its moment, plus the number of earlier ones
   at that moment. An unknown id in `got` is refused only if the report has reached its moment.
 - Of the reactions that are due, the newest are sent first. A rewind doesn't send any again.

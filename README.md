@@ -43,9 +43,9 @@ repeat each unchanged until it's answered. A request may also be `refused`, with
      "order":{"do":"wait","until":5512340},
      "reactions":[{"id":20000000,"from":"Ann","moment":2500,"position":32500,"text":"wow"}]}
 
-`group` is `paused`, `holding`, `playing` or `ended`. A reaction comes again until it's listed in
-`got`, so show each id once. Ids aren't consecutive, and may need 40 bits. Each order replaces the
-last:
+`group` is `paused`, `holding`, `playing` or `ended`. `waiting_for` names whoever it's holding for,
+or in a pause would hold for. A reaction comes again until it's listed in `got`, so show each id
+once. Ids aren't consecutive, and may need 40 bits. Each order replaces the last:
 
 | `do` | The player |
 |-|-|
@@ -88,33 +88,41 @@ names, and that the one datagram sent back is the JSON of that result.
   moment. A status shows the moment that was attached.
 - **One skip.** A skip moves the group by its distance, and a seek to the moment at that position in
   the seeker's copy, as far as the story's ends. Either makes every other viewer's skip or seek fail
-  if that was pressed before hearing of it, or less than a second after, however late it arrives.
+  unless that was pressed with a stamp from at least a second later, however late it arrives.
 - **Limited holds.** Whenever a playing story loses more than its half-second countdown, all of that
   is added to the total of a viewer that it was holding for. Over their whole stay, a viewer's total
   is at most 20 s for stalls and 4 minutes for breaks, and as much again for each 5 minutes of story
   played while they were ready. Ready means that their latest report is at most 2 s old, and put
   them within 1 s of the group, with enough loaded, and outside any break that can't be skipped.
   Someone who leaves and joins again is a new viewer, with no allowance at first if the film is
-  playing. Pauses and seeks aren't limited.
+  playing. A player that has run out of buffer is stalled, even in a break. Nobody is charged in a
+  pause or after the end. Pauses and seeks aren't limited.
 - **The same moment.** The map from a copy to the story counts exactly what isn't inserted. An order
   to `play` the story goes only to a player that's reckoned to be within a second of the group, at a
   speed within 5% of normal. A jump lands in the story, within a second of the group. (If a copy is
   a few frames short and has run out, its end stands for the group.) In a pause, no order starts a
-  player. Bounds that hold a steady clock's true offset still hold it after each report.
+  player. Otherwise an `until` is when the group will get to where the player stands, and a change
+  of speed is toward the group. Bounds that hold a steady clock's true offset still hold it after
+  each report. Reading the player's clock from those bounds is only tested.
+- **No needless waits.** Outside a pause, a player is told to wait with no `until` only if it has
+  under 2 s loaded, is at the end with the group, or is at most 10 s behind a playing group. That
+  it then catches up is only tested.
 - **One press counts once.** A play, pause, seek, skip or reaction is carried out only if its `seq`
   is above that of the viewer's latest one, and then becomes their latest. That never goes back
-  while they keep their seat.
+  while they keep their seat. That a later seat has another token is only tested.
 - **No strangers.** A party is joined only by its code. Any other request is refused unless it has
   the token of a viewer in that party. No request changes another party. A viewer loses their seat
   only by leaving or by 2 minutes of silence. Forgetting idle parties is only tested.
 - **No floods.** A datagram is carried out only if it has exactly its address's cookie. Without
   that, its reply is no larger than it was. A reply goes only to the sender.
 - **Good requests work.** A join, a new report, a new press or a leave is accepted, unless it's
-  impossible, overtaken or over a limit. Opening a party is only tested.
+  impossible, overtaken or over a limit. Low memory refuses only a new seat or a new reaction.
+  Opening a party is only tested.
 
 The proofs stop at the libraries. They trust that a refused change is dropped and any other is kept,
-and that nobody can guess an HMAC. Tests check that cookies, tokens and codes are made by one, that
-a change is given the server's time, and that a party's reason for refusing is the one that's sent.
+and that nobody can guess an HMAC or a random token. Tests check that cookies and codes are made by
+an HMAC, that a change is given the server's time, and that a party's reason for refusing is the one
+that's sent.
 
 Also only tested: that simulated players with drifting clocks, on a network that loses and delays
 datagrams, stay within 80 ms of each other; the limits on parties and on requests a second; how the
