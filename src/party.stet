@@ -436,7 +436,14 @@ pub spec fn Party.overtakes(self, token: Str, seen: Int) -> Bool {
   @seeks.is_overtaken(token, seen)
 }
 
-pub fn Party.has_done(self, token: Str, seq: Seq) -> Bool {
+// Returns false for a stranger too.
+pub fn Party.is_new_press(self, token: Str, seq: Seq) -> Bool {
+  claim result == (@has_viewer(token) and not @has_done(token, seq))
+
+  @find(token) is some(seat) and seq > @viewers[seat].last_action
+}
+
+pub spec fn Party.has_done(self, token: Str, seq: Seq) -> Bool {
   @find(token) is some(seat) and seq <= @viewers[seat].last_action
 }
 

@@ -163,7 +163,7 @@ pub fn State.act(edit self, caller: Caller, action: Action, now: Size, has_memor
     party.has_done(caller.token, caller.seq) == was.has_done(caller.token, caller.seq)
   }
 
-  if not has_memory and action is :react(_) and not party.has_done(caller.token, caller.seq) {
+  if not has_memory and action is :react(_) and party.is_new_press(caller.token, caller.seq) {
     fail Refusal.server_full
   }
 
