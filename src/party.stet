@@ -566,6 +566,20 @@ pub fn Party.report(edit self, token: Str, seq: Seq, report: Report) -> Status {
       and result.order == steering.steer(@viewers[asker].edition, reckoned, @group())
   }
 
+  // It names a viewer with the longest hold left, unless that's only the notice before a start.
+  claim if succeeds {
+    spec is_held = @playhead.moment < @playhead.length
+      and any viewer in @viewers { viewer.patience.hold() > 500 }
+    (result.waiting_for is not none) == is_held
+  }
+
+  claim if succeeds and result.waiting_for is some(name) {
+    any named in @viewers {
+      named.name == name
+        and every viewer in @viewers { viewer.patience.hold() <= named.patience.hold() }
+    }
+  }
+
   // A report changes nothing but its own viewer.
   claim identical(@playhead, old @playhead)
     and identical(@seeks, old @seeks)

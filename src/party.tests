@@ -130,6 +130,38 @@ test "the group holds for a straggler, says who it is, and goes on once they're 
   expect party.check_in("ann") is Status { group: :playing, waiting_for: none, .. }
 }
 
+test "everyone is told who the group is holding for, whichever seat that is" {
+  names = ["Ann", "Bob", "Cat"]
+  straggler = each("Ann", "Bob", "Cat")
+  var party = party_of(names)
+  party.act("Ann", 1, :play)
+  for name in names { _ = party.check_in(name) }
+
+  party.advance_to(1000)
+  stall = party.reading(party.playhead.moment, speed: 0, buffered: 0)
+  _ = party.report_next(straggler, stall)
+  for name in names {
+    status = if name == straggler { party.report_next(name, stall) } else { party.check_in(name) }
+    expect status.group == :holding and status.waiting_for == straggler
+  }
+}
+
+test "of several stragglers, the one with the longest hold left is named" {
+  names = ["Ann", "Bob", "Cat"]
+  latest = each("Ann", "Bob", "Cat")
+  var party = party_of(names)
+  party.act("Ann", 1, :play)
+  for name in names {
+    if name != latest { _ = party.check_in(name, buffered: 0) }
+  }
+
+  party.advance_to(1000)
+  _ = party.check_in(latest, buffered: 0)
+  for name in names {
+    expect party.check_in(name, buffered: 0).waiting_for == latest
+  }
+}
+
 test "a stalled viewer holds the group for 20 s in all, however the stalls are spaced" {
   var party = playing_party()
   period = each(250, 500, 750, 1000, 7000)
