@@ -419,6 +419,60 @@ test "a reaction isn't moved while the group is playing" {
   expect party.heard_at("bob", 500) == [500]
 }
 
+fn jump(to: Int, until: Int?) -> steering.Order { :jump(steering.Jump { to, until }) }
+fn wait(until: Int?) -> steering.Order { :wait(steering.Wait { until }) }
+
+// Bob's copy opens with a 30 s recap, and then a 20 s break.
+fn party_with_recap_and_break() -> Party {
+  var party = party_of(["ann"])
+  party.join_with("bob", hour + 50_000, [
+    Insert { from: 0, to: 30_000, skippable: true },
+    Insert { from: 30_000, to: 50_000, skippable: false },
+  ])
+
+  party
+}
+
+test "a recap is skipped only as far as the break that follows it, which the group sits out" {
+  var party = party_with_recap_and_break()
+  party.say("ann", 0)
+  expect party.stand_at("bob", 0).order == jump(30_000, none)
+  expect party.stand_at("bob", 30_000).order == wait(none)
+
+  party.act_next("ann", :play)
+  for position in 30_000..50_000 by 250 {
+    status = party.report_next("bob", party.reading(position))
+    expect status.order is :play(steering.Play { speed: 1000 }) and status.reactions.is_empty()
+    expect party.stand_at("ann", 0) is Status { group: :holding, waiting_for: "bob", moment: 0, .. }
+    party.advance_to(party.now + 250)
+  }
+
+  expect party.heard_at("bob", 50_000) == [0]
+  expect party.stand_at("bob", 50_000).order == wait(20_500)
+  expect party.stand_at("ann", 0).order == wait(20_500)
+}
+
+test "inserts in a row are skipped together, up to one that can't be" {
+  var party = party_of([])
+  party.join_with("cat", hour + 45_000, [
+    Insert { from: 0, to: 10_000, skippable: true },
+    Insert { from: 10_000, to: 20_000, skippable: true },
+    Insert { from: 20_000, to: 40_000, skippable: false },
+    Insert { from: 40_000, to: 45_000, skippable: true },
+  ])
+
+  expect party.stand_at("cat", 0).order == jump(20_000, none)
+  expect party.stand_at("cat", 40_000).order == jump(45_000, none)
+}
+
+test "a seek from afar lands after all the inserts at its moment" {
+  var party = party_with_recap_and_break()
+  party.act_next("ann", seek(60_000, seen: 0))
+  expect party.stand_at("bob", 0).order == jump(110_000, none)
+  party.act_next("ann", seek(0, seen: 0))
+  expect party.stand_at("bob", 110_000).order == jump(50_000, none)
+}
+
 type Offset = Int where -1001 <= it <= 1001  // from the group's moment
 type Doing = standing | standing_after_break | in_break | moving | silent | not_yet_reporting
 type Guest { offset: Offset, doing: Doing }
