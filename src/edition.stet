@@ -51,6 +51,10 @@ pub spec fn Edition.break_left(self, position: Int) -> Int? {
   insert.to - position
 }
 
+pub spec fn Edition.may_skip(self, position: Int) -> Bool {
+  not @is_story(position) and @break_left(position) is none
+}
+
 spec fn inserted_before(inserts: [Insert], position: Int) -> Int {
   last = inserts.last() else return 0
   inserted_before(inserts[..inserts.size - 1], position)

@@ -129,9 +129,20 @@ pub fn steer(edition: Edition, player: Player, group: Group) -> Order {
     (edition.story_before(player.position) - moment).abs() <= 1000
   }
 
-  // A jump lands in the story, within a second of the group.
+  // A player that's with the group skips all that it may, but no break and none of the story.
+  spec is_skipping = edition.may_skip(player.position)
+    and (edition.story_before(player.position) - moment).abs() <= 1000
+  claim if is_skipping {
+    result is :jump(jump)
+      and player.position < jump.to <= edition.length
+      and not edition.may_skip(jump.to)
+      and every passed in player.position..jump.to { edition.may_skip(passed) }
+  }
+
+  // Any other jump lands in the story. All land within a second of the group.
   claim if result is :jump(jump) {
-    edition.is_story(jump.to) and (edition.story_before(jump.to) - moment).abs() <= 1000
+    (is_skipping or edition.is_story(jump.to))
+      and (edition.story_before(jump.to) - moment).abs() <= 1000
   }
 
   // A player is started just when the group gets to where it will stand.
