@@ -9,9 +9,6 @@
   who keeps rejoining can stall the group 20 s for each 30 s that they watch, and can use up the
   party's 8,000 reactions alone. Without accounts, we could only share the limits among all at one
   address, or make every latecomer watch for 5 minutes before they're waited for.
-- **Should skipping a recap also skip a break that comes straight after it?** Today the jump lands
-  after both, as a seek does, even if the break can't be skipped. Otherwise it would land at the
-  break's start, and the group would sit that out.
 - **May a full party's refusal hint at what's to come?** It tells a viewer that 8,000 things have
   been said, some perhaps about later scenes. Avoiding that means reserving 500 for each seat ever
   taken, and so giving none to a party's 17th join.
@@ -31,6 +28,7 @@
    stopped with us, without anyone pressing play.
 8. A reply gives away nothing about a reaction that its viewer hasn't reached, not even that there
    is one. The exceptions are the refusals when a party has 8,000 reactions, or memory is low.
+9. Skipping a recap never takes a player past a break that can't be skipped, or past any story.
 
 ## Other rules
 - There are no accounts, and nothing is encrypted. Anyone who can reach the port may open a party,
@@ -41,8 +39,9 @@
 - A party opens paused at the start. A play or a seek starts the story half a second later.
 - The first copy sets the story's length. Another may differ by up to 1 s, and lasts at most 24 h.
 - Copies only add to the story. One with scenes cut out is refused as a different story.
-- A skippable insert is always skipped. A player isn't told to jump while in any other insert.
-- A seek to a moment where an insert stands lands after the insert.
+- A player in a skippable insert, within 1 s of the group, jumps to the next position that isn't in
+  one. If a break begins there, it's like any other. A player isn't told to jump while in a break.
+- A player that's over 1 s from the group jumps into the story, after all inserts at that moment.
 - Seeks race as skips do, in either direction: the first to arrive wins, and the other is refused as
   `overtaken`. One person's own presses all count. For play and pause, the last to arrive wins.
 - A viewer is stalled if they're over 1 s from the group, silent for 2 s, or short of buffer, which

@@ -99,11 +99,15 @@ names, and that the one datagram sent back is the JSON of that result.
   pause or after the end. Pauses and seeks aren't limited.
 - **The same moment.** The map from a copy to the story counts exactly what isn't inserted. An order
   to `play` the story goes only to a player that's reckoned to be within a second of the group, at a
-  speed within 5% of normal. A jump lands in the story, within a second of the group. (If a copy is
+  speed within 5% of normal. A jump lands within a second of the group. (If a copy is
   a few frames short and has run out, its end stands for the group.) In a pause, no order starts a
-  player. Otherwise an `until` is when the group will get to where the player stands, and a change
-  of speed is toward the group. Bounds that hold a steady clock's true offset still hold it after
-  each report. Reading the player's clock from those bounds is only tested.
+  player. Otherwise an `until` is when the group will get to where the player stands, or is now for
+  a jump to a break, and a change of speed is toward the group. Bounds that hold a steady clock's
+  true offset still hold it after each report. Reading the player's clock from those bounds is only
+  tested.
+- **Only recaps are skipped.** A player that's reckoned to be in a skippable insert, within a second
+  of the group, jumps to the next position that isn't in one. So it passes no story, and no break
+  that can't be skipped. Any other jump lands in the story.
 - **No needless waits.** Outside a pause, a player is told to wait with no `until` only if it has
   under 2 s loaded, is at the end with the group, or is at most 10 s behind a playing group. That
   it then catches up is only tested.

@@ -101,6 +101,31 @@ proof fn same_when_past(inserts: [Insert], a: Int, b: Int) {
   if inserts.size > 0 { same_when_past(inserts[..inserts.size - 1], a, b) }
 }
 
+// The first position from here on that isn't in a skippable insert.
+pub fn Edition.skip_from(self, position: Position) -> Position {
+  claim position <= result <= max(position, @length) and not @may_skip(result)
+  claim every passed in position..result { @may_skip(passed) }
+  claim @story_before(result) == @story_before(position)
+
+  var end = position
+  for insert in @inserts {
+    if insert.skippable and insert.from <= end < insert.to { end = insert.to }
+  }
+
+  proof stands_still(self, position, end)
+  end
+}
+
+proof fn stands_still(edition: Edition, from: Position, to: Position) {
+  require from <= to, every position in from..to { not edition.is_story(position) }
+  claim edition.story_before(to) == edition.story_before(from)
+
+  if from < to {
+    stands_still(edition, from, to - 1)
+    only_story_counts(edition, to - 1)
+  }
+}
+
 // Each millisecond of a copy moves the story on by one, unless it's part of an insert.
 pub proof fn only_story_counts(edition: Edition, position: Position) {
   require position < day

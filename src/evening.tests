@@ -211,6 +211,25 @@ test "friends with different clocks and copies stay together, and nobody misses 
   }
 }
 
+test "the group sits out a break that follows a recap, and then plays on together" {
+  start = each(0, 5000)
+  recap = Insert { from: start, to: start + 30_000, skippable: true }
+  ads = Insert { from: recap.to, to: recap.to + 20_000, skippable: false }
+  var evening = Evening(each(1, 2, 3), [ann(), Friend { ..bob(), inserts: [recap, ads] }])
+  evening.run_for(3000)
+  evening.party.act("ann", 1, :play)
+
+  // The hold begins once a report from the break gets through.
+  evening.run_for(start + 3000)
+  held_at = evening.friends[0].moment()
+  evening.run_for(16_000)
+  expect evening.friends[0].moment() == held_at
+  expect ads.from < evening.friends[1].position() < ads.to and evening.friends[1].jumps == 1
+
+  evening.run_for(25_000)
+  evening.expect_together()
+}
+
 test "the group leaves a dead line behind, and that viewer catches up when it's mended" {
   load_delay = each(300, 6000)
   var evening = Evening(each(1, 2, 3), [ann(), Friend { ..cat(), load_delay }])

@@ -100,10 +100,22 @@ fn speed_for(lead: Int) -> Int {
   normal_speed - (lead * normal_speed / catch_up_time).clamp(-max_speed_change, max_speed_change)
 }
 
-// Sends the player to `moment`, to start when the group gets there.
-fn jump_to(moment: Int, edition: Edition, player: Player, group: Group) -> Order {
-  until = group.starts_in.map(delay => player.clock + delay + moment - goal(edition, group))
-  :jump(Jump { to: edition.position_of(moment), until })
+// What the player's clock will read when the group gets to `moment`.
+fn arrival(moment: Int, edition: Edition, player: Player, group: Group) -> Int? {
+  group.starts_in.map(delay => player.clock + delay + moment - goal(edition, group))
+}
+
+// This goes to the end of the insert and not to the group, so that nothing else is missed. If a
+// break begins there, it's played at once, like any other.
+fn skip_insert(edition: Edition, player: Player, group: Group) -> Order {
+  to = edition.skip_from(player.position)
+  until = if edition.insert_at(to) is none {
+    arrival(edition.moment_at(to), edition, player, group)
+  } else {
+    group.starts_in.map(_ => player.clock)
+  }
+
+  :jump(Jump { to, until })
 }
 
 fn rejoin(edition: Edition, player: Player, group: Group) -> Order {
@@ -115,7 +127,7 @@ fn rejoin(edition: Edition, player: Player, group: Group) -> Order {
     return :wait(Wait { until: none })
   }
 
-  jump_to(target, edition, player, group)
+  :jump(Jump { to: edition.position_of(target), until: arrival(target, edition, player, group) })
 }
 
 pub fn steer(edition: Edition, player: Player, group: Group) -> Order {
@@ -145,12 +157,13 @@ pub fn steer(edition: Edition, player: Player, group: Group) -> Order {
       and (edition.story_before(jump.to) - moment).abs() <= 1000
   }
 
-  // A player is started just when the group gets to where it will stand.
+  // A player is started just when the group gets to where it will stand, or at once in a break.
   claim if group.starts_in is some(delay) {
     spec start = player.clock + delay - moment
     match result {
       :wait(wait) =>
         wait.until is none or wait.until == start + edition.story_before(player.position)
+      :jump(jump) if not edition.is_story(jump.to) => jump.until == player.clock
       :jump(jump) => jump.until == start + edition.story_before(jump.to)
       :play(_) => true
     }
@@ -183,12 +196,7 @@ pub fn steer(edition: Edition, player: Player, group: Group) -> Order {
 
   ahead = gap(edition, player, group)
   if ahead.abs() > max_gap { return rejoin(edition, player, group) }
-
-  // Go to the end of the insert and not to the group, so that none of the story is missed.
-  if insert is not none {
-    return jump_to(edition.moment_at(player.position), edition, player, group)
-  }
-
+  if insert is not none { return skip_insert(edition, player, group) }
   if not can_play_from(player.position, edition, player) { return stop }
   if group.has_ended and ahead >= 0 { return stop }
 
