@@ -15,11 +15,12 @@ type Friend {
   clock_ahead: Int,
   drift_per_million: Int,
   buffer_size: Int = 15_000,
-  download_speed: Int = 3,  // as a multiple of normal speed
-  load_delay: Int = 300,    // after a jump out of the buffer
-  micros: Int = 0,          // the position, finely enough for a slight change of speed
+  download_speed: Int = 3000,  // in thousandths of normal speed
+  load_delay: Int = 300,       // after a jump out of the buffer
+  micros: Int = 0,             // the position, finely enough for a slight change of speed
   loaded_to: Int = 0,
   loads_from: Int = 0,
+  silent_until: Int = 0,
   speed: Int = 0,
   until: Int? = none,
   seq: Int = 0,
@@ -27,7 +28,7 @@ type Friend {
   stamp: Int = 0,
   heard_at: Int = 0,
   got: List<Size> = [],
-  jumps: Int = 0,
+  jumps: List<Int> = [],  // how far ahead of the group each one aimed
   seconds_seen: Set<Int> = Set(),
   reactions_seen: Set<Int> = Set(),
 }
@@ -46,8 +47,8 @@ fn Friend.moment(self) -> Int {
 
 fn Friend.run(edit self, now: Int) {
   if now >= @loads_from {
-    @loaded_to =
-      min(@loaded_to + @download_speed * tick, min(@position() + @buffer_size, @length()))
+    loaded = @download_speed * now / 1000 - @download_speed * (now - tick) / 1000
+    @loaded_to = min(@loaded_to + loaded, min(@position() + @buffer_size, @length()))
   }
 
   @micros = min(@micros + @speed * tick, @loaded_to * 1000)
@@ -97,36 +98,47 @@ fn Friend.obey(edit self, status: Status, now: Int) {
       @micros = jump.to * 1000
       @until = jump.until
       @ignores_up_to = @seq
-      @jumps += 1
+      @jumps.push(@moment() - status.moment)
     }
   }
 }
 
 type Message = report(seq: Int, report: Report) | status(Status)
 type Packet { arrives: Int, friend: Int, message: Message }
-type Evening { party: Party, friends: List<Friend>, rng: Rng, network: List<Packet> = [] }
+type Evening { party: Party, rng: Rng?, friends: List<Friend> = [], network: List<Packet> = [] }
 
-fn Evening.new(seed: u8, take friends: List<Friend>) -> Evening {
-  var party = Party(story, opened_by: :v4(1), now: 0)
-  for edit friend in friends {
-    edition = Edition.of(friend.length(), friend.inserts) else panic("it's valid")
-    _ = party.join(friend.name, friend.name, friend.name, edition)
-    friend.heard_at = friend.clock(0)
-  }
+// With no seed, the network is fast and has no faults.
+fn Evening.new(seed: u8?, take friends: List<Friend>) -> Evening {
+  party = Party(story, opened_by: :v4(1), now: 0)
+  var evening = Evening { party, rng: seed.map(it => random.new(it)) }
+  for friend in take friends { evening.join(friend) }
+  evening
+}
 
-  Evening { party, friends, rng: random.new(seed) }
+fn Evening.join(edit self, take friend: Friend) {
+  edition = Edition.of(friend.length(), friend.inserts) else panic("it's valid")
+  _ = @party.join(friend.name, friend.name, friend.name, edition)
+  friend.stamp = @party.now
+  friend.heard_at = friend.clock(@party.now)
+  @friends.push(friend)
 }
 
 // Of every 20 datagrams, one is lost and one is doubled.
 fn Evening.send(edit self, friend: Int, message: Message) {
-  copies = match @rng.below(20) {
+  if @party.now < @friends[friend].silent_until { return }
+  edit rng = @rng else {
+    @network.push(Packet { arrives: @party.now + tick, friend, message })
+    return
+  }
+
+  copies = match rng.below(20) {
     0 => 0
     1 => 2
     else => 1
   }
 
   for _ in 0..copies {
-    delay = 20 + @rng.below(if @rng.chance(0.1) { 500 } else { 60 })
+    delay = 20 + rng.below(if rng.chance(0.1) { 500 } else { 60 })
     @network.push(Packet { arrives: @party.now + delay, friend, message })
   }
 }
@@ -169,6 +181,22 @@ fn Evening.expect_together(edit self) {
   }
 }
 
+// Nothing is loaded for this long. If `is_silent`, no datagram gets through either.
+fn Evening.cut_line(edit self, friend: Int, time: Int, is_silent: Bool) {
+  @friends[friend].loads_from = max(@friends[friend].loads_from, @party.now + time)
+  if is_silent { @friends[friend].silent_until = @party.now + time }
+}
+
+// The second friend plays within a second of the first for all this time, and never jumps.
+fn Evening.expect_back(edit self, time: Int) {
+  jumps = @friends[1].jumps.size
+  for _ in 0..time / 100 {
+    expect @friends[1].speed > 0 and @friends[1].jumps.size == jumps
+    expect (@friends[1].moment() - @friends[0].moment()).abs() <= 1000
+    @run_for(100)
+  }
+}
+
 fn ann() -> Friend {
   Friend { name: "ann", clock_ahead: 1_800_000_000_000, drift_per_million: 0 }
 }
@@ -207,7 +235,7 @@ test "friends with different clocks and copies stay together, and nobody misses 
     expect friend.moment() == story and friend.speed == 0
     expect friend.seconds_seen.size == story / 1000 + 1
     expect friend.reactions_seen.size == 1
-    expect friend.jumps <= 2
+    expect friend.jumps.size <= 2
   }
 }
 
@@ -224,7 +252,7 @@ test "the group sits out a break that follows a recap, and then plays on togethe
   held_at = evening.friends[0].moment()
   evening.run_for(16_000)
   expect evening.friends[0].moment() == held_at
-  expect ads.from < evening.friends[1].position() < ads.to and evening.friends[1].jumps == 1
+  expect ads.from < evening.friends[1].position() < ads.to and evening.friends[1].jumps.size == 1
 
   evening.run_for(25_000)
   evening.expect_together()
@@ -245,7 +273,7 @@ test "the group leaves a dead line behind, and that viewer catches up when it's 
   lost = 70_000 - (evening.friends[0].moment() - start)
   expect (lost - 19_500).abs() <= 100
 
-  evening.friends[1].download_speed = 3
+  evening.friends[1].download_speed = 3000
   evening.run_for(30_000)
   evening.expect_together()
 }
@@ -258,9 +286,54 @@ test "a viewer who is left behind catches up with a quick line, or with room for
   evening.run_for(40_000)
 
   // With a small buffer, a late datagram can spoil a jump, and the next is 10 s later.
-  evening.friends[1].download_speed = 3
+  evening.friends[1].download_speed = 3000
   evening.run_for(60_000)
   evening.expect_together()
+}
+
+fn bob_with(buffer_size: Int, load_delay: Int, download_speed: Int) -> Friend {
+  Friend { ..bob(), inserts: [], buffer_size, load_delay, download_speed }
+}
+
+// Ann has played for 20 s, and the latecomer has just joined.
+fn joined_late(seed: u8?, latecomer: Friend) -> Evening {
+  var evening = Evening(seed, [ann()])
+  evening.party.act("ann", 1, :play)
+  while evening.friends[0].moment() < 20_000 { evening.run_for(tick) }
+  evening.join(latecomer)
+  evening
+}
+
+test "a latecomer with a slow player is with the group in 35 s, and nobody stops for him" {
+  slow = each(bob_with(4000, 1500, 4000), bob_with(2000, 6000, 1250))
+  var evening = joined_late(each(none, 1, 2), slow)
+  evening.run_for(35_000)
+  evening.expect_back(60_000)
+  expect (evening.friends[0].moment() - 115_000).abs() <= 80
+}
+
+test "a slow player whose line was dead is waited for 20 s, and is back 35 s after it's mended" {
+  var evening = Evening(each(none, 1, 2), [ann(), bob_with(4000, 1500, 4000)])
+  evening.run_for(3000)
+  evening.party.act("ann", 1, :play)
+  evening.run_for(8000)
+  start = evening.friends[0].moment()
+
+  evening.cut_line(1, 57_000, is_silent: each(false, true))
+  evening.run_for(92_000)
+  evening.expect_back(60_000)
+  expect evening.friends[1].jumps.all(lead => lead <= 10_000)
+
+  // Bob had to load at the start, so the first notice came out of his 20 s.
+  lost = 152_000 - (evening.friends[0].moment() - start)
+  expect (lost - 19_500).abs() <= 100
+}
+
+test "a latecomer with a quick player needs one short jump" {
+  var evening = joined_late(none, bob_with(4000, 0, 10_000))
+  evening.run_for(2000)
+  evening.expect_back(60_000)
+  expect evening.friends[1].jumps == [500]
 }
 
 test "a clock that's set during the film disturbs nobody" {
@@ -269,7 +342,7 @@ test "a clock that's set during the film disturbs nobody" {
   evening.run_for(each(10_000, 10_060, 10_120, 10_180, 10_240))
   evening.friends[0].clock_ahead += each(-3_600_000, 3_600_000)
   evening.expect_together()
-  expect evening.friends[0].jumps == 0
+  expect evening.friends[0].jumps.is_empty()
 }
 
 // Everyone reacts where they stand, and soon has all that has been said.
@@ -309,7 +382,7 @@ test "a viewer who is behind when the story ends still gets to its end, and hear
   evening.run_for(60_000)
   evening.party.act("ann", 2, :react(React { position: story, text: "what an ending" }))
 
-  evening.friends[1].download_speed = 3
+  evening.friends[1].download_speed = 3000
   evening.run_for(60_000)
   expect evening.friends[1].moment() == story
   expect evening.friends[1].reactions_seen.size == 1
