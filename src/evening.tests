@@ -16,7 +16,8 @@ type Friend {
   drift_per_million: Int,
   buffer_size: Int = 15_000,
   download_speed: Int = 3000,  // in thousandths of normal speed
-  load_delay: Int = 300,       // after a jump out of the buffer
+  load_delay: Int = 300,       // after a jump that empties the buffer
+  keeps_buffer: Bool = true,   // if a jump lands in it
   micros: Int = 0,             // the position, finely enough for a slight change of speed
   loaded_to: Int = 0,
   loads_from: Int = 0,
@@ -90,7 +91,7 @@ fn Friend.obey(edit self, status: Status, now: Int) {
     :play(play) => @speed = play.speed
     :wait(wait) => @until = wait.until
     :jump(jump) => {
-      if not (@position() <= jump.to <= @loaded_to) {
+      if not (@keeps_buffer and @position() <= jump.to <= @loaded_to) {
         @loaded_to = jump.to
         @loads_from = max(@loads_from, now + @load_delay)
       }
@@ -334,6 +335,57 @@ test "a latecomer with a quick player needs one short jump" {
   evening.run_for(2000)
   evening.expect_back(60_000)
   expect evening.friends[1].jumps == [500]
+}
+
+// Half of the draws are one of the two ends.
+fn draw(edit rng: Rng, low: Int, high: Int) -> Int {
+  match rng.below(4) {
+    0 => low
+    1 => high
+    else => low + rng.below(high - low + 1)
+  }
+}
+
+// It has room for 2 s, has that within 8 s of a jump, and loads 1.25 times as fast as it plays.
+fn player_within_limit(edit rng: Rng) -> Friend {
+  download_speed = draw(edit rng, 1250, 10_000)
+  load_delay = draw(edit rng, 0, 8000 - 2_000_000.ceil_div(download_speed))
+  player = bob_with(draw(edit rng, 2000, 15_000), load_delay, download_speed)
+  Friend { ..player, keeps_buffer: rng.chance(0.5) }
+}
+
+type Setback = joins_late | skip | dead_line
+
+// The group's patience with the player may be used up, or run out partway through the setback.
+fn just_after(setback: Setback, player: Friend, edit rng: Rng) -> Evening {
+  seed: u8? = if rng.chance(0.5) { u8(rng.below(256)) } else { none }
+  if setback is :joins_late { return joined_late(seed, player) }
+
+  var evening = Evening(seed, [ann(), player])
+  evening.party.act("ann", 1, :play)
+  evening.cut_line(1, draw(edit rng, 0, 20_000), is_silent: false)
+  evening.run_for(draw(edit rng, 20_000, 50_000))
+  if setback is :skip {
+    skip = Skip { by: draw(edit rng, -20_000, 20_000), seen: evening.party.now }
+    evening.party.act("ann", 2, :skip(skip))
+  } else {
+    outage = draw(edit rng, 1000, 50_000)
+    evening.cut_line(1, outage, is_silent: rng.chance(0.5))
+    evening.run_for(outage)
+
+    // It may be as slow to start loading again as it is after a jump.
+    evening.cut_line(1, draw(edit rng, 0, player.load_delay), is_silent: false)
+  }
+
+  evening
+}
+
+test "any player within the limit is back 35 s after any setback, and stays" (seed: u32) {
+  var rng = random.new(seed)
+  player = player_within_limit(edit rng)
+  var evening = just_after(each(Setback.all), player, edit rng)
+  evening.run_for(35_000)
+  evening.expect_back(30_000)
 }
 
 test "a clock that's set during the film disturbs nobody" {
