@@ -465,13 +465,13 @@ fn Party.group(self) -> Group {
   Group {
     moment: @playhead.moment,
     starts_in: @playhead.starts_in(@hold()),
-    has_ended: @playhead.has_ended(),
+    story_end: @playhead.length,
   }
 }
 
 fn state_of(group: Group) -> GroupState {
   delay = group.starts_in else return :paused
-  if group.has_ended { :ended } else if delay > 0 { :holding } else { :playing }
+  if group.has_ended() { :ended } else if delay > 0 { :holding } else { :playing }
 }
 
 pub fn Party.report(edit self, token: Str, seq: Seq, report: Report) -> Status {

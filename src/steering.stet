@@ -24,7 +24,11 @@ const buffer_to_continue = 500
 pub data Player { position: Position, buffered: Size, is_moving: Bool, clock: Int }
 
 // The group will move on from `moment` in `starts_in`, which is none in a pause.
-pub data Group { moment: Size, starts_in: Size?, has_ended: Bool = false }
+pub data Group { moment: Size, starts_in: Size?, story_end: Size } where moment <= story_end
+
+pub fn Group.has_ended(self) -> Bool { @moment == @story_end }
+
+fn Group.is_playing(self) -> Bool { @starts_in == 0 and not @has_ended() }
 
 pub type Order = play(Play) | wait(Wait) | jump(Jump)
 
@@ -120,9 +124,8 @@ fn skip_insert(edition: Edition, player: Player, group: Group) -> Order {
 
 fn rejoin(edition: Edition, player: Player, group: Group) -> Order {
   lead = max(jump_time - (group.starts_in else jump_time), 0)
-  target = min(goal(edition, group) + lead, edition.story_length())
-  is_playing = group.starts_in == 0 and not group.has_ended
-  is_lagging = is_playing and -max_lag_while_loading <= gap(edition, player, group) < 0
+  target = min(goal(edition, group) + lead, min(edition.story_length(), group.story_end))
+  is_lagging = group.is_playing() and -max_lag_while_loading <= gap(edition, player, group) < 0
   if is_lagging and not can_play_from(edition.position_of(target), edition, player) {
     return :wait(Wait { until: none })
   }
@@ -151,9 +154,9 @@ pub fn steer(edition: Edition, player: Player, group: Group) -> Order {
       and every passed in player.position..jump.to { edition.may_skip(passed) }
   }
 
-  // Any other jump lands in the story. All land within a second of the group.
+  // Any other jump lands in the story, and not past its end. All land within a second of the group.
   claim if result is :jump(jump) {
-    (is_skipping or edition.is_story(jump.to))
+    (is_skipping or edition.is_story(jump.to) and edition.story_before(jump.to) <= group.story_end)
       and (edition.story_before(jump.to) - moment).abs() <= 1000
   }
 
@@ -185,7 +188,7 @@ pub fn steer(edition: Edition, player: Player, group: Group) -> Order {
   claim if result is :wait(Wait { until: none }) and group.starts_in is some(delay) {
     spec behind = moment - edition.story_before(player.position)
     player.buffered < min(2000, edition.length - player.position)
-      or if group.has_ended { behind <= 0 } else { delay == 0 and 0 < behind <= 10_000 }
+      or if group.has_ended() { behind <= 0 } else { delay == 0 and 0 < behind <= 10_000 }
   }
 
   stop = Order.wait(Wait { until: none })
@@ -198,7 +201,7 @@ pub fn steer(edition: Edition, player: Player, group: Group) -> Order {
   if ahead.abs() > max_gap { return rejoin(edition, player, group) }
   if insert is not none { return skip_insert(edition, player, group) }
   if not can_play_from(player.position, edition, player) { return stop }
-  if group.has_ended and ahead >= 0 { return stop }
+  if group.has_ended() and ahead >= 0 { return stop }
 
   lead = ahead + (group.starts_in else return stop)
   if lead > if player.is_moving { max_lead } else { 0 } {

@@ -16,7 +16,7 @@ fn order(
   buffered: Size = 30_000,
 ) -> Order {
   player = Player { position, buffered, is_moving, clock: 7000 }
-  steer(broadcast(), player, Group { moment, starts_in, has_ended: moment == 600_000 })
+  steer(broadcast(), player, Group { moment, starts_in, story_end: 600_000 })
 }
 
 fn play(speed: Int) -> Order { :play(Play { speed }) }
@@ -66,9 +66,15 @@ test "everyone sees the last frames, and then stops" {
   expect order(80_000, 600_000) == jump(690_000, 7000)
 }
 
+test "a jump stops at the story's end, even if the copy is a few frames longer" {
+  player = Player { position: 80_000, buffered: 0, is_moving: false, clock: 7000 }
+  group = Group { moment: 599_000, starts_in: 0, story_end: 599_100 }
+  expect steer(broadcast(), player, group) == jump(689_100, 7100)
+}
+
 fn condition_at(position: Position, moment: Size, is_moving: Bool, buffered: Size) -> Condition {
   player = Player { position, buffered, is_moving, clock: 7000 }
-  condition(broadcast(), player, Group { moment, starts_in: 0 })
+  condition(broadcast(), player, Group { moment, starts_in: 0, story_end: 600_000 })
 }
 
 test condition_at {
