@@ -1,10 +1,10 @@
 # Notes
 
 ## Open questions
-- **Should a jump aim further ahead for a player that loads slowly?** It aims 0.5 s ahead, and the
-  player then loads what it missed. One that buffers only 4 s, and takes 1.5 s to start loading,
-  never catches up once it's left behind, so README.md asks for 12.5 s. Aiming some seconds ahead
-  would mend that, but its viewer would stand at a scene that their friends haven't reached.
+- **Should "and then stay with it" hold through a player's own inserts?** If the group has no time
+  left for a viewer, it plays on while they sit through a break, or load what follows a skipped
+  insert. They then fall behind, and are brought back like anyone else, so we count the 35 s from
+  the insert's end. Keeping them would take a longer hold, or a jump out of a break.
 - **Should limits follow a person who leaves and joins again?** They're for each seat. So someone
   who keeps rejoining can stall the group 20 s for each 30 s that they watch, and can use up the
   party's 8,000 reactions alone. Without accounts, we could only share the limits among all at one
@@ -22,6 +22,8 @@
 2. Two people skipping back from the same moment at once cause one skip.
 3. A stalled viewer can hold up the group only for a limited time.
 4. We all see the same moment of the story, whatever our clocks say and whatever our copies insert.
+   Nobody is told to play the story more than a second from the group, however far ahead they were
+   sent to wait.
 5. One press of a button counts once, however often the network repeats it.
 6. A stranger can't touch our party, or use the server to flood someone else.
 7. What one of us says while we're stopped together, in a pause or at the end, reaches all who are
@@ -29,6 +31,7 @@
 8. A reply gives away nothing about a reaction that its viewer hasn't reached, not even that there
    is one. The exceptions are the refusals when a party has 8,000 reactions, or memory is low.
 9. Skipping a recap never takes a player past a break that can't be skipped, or past any story.
+10. A friend who is left behind gets back to us, if their player is within README.md's limit.
 
 ## Other rules
 - There are no accounts, and nothing is encrypted. Anyone who can reach the port may open a party,
@@ -51,6 +54,11 @@
   along. A pause uses none, nor does the end. The half second before a restart is charged too.
 - Someone who joins outside a pause isn't waited for until they've watched for 30 s.
 - A viewer who is left behind jumps to the group, and misses what's between.
+- A viewer is away from their first report that's stalled, and back at the next that isn't, unless
+  they're standing behind a playing group. Being back, or anyone's pause, seek or skip, forgets it.
+- A jump has failed once its player reports from no more than 1 s before where it was sent, and over
+  1 s behind the group. So an order that's lost on its way to a straggler doesn't count.
+- A player that was sent ahead stays there while the group holds for someone else.
 - In an insert, a reaction's own moment is the one before the insert. Its author is sent it too.
   But in an insert before the story it's 0, which its author reaches only afterward.
 - A reaction has the same id for everyone: 8,000 times its moment, plus the number of earlier ones

@@ -54,8 +54,23 @@ once. Ids aren't consecutive, and may need 40 bits. Each order replaces the last
 | `jump` | goes to the position `to`, and then waits in the same way |
 
 Ignore a status that's older than one you've obeyed, or that answers a report from before your last
-jump. A player has to be able to buffer at least 2 s. If loading that after a jump can take over half
-a second, it needs room for 12.5 s, or it may never catch up with a group that isn't waiting.
+jump.
+
+## Slow players
+A player is playing with the group within 35 s of joining, of a seek or skip, or of its line coming
+back, and then stays with it, so long as:
+
+- it has room for 2 s, and has that loaded within 8 s of any jump;
+- it loads at least 1.25 times as fast as it plays;
+- the group plays on.
+
+Nothing is promised for a slower one. An insert in its own copy can leave it behind again, if the
+group has no time left to wait for it. The 35 s then start at the insert's end.
+
+A jump usually aims half a second ahead of a playing group. If that has failed, and the group has
+played for 10 s without the viewer, the next aims 10 s ahead, or at the story's end. The player
+stands there, loads, and starts when the group arrives. **Its viewer sees a still from a later
+scene, and is sent the reactions up to it.** A pause, seek or skip brings it back to the group.
 
 ## A reaction's moment
 A reaction's own moment is the last that its author has been shown, and it's usually attached there.
@@ -97,17 +112,23 @@ names, and that the one datagram sent back is the JSON of that result.
   Someone who leaves and joins again is a new viewer, with no allowance at first if the film is
   playing. A player that has run out of buffer is stalled, even in a break. Nobody is charged in a
   pause or after the end. Pauses and seeks aren't limited.
+- **The right name.** A status has `waiting_for` just when the story hasn't ended and some viewer
+  has over half a second of hold left. It names one with the longest.
 - **The same moment.** The map from a copy to the story counts exactly what isn't inserted. An order
   to `play` the story goes only to a player that's reckoned to be within a second of the group, at a
-  speed within 5% of normal. A jump lands within a second of the group. (If a copy is
-  a few frames short and has run out, its end stands for the group.) In a pause, no order starts a
-  player. Otherwise an `until` is when the group will get to where the player stands, or is now for
-  a jump to a break, and a change of speed is toward the group. Bounds that hold a steady clock's
-  true offset still hold it after each report. Reading the player's clock from those bounds is only
-  tested.
+  speed within 5% of normal. (If a copy is a few frames short and has run out, its end stands for
+  the group.) In a pause, no order starts a player. Otherwise an `until` is when the group will get
+  to where the player stands, or is now for a jump to a break, and a change of speed is toward the
+  group. Bounds that hold a steady clock's true offset still hold it after each report. Reading the
+  player's clock from those bounds is only tested.
+- **Sent ahead only when needed.** A jump lands at most 1 s behind the group and 10 s ahead. It's
+  over 1 s ahead only if the group is playing, and the player is over 1 s behind despite an earlier
+  jump, ordered since it was last back and since the last pause, seek or skip. After 10 s away, such
+  a player is sent the full 10 s ahead, or to the end, unless it's in a break. The group doesn't
+  hold for it there, and it's told to wait. After a pause, seek or skip, it's told to jump back.
 - **Only recaps are skipped.** A player that's reckoned to be in a skippable insert, within a second
   of the group, jumps to the next position that isn't in one. So it passes no story, and no break
-  that can't be skipped. Any other jump lands in the story.
+  that can't be skipped. Any other jump lands in the story, and not past its end.
 - **No needless waits.** Outside a pause, a player is told to wait with no `until` only if it has
   under 2 s loaded, is at the end with the group, or is at most 10 s behind a playing group. That
   it then catches up is only tested.
@@ -129,7 +150,7 @@ an HMAC, that a change is given the server's time, and that a party's reason for
 that's sent.
 
 Also only tested: that simulated players with drifting clocks, on a network that loses and delays
-datagrams, stay within 80 ms of each other; the limits on parties and on requests a second; how the
-JSON is spelled; and, on real sockets, the largest party, the fullest server and the refusal when
-memory is low. Arithmetic and indexes are checked at run time, and a failure there loses just that
-datagram.
+datagrams, stay within 80 ms of each other; that slow ones are back in 35 s, and stay; the limits on
+parties and on requests a second; how the JSON is spelled; and, on real sockets, the largest party,
+the fullest server and the refusal when memory is low. Arithmetic and indexes are checked at run
+time, and a failure there loses just that datagram.

@@ -279,14 +279,13 @@ test "the group leaves a dead line behind, and that viewer catches up when it's 
   evening.expect_together()
 }
 
-test "a viewer who is left behind catches up with a quick line, or with room for 12.5 s" {
-  (load_delay, buffer_size) = each((300, 2000), (1500, 12_500), (6000, 12_500))
+test "a viewer who is left behind catches up with any buffer" {
+  (load_delay, buffer_size) = (each(300, 1500, 6000), each(2000, 12_500))
   straggler = Friend { ..cat(), load_delay, buffer_size, download_speed: 0 }
   var evening = Evening(each(1, 2, 3), [ann(), straggler])
   evening.party.act("ann", 1, :play)
   evening.run_for(40_000)
 
-  // With a small buffer, a late datagram can spoil a jump, and the next is 10 s later.
   evening.friends[1].download_speed = 3000
   evening.run_for(60_000)
   evening.expect_together()
@@ -335,6 +334,23 @@ test "a latecomer with a quick player needs one short jump" {
   evening.run_for(2000)
   evening.expect_back(60_000)
   expect evening.friends[1].jumps == [500]
+}
+
+test "a slow player with a large buffer loads what it missed, and isn't sent ahead" {
+  var evening = joined_late(none, bob_with(15_000, 1500, 4000))
+  evening.run_for(4000)
+  evening.expect_back(60_000)
+  expect evening.friends[1].jumps == [500, 500]
+}
+
+test "a slow player that falls behind by skipping an insert is back in 35 s" {
+  ads = Insert { from: 55_000, to: 100_000, skippable: true }
+  var evening =
+    joined_late(each(none, 1, 2), Friend { ..bob_with(2000, 6400, 1250), inserts: [ads] })
+  evening.run_for(30_000)
+  evening.expect_back(4000)
+  evening.run_for(36_000)
+  evening.expect_back(60_000)
 }
 
 // Half of the draws are one of the two ends.

@@ -46,6 +46,11 @@ pub type Party {
   }
   claim every viewer in @viewers { @reactions.covers(viewer.received) }
 
+  // The group never waits for someone who was sent ahead to wait for it.
+  claim every viewer in @viewers {
+    if viewer.is_sent_ahead() { viewer.patience.has_run_out() and not @playhead.is_paused }
+  }
+
   // A press that has been done or overtaken stays so, whatever happens before it arrives again.
   claim every pub method {
     every viewer in @viewers {
@@ -137,10 +142,24 @@ pub fn Party.advance_to(edit self, now: Size) {
   }
 
   @keep_viewers(viewer => not viewer.is_gone(now))
+  spec kept = @viewers
+  prove every was in old @viewers {
+    (now - was.last_heard <= 120_000) == any viewer in kept { viewer.token == was.token }
+  }
+
+  prove every viewer in kept {
+    any was in old @viewers { identical(viewer, was) }
+  }
+
   start = @playhead.moment
   @pass_time(now - @now)
   @now = now
   for edit viewer in @viewers { viewer.watch(@playhead.moment - start, now) }
+  prove @viewers.size == kept.size and every i, viewer in @viewers {
+    viewer.is_later(kept[i], now, elapsed, @playhead.moment - began)
+  }
+
+  prove every i, was in kept { @viewers[i].token == was.token }
 }
 
 // The film doesn't play to an empty room, so whoever comes back finds it where it was left.
@@ -150,6 +169,11 @@ fn Party.keep_viewers(edit self, keep: fn(Viewer) -> Bool) {
 }
 
 fn Party.pass_time(edit self, elapsed: Size) {
+  claim 0
+    <= @playhead.moment - old @playhead.moment
+    <= if @playhead.is_paused { 0 } else { elapsed }
+  claim @playhead.is_paused or @playhead.countdown == max(old @playhead.countdown - elapsed, 0)
+
   // If the story loses more time than the countdown, some viewer pays for all of it.
   claim if not @playhead.is_paused and @playhead.moment < @playhead.length {
     spec lost = elapsed - (@playhead.moment - old @playhead.moment)
@@ -281,13 +305,16 @@ pub fn Party.act(edit self, token: Str, seq: Seq, action: Action) {
   claim if (old self).has_done(token, seq) { identical(self, old self) }
   claim if succeeds { @has_done(token, seq) }
 
-  // Nothing else about any viewer changes, so no button gives anyone more time to stall.
+  // A pause, seek or skip forgets every absence, so nobody is left waiting ahead. Nothing else
+  // about any viewer changes, so no button gives anyone more time to stall.
+  spec gathers = action is :pause | :seek(_) | :skip(_) and not (old self).has_done(token, seq)
   claim @viewers.size == old @viewers.size and every i, viewer in @viewers {
     spec was = (old @viewers)[i]
     identical(viewer, Viewer {
       ..was,
       last_action: viewer.last_action,
       reactions_sent: viewer.reactions_sent,
+      absence: if succeeds and gathers { none } else { was.absence },
     }) and viewer.last_action >= was.last_action
   }
 
@@ -364,6 +391,11 @@ pub fn Party.act(edit self, token: Str, seq: Seq, action: Action) {
       moment = @reaction_moment(own_moment(@viewers[seat].edition, react.position))
       @viewers[seat].react(react, moment, edit @reactions)
     }
+  }
+
+  // This brings back anyone who was sent ahead, and their next jump is a first try.
+  if action is :pause | :seek(_) | :skip(_) {
+    for edit viewer in @viewers { viewer.absence = none }
   }
 
   @viewers[seat].last_action = seq
@@ -449,6 +481,7 @@ pub spec fn Party.has_done(self, token: Str, seq: Seq) -> Bool {
 
 fn Party.group(self) -> Group {
   claim result.moment == @playhead.moment and (result.starts_in is none) == @playhead.is_paused
+  claim result.story_end == @playhead.length
 
   // It starts after its countdown, or after the longest hold if that's later.
   claim if result.starts_in is some(delay) {
@@ -561,12 +594,67 @@ pub fn Party.report(edit self, token: Str, seq: Seq, report: Report) -> Status {
       and result.stamp == @now
       and result.moment == @playhead.moment
       and (result.group is :paused) == @playhead.is_paused
+      and result.group == state_of(@group())
       and (old self).find(token) is some(asker)
       and last Viewer.hear returned reckoned
-      and result.order == steering.steer(@viewers[asker].edition, reckoned, @group())
+      and result.order == steering.steer(
+        @viewers[asker].edition,
+        reckoned,
+        @group(),
+        (old @viewers)[asker].absence,
+      )
   }
 
-  // It names a viewer with the longest hold left, unless that's only the notice before a start.
+  // Reactions play no part in how a viewer is steered.
+  claim if succeeds and (old self).find(token) is some(asker) {
+    after_hearing(
+      as_steered((old @viewers)[asker]),
+      seq,
+      report,
+      @now,
+      (old self).group(),
+    ) returns heard
+      and identical(heard.0.patience, @viewers[asker].patience)
+      and identical(
+        after_steering(heard.0, heard.1, @group()),
+        (as_steered(@viewers[asker]), result.order),
+      )
+  }
+
+  // An absence begins and ends with a stall, but goes on while the player has yet to start from
+  // behind a playing group.
+  claim if succeeds and (old self).find(token) is some(asker) {
+    spec edition = @viewers[asker].edition
+    spec goal = min(@playhead.moment, edition.story_before(edition.length))
+    spec is_late = result.group is :playing
+      and report.speed == 0
+      and edition.story_before(report.position) < goal
+    last steering.condition returned found
+      and (@viewers[asker].absence is not none)
+        == (found is :stalled or (is_late and (old @viewers)[asker].absence is not none))
+  }
+
+  // It remembers when it began, and the first jump that was ordered since.
+  claim if succeeds and (old self).find(token) is some(asker) {
+    spec (was, viewer) = ((old @viewers)[asker], @viewers[asker])
+    spec ordered: Int? = if result.order is :jump(jump) { jump.to } else { none }
+    if viewer.absence is some(away) {
+      away.first_jump == (was.absence?.first_jump else ordered)
+        and away.since == (was.absence?.since else @playhead.moment)
+    }
+  }
+
+  // A viewer counts as sent ahead from such a jump until they're no longer stalled.
+  claim if succeeds and (old self).find(token) is some(asker) {
+    spec is_sent = result.order is :jump(jump)
+      and @viewers[asker].edition.story_before(jump.to) > @playhead.moment + 1000
+    last steering.condition returned found
+      and @viewers[asker].is_sent_ahead()
+        == (is_sent or (found is :stalled and (old @viewers)[asker].is_sent_ahead()))
+  }
+
+  // The status names a viewer with the longest hold left, unless that's only the notice before a
+  // start.
   claim if succeeds {
     spec is_held = @playhead.moment < @playhead.length
       and any viewer in @viewers { viewer.patience.hold() > 500 }
@@ -574,7 +662,7 @@ pub fn Party.report(edit self, token: Str, seq: Seq, report: Report) -> Status {
   }
 
   claim if succeeds and result.waiting_for is some(name) {
-    any named in @viewers {
+    @slowest()?.name == name and any named in @viewers {
       named.name == name
         and every viewer in @viewers { viewer.patience.hold() <= named.patience.hold() }
     }
@@ -589,19 +677,19 @@ pub fn Party.report(edit self, token: Str, seq: Seq, report: Report) -> Status {
 
   seat = @find(token) else fail Refusal.not_joined
   player = @viewers[seat].hear(seq, report, @now)
-  condition = steering.condition(@viewers[seat].edition, player, @group())
-  @viewers[seat].patience.observe(condition)
+  @viewers[seat].observe(player, @group())
   @viewers[seat].acknowledge(report, @reactions)
 
-  viewer = @viewers[seat]
   group = @group()
+  order = @viewers[seat].steer(player, group)
+  viewer = @viewers[seat]
   Status {
     seq,
     stamp: @now,
     group: state_of(group),
     moment: group.moment,
     waiting_for: if @hold() > start_notice { @slowest()?.name } else { none },
-    order: steering.steer(viewer.edition, player, group),
+    order,
     reactions: @reactions.due(viewer.received, viewer.edition, report.position),
   }
 }

@@ -473,6 +473,84 @@ test "a seek from afar lands after all the inserts at its moment" {
   expect party.stand_at("bob", 110_000).order == jump(50_000, none)
 }
 
+// How far ahead of the group Bob is told to jump, when he stands there with nothing loaded.
+fn Party.lead_from(edit self, position: Position) -> Int? {
+  status = @report_next("bob", @reading(position, speed: 0, buffered: 0))
+  if status.order is :jump(order) { order.to - status.moment } else { none }
+}
+
+// Bob has joined at moment 20,000, and been told to jump to 20,500. The clock reads 20,500.
+fn party_with_latecomer() -> Party {
+  var party = party_of(["ann"])
+  party.act_next("ann", :play)
+  party.advance_to(20_500)
+  party.join_with("bob", hour, [])
+  expect party.lead_from(0) == 500
+  party
+}
+
+// The group is at 33,000, and Bob has been sent to 41,000. The clock reads 33,500.
+fn party_with_bob_ahead() -> Party {
+  var party = party_with_latecomer()
+  party.advance_to(31_500)
+  expect party.lead_from(20_500) == 10_000
+  party.advance_to(33_500)
+  expect party.bob_stands_ahead().order == wait(41_500)
+  party
+}
+
+fn Party.bob_stands_ahead(edit self) -> Status {
+  @report_next("bob", @reading(41_000, speed: 0, buffered: 2000))
+}
+
+test "a pause brings back a player that was sent ahead, and it hears what's said" {
+  var party = party_with_bob_ahead()
+  party.act_next("ann", :pause)
+  status = party.bob_stands_ahead()
+  expect status.group == :paused and status.order == jump(33_000, none)
+
+  _ = party.stand_at("bob", 33_000)
+  party.say("ann", 33_100)
+  expect party.heard_at("bob", 33_000) == [33_000]
+}
+
+test "so does a seek, a skip or a brief pause, even if the player misses the countdown" {
+  var party = party_with_bob_ahead()
+  party.act_next("ann", each(seek(35_000, seen: 33_500), skip(-1000, seen: 33_500), Action.pause))
+  party.act_next("ann", :play)
+  (delay, lead) = each((0, 0), (1000, 500))
+  party.advance_to(party.now + delay)
+  expect party.lead_from(41_000) == lead
+}
+
+test "a player that was sent ahead stays there while the group holds for someone else" {
+  var party = party_with_bob_ahead()
+  _ = party.check_in("ann", buffered: 0)
+  status = party.bob_stands_ahead()
+  expect status.waiting_for == "ann" and status.order == wait(61_500)
+}
+
+test "a jump that never reached the player hasn't failed" {
+  var party = party_with_latecomer()
+  party.advance_to(each(20_750, 40_000))
+  expect party.lead_from(0) == 500
+}
+
+test "a head start that was lost, or wasn't enough, is given again" {
+  var party = party_with_bob_ahead()
+  party.advance_to(43_000)
+  expect party.lead_from(each(20_500, 41_000)) == 10_000
+}
+
+test "a failed jump is forgotten once the player is back, but not if it has yet to start" {
+  var party = party_with_bob_ahead()
+  (speed, lead) = each((1000, 500), (0, 10_000))
+  party.advance_to(42_400)
+  expect party.report_next("bob", party.reading(41_000, speed)).order is :play(_)
+  party.advance_to(60_000)
+  expect party.lead_from(41_000) == lead
+}
+
 type Offset = Int where -1001 <= it <= 1001  // from the group's moment
 type Doing = standing | standing_after_break | in_break | moving | silent | not_yet_reporting
 type Guest { offset: Offset, doing: Doing }

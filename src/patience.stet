@@ -70,6 +70,11 @@ pub spec fn Patience.left(self) -> Int { @stalls.left + @breaks.left }
 
 pub spec fn Patience.waited(self) -> Int { @totals.stalls + @totals.breaks }
 
+// Says that the group plays on without this viewer, and has no time left for their stalls.
+pub spec fn Patience.has_run_out(self) -> Bool {
+  not @is_ready and @stalls.left == 0 and @hold() == 0
+}
+
 pub fn Patience.hold(self) -> Size {
   claim result <= @left()
   claim result >= @stalls.hold and result >= @breaks.hold

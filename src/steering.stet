@@ -1,6 +1,7 @@
 // Decides what one player should do to be at the group's moment. Times are in milliseconds, and
 // speeds in thousandths.
 import json { Json }
+import ./absence { Absence }
 import ./edition { Edition, Position }
 import ./patience { Condition }
 
@@ -11,6 +12,7 @@ const catch_up_time = 4000  // A change of speed aims to close the gap in this t
 const max_lead = 250        // A player that's further ahead stops for a moment.
 const max_gap = 1000        // A player that's further away jumps.
 const jump_time = 500       // A jump aims this far ahead of a moving group.
+const head_start = 10_000   // Or this far, for a player that takes longer to load.
 
 // A jump empties the buffer. So a player that's at most this far behind a playing group first loads
 // what it missed, or on a slow line it would jump again and again, and never play.
@@ -98,6 +100,25 @@ pub fn condition(edition: Edition, player: Player, group: Group) -> Condition {
   if gap(edition, player, group).abs() <= max_gap { :ready } else { :stalled }
 }
 
+// Returns none once the player is back with the group.
+pub fn absence_now(
+  was: Absence?,
+  found: Condition,
+  edition: Edition,
+  player: Player,
+  group: Group,
+) -> Absence? {
+  if found is :stalled { return was else Absence(group.moment) }
+
+  // One that stands just behind a playing group may be too far behind by the time it starts.
+  is_late = group.is_playing() and not player.is_moving and gap(edition, player, group) < 0
+  if is_late { was?.when_near() } else { none }
+}
+
+pub fn Jump.is_far_ahead(self, edition: Edition, group: Group) -> Bool {
+  edition.moment_at(@to) - group.moment > max_gap
+}
+
 // `lead` is how far the player is ahead, and is negative if it's behind.
 fn speed_for(lead: Int) -> Int {
   if lead.abs() <= ignored_gap { return normal_speed }
@@ -122,19 +143,32 @@ fn skip_insert(edition: Edition, player: Player, group: Group) -> Order {
   :jump(Jump { to, until })
 }
 
-fn rejoin(edition: Edition, player: Player, group: Group) -> Order {
-  lead = max(jump_time - (group.starts_in else jump_time), 0)
+fn jump_ahead(lead: Int, edition: Edition, player: Player, group: Group) -> Jump {
   target = min(goal(edition, group) + lead, min(edition.story_length(), group.story_end))
-  is_lagging = group.is_playing() and -max_lag_while_loading <= gap(edition, player, group) < 0
-  if is_lagging and not can_play_from(edition.position_of(target), edition, player) {
+  Jump { to: edition.position_of(target), until: arrival(target, edition, player, group) }
+}
+
+fn rejoin(edition: Edition, player: Player, group: Group, absence: Absence?) -> Order {
+  lag = -gap(edition, player, group)
+  is_left_behind = group.is_playing() and lag > 0
+  if is_left_behind and absence?.needs_head_start(player.position, group.moment) == true {
+    return :jump(jump_ahead(head_start, edition, player, group))
+  }
+
+  lead = max(jump_time - (group.starts_in else jump_time), 0)
+  jump = jump_ahead(lead, edition, player, group)
+  if is_left_behind
+      and lag <= max_lag_while_loading
+      and not can_play_from(jump.to, edition, player) {
     return :wait(Wait { until: none })
   }
 
-  :jump(Jump { to: edition.position_of(target), until: arrival(target, edition, player, group) })
+  :jump(jump)
 }
 
-pub fn steer(edition: Edition, player: Player, group: Group) -> Order {
+pub fn steer(edition: Edition, player: Player, group: Group, absence: Absence?) -> Order {
   spec moment = min(group.moment, edition.story_before(edition.length))
+  spec distance = edition.story_before(player.position) - moment
 
   // A change of speed is slight.
   claim if result is :play(play) { 950 <= play.speed <= 1050 }
@@ -145,8 +179,7 @@ pub fn steer(edition: Edition, player: Player, group: Group) -> Order {
   }
 
   // A player that's with the group skips all that it may, but no break and none of the story.
-  spec is_skipping = edition.may_skip(player.position)
-    and (edition.story_before(player.position) - moment).abs() <= 1000
+  spec is_skipping = edition.may_skip(player.position) and distance.abs() <= 1000
   claim if is_skipping {
     result is :jump(jump)
       and player.position < jump.to <= edition.length
@@ -154,10 +187,37 @@ pub fn steer(edition: Edition, player: Player, group: Group) -> Order {
       and every passed in player.position..jump.to { edition.may_skip(passed) }
   }
 
-  // Any other jump lands in the story, and not past its end. All land within a second of the group.
+  // Any other jump lands in the story, and not past its end. None is over 10 s ahead of the group.
   claim if result is :jump(jump) {
     (is_skipping or edition.is_story(jump.to) and edition.story_before(jump.to) <= group.story_end)
-      and (edition.story_before(jump.to) - moment).abs() <= 1000
+      and -1000 <= edition.story_before(jump.to) - moment <= 10_000
+  }
+
+  // It's over a second ahead only if the group plays on, and an earlier jump has left them behind.
+  spec has_failed = group.starts_in == 0
+    and not group.has_ended()
+    and distance < -1000
+    and absence?.first_jump is some(tried)
+    and player.position >= tried - 1000
+  claim if result is :jump(jump) and edition.story_before(jump.to) - moment > 1000 { has_failed }
+
+  // Once such a player has been away for 10 s, it gets all the time to load that there is.
+  spec is_in_break = edition.break_left(player.position) is not none
+  claim if has_failed
+      and not is_in_break
+      and absence is some(away)
+      and group.moment - away.since > 10_000 {
+    spec end = min(group.story_end, edition.story_before(edition.length))
+    result is :jump(jump) and edition.story_before(jump.to) == min(moment + 10_000, end)
+  }
+
+  // A player that's over a second ahead stays there if it was sent ahead, and otherwise comes back.
+  claim if distance > 1000 and not is_in_break {
+    if absence?.is_sent_ahead == true and distance <= 10_000 and edition.is_story(player.position) {
+      result is :wait(_)
+    } else {
+      result is :jump(_)
+    }
   }
 
   // A player is started just when the group gets to where it will stand, or at once in a break.
@@ -198,7 +258,11 @@ pub fn steer(edition: Edition, player: Player, group: Group) -> Order {
   }
 
   ahead = gap(edition, player, group)
-  if ahead.abs() > max_gap { return rejoin(edition, player, group) }
+  is_waiting_ahead = absence?.is_sent_ahead == true and insert is none and 0 < ahead <= head_start
+  if ahead.abs() > max_gap and not is_waiting_ahead {
+    return rejoin(edition, player, group, absence)
+  }
+
   if insert is not none { return skip_insert(edition, player, group) }
   if not can_play_from(player.position, edition, player) { return stop }
   if group.has_ended() and ahead >= 0 { return stop }

@@ -16,7 +16,7 @@ fn order(
   buffered: Size = 30_000,
 ) -> Order {
   player = Player { position, buffered, is_moving, clock: 7000 }
-  steer(broadcast(), player, Group { moment, starts_in, story_end: 600_000 })
+  steer(broadcast(), player, Group { moment, starts_in, story_end: 600_000 }, absence: none)
 }
 
 fn play(speed: Int) -> Order { :play(Play { speed }) }
@@ -69,7 +69,26 @@ test "everyone sees the last frames, and then stops" {
 test "a jump stops at the story's end, even if the copy is a few frames longer" {
   player = Player { position: 80_000, buffered: 0, is_moving: false, clock: 7000 }
   group = Group { moment: 599_000, starts_in: 0, story_end: 599_100 }
-  expect steer(broadcast(), player, group) == jump(689_100, 7100)
+  expect steer(broadcast(), player, group, absence: none) == jump(689_100, 7100)
+}
+
+// The player was sent to moment 50,000 as its absence began, and has loaded nothing since.
+fn after_failed_jump(position: Position, moment: Size, starts_in: Size?) -> Order {
+  var absence = Absence(since: 49_500)
+  absence.note_jump(80_000, is_far_ahead: false)
+  player = Player { position, buffered: 0, is_moving: false, clock: 7000 }
+  steer(broadcast(), player, Group { moment, starts_in, story_end: 599_100 }, absence)
+}
+
+test after_failed_jump {
+  80_000, 59_500, 0    => wait(none)
+  80_000, 59_501, 0    => jump(99_501, 17_000)
+  79_960, 70_000, 0    => jump(110_000, 17_000)
+  78_999, 70_000, 0    => jump(100_500, 7500)
+  80_000, 70_000, 100  => jump(100_400, 7500)
+  80_000, 70_000, none => jump(100_000, none)
+  80_000, 90_000, 0    => jump(190_000, 17_000)
+  80_000, 595_000, 0   => jump(689_100, 11_100)
 }
 
 fn condition_at(position: Position, moment: Size, is_moving: Bool, buffered: Size) -> Condition {

@@ -1,9 +1,10 @@
 // What the server knows about one person and their player.
+import ./absence { Absence }
 import ./clock_offset { ClockOffset, Exchange }
 import ./edition { Edition, Position }
 import ./patience { Patience }
 import ./reactions { Reactions, Received }
-import ./steering { Player }
+import ./steering { Group, Order, Player }
 import ./wire { Name, React, Refusal, Report, Seq }
 
 const max_silence = 2000
@@ -19,6 +20,7 @@ pub data Viewer {
   last_heard: Size,
   clock: ClockOffset? = none,
   stopped_at: Position? = none,  // by its latest report, if that had speed 0
+  absence: Absence? = none,
   last_report: Int = 0,
   last_action: Int = 0,
   reactions_sent: Int = 0,
@@ -45,6 +47,8 @@ pub spec fn Viewer.is_later(self, was: Viewer, now: Size, elapsed: Int, played: 
     and before.stalls <= totals.stalls <= before.stalls + elapsed
     and before.breaks <= totals.breaks <= before.breaks + elapsed
 }
+
+pub spec fn Viewer.is_sent_ahead(self) -> Bool { @absence?.is_sent_ahead == true }
 
 // A player that has never reported isn't waited for.
 fn Viewer.has_gone_silent(self, now: Size) -> Bool {
@@ -124,4 +128,19 @@ pub fn Viewer.hear(edit self, seq: Seq, report: Report, now: Size) -> Player {
     is_moving: report.speed > 0,
     clock: clock.to_player(now),
   }
+}
+
+pub fn Viewer.observe(edit self, player: Player, group: Group) {
+  condition = steering.condition(@edition, player, group)
+  @patience.observe(condition)
+  @absence = steering.absence_now(@absence, condition, @edition, player, group)
+}
+
+pub fn Viewer.steer(edit self, player: Player, group: Group) -> Order {
+  order = steering.steer(@edition, player, group, @absence)
+  if order is :jump(jump) and edit @absence is some(away) {
+    away.note_jump(jump.to, jump.is_far_ahead(@edition, group))
+  }
+
+  order
 }

@@ -91,6 +91,33 @@ spec fn have_same_viewers(a: Party, b: Party) -> Bool {
   }
 }
 
+// Just the part of a viewer that their orders may depend on. Only claims call this and the next
+// two.
+fn as_steered(viewer: Viewer) -> Viewer {
+  Viewer { ..viewer, received: reactions.Received(), last_action: 0, reactions_sent: 0 }
+}
+
+fn after_hearing(
+  take viewer: Viewer,
+  seq: Seq,
+  report: Report,
+  now: Size,
+  group: Group,
+) -> (Viewer, steering.Player) {
+  player = viewer.hear(seq, report, now)
+  viewer.observe(player, group)
+  (viewer, player)
+}
+
+fn after_steering(
+  take viewer: Viewer,
+  player: steering.Player,
+  group: Group,
+) -> (Viewer, steering.Order) {
+  order = viewer.steer(player, group)
+  (viewer, order)
+}
+
 // In two such parties, a report from before the horizon gets the same status or the same refusal,
 // and they still look alike afterward.
 pub fn hides_what_is_not_reached(
@@ -139,6 +166,14 @@ pub fn hides_what_is_not_reached(
       a.viewers[seat].edition,
       report.position,
     )
+    prove identical(as_steered(was_a.viewers[seat]), as_steered(was_b.viewers[seat]))
+    prove identical(was_a.group(), was_b.group())
+    prove identical(a.viewers[seat].patience, b.viewers[seat].patience)
+    prove every i, viewer in a.viewers { viewer.patience.hold() == b.viewers[i].patience.hold() }
+    prove every i, viewer in a.viewers { viewer.name == b.viewers[i].name }
+    prove a.slowest()?.name == b.slowest()?.name
+    prove identical(a.group(), b.group())
+    prove identical(as_steered(a.viewers[seat]), as_steered(b.viewers[seat]))
     prove look_alike(a, b, seat, horizon)
   }
 
@@ -224,6 +259,12 @@ pub fn hides_it_from_a_press(
       and action is :react(react)
       and not was_a.has_done(token, seq) {
     spec attached = a.reactions.moments().last() else 0
+    spec own = max(reach(was_a.viewers[presser].edition, react.position), 0)
+    prove every i, viewer in was_a.viewers {
+      was_a.stopped_with(viewer) == was_b.stopped_with(was_b.viewers[i])
+    }
+
+    prove was_b.may_attach(own, attached)
     prove b.reactions.moments().last() == attached
     reactions.agree_after_adding_to_both(
       was_a.reactions,
