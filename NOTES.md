@@ -5,17 +5,6 @@
   left for a viewer, it plays on while they sit through a break, or load what follows a skipped
   insert. They then fall behind, and are brought back like anyone else, so we count the 35 s from
   the insert's end. Keeping them would take a longer hold, or a jump out of a break.
-- **Should limits follow a person who leaves and joins again?** They're for each seat. So someone
-  who keeps rejoining can stall the group 20 s for each 30 s that they watch, and can use up the
-  party's 8,000 reactions alone. Without accounts, we could only share the limits among all at one
-  address, or make every latecomer watch for 5 minutes before they're waited for.
-- **May a full party's refusal hint at what's to come?** It tells a viewer that 8,000 things have
-  been said, some perhaps about later scenes. Avoiding that means reserving 500 for each seat ever
-  taken, and so giving none to a party's 17th join.
-- **Should a good request with no text `cookie` be ignored?** The ticket on bad joins says that
-  anything without one "still" gets no reply. But a request with nothing else wrong has always been
-  offered its cookie, and a player that relies on that would see a dead server. So we still offer
-  it. To stop, drop the second half of `is_request` in src/talk.stet.
 
 ## Rules that must always hold
 1. Nobody is sent a reaction to a moment they haven't reached.
@@ -69,6 +58,10 @@
 - A join that's repeated gets the same seat and token. Once that seat is gone, it gets new ones.
 - A party has at most 16 viewers and 8,000 reactions. A viewer has at most 64 inserts and 500
   reactions. A name has up to 24 bytes and needn't be unique, and a reaction has up to 280.
+- Limits stay with each seat, since friends in one home share an address. Someone who leaves and
+  joins again starts afresh.
+- A party's refusal at 8,000 reactions may hint that there are later ones.
+- A good request with no text `cookie` is still offered its cookie.
 - The server has at most 10,000 parties. An IPv4 address or an IPv6 /64 may have opened 50 of them,
   and may send 2,000 requests a second, beyond which they're dropped.
 - Within 4 MB of 70% of its memory limit (`STET_MEMORY`), the server refuses new joins and reactions
