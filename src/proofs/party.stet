@@ -166,23 +166,16 @@ pub fn hides_what_is_not_reached(
       a.viewers[seat].edition,
       report.position,
     )
+
+    // The viewer is steered alike in both, so both hold for the same person.
     prove identical(as_steered(was_a.viewers[seat]), as_steered(was_b.viewers[seat]))
     prove identical(was_a.group(), was_b.group())
     prove identical(a.viewers[seat].patience, b.viewers[seat].patience)
     prove every i, viewer in a.viewers { viewer.patience.hold() == b.viewers[i].patience.hold() }
     prove every i, viewer in a.viewers { viewer.name == b.viewers[i].name }
     prove a.slowest()?.name == b.slowest()?.name
-    prove identical(a.group(), b.group())
-    prove identical(as_steered(a.viewers[seat]), as_steered(b.viewers[seat]))
-    prove look_alike(a, b, seat, horizon)
   }
 
-  prove if applies and told_a is :status(x) and told_b is :status(y) { x.reactions == y.reactions }
-  prove if applies and told_a is :status(x) and told_b is :status(y) {
-    x.waiting_for == y.waiting_for
-  }
-
-  prove if applies and told_a is :status(x) and told_b is :status(y) { x.order == y.order }
   proof_only(
     if applies {
       told_a == told_b and (told_a is :refused(_) or look_alike(a, b, seat, horizon))
