@@ -1,10 +1,7 @@
 # Notes
 
 ## Open questions
-- **Should "and then stay with it" hold through a player's own inserts?** If the group has no time
-  left for a viewer, it plays on while they sit through a break, or load what follows a skipped
-  insert. They then fall behind, and are brought back like anyone else, so we count the 35 s from
-  the insert's end. Keeping them would take a longer hold, or a jump out of a break.
+None.
 
 ## Rules that must always hold
 1. Nobody is sent a reaction to a moment they haven't reached.
@@ -21,6 +18,10 @@
    is one. The exceptions are the refusals when a party has 8,000 reactions, or memory is low.
 9. Skipping a recap never takes a player past a break that can't be skipped, or past any story.
 10. A friend who is left behind gets back to us, if their player is within README.md's limit.
+11. I'm sent to a break early only while we're already stopped for someone's break, and only if I
+    have time left for all of mine.
+12. Once I've watched a movable break, the group never holds for me to watch it again.
+13. Taking a break early shows me nothing from later in the story, and no reaction to it.
 
 ## Other rules
 - There are no accounts, and nothing is encrypted. Anyone who can reach the port may open a party,
@@ -34,6 +35,15 @@
 - A player in a skippable insert, within 1 s of the group, jumps to the next position that isn't in
   one. If a break begins there, it's like any other. A player isn't told to jump while in a break.
 - A player that's over 1 s from the group jumps into the story, after all inserts at that moment.
+- A movable break that has been watched is a skippable insert for as long as that seat lasts. A new
+  seat starts with none watched.
+- The 5 s of hold that an early break needs include the half second before the restart. The story's
+  end is the party's, even in a copy that's a little longer or shorter.
+- If the next unwatched movable break is too long for a viewer's time left, no later one is given.
+- An early break is held for, stalls and is charged like any break, even if it wasn't ordered. So
+  loading it, or the story after it, comes out of the viewer's 20 s for stalls.
+- A viewer who is paused in an early break counts as stopped at their `position`, and so hears
+  what's said in that pause.
 - Seeks race as skips do, in either direction: the first to arrive wins, and the other is refused as
   `overtaken`. One person's own presses all count. For play and pause, the last to arrive wins.
 - A viewer is stalled if they're over 1 s from the group, silent for 2 s, or short of buffer, which
@@ -43,6 +53,8 @@
   along. A pause uses none, nor does the end. The half second before a restart is charged too.
 - Someone who joins outside a pause isn't waited for until they've watched for 30 s.
 - A viewer who is left behind jumps to the group, and misses what's between.
+- If the group has no time left for a viewer, it plays on through their inserts and early breaks. A
+  slow player's 35 s to get back then count from the end of the insert or the early break.
 - A viewer is away from their first report that's stalled, and back at the next that isn't, unless
   they're standing behind a playing group. Being back, or anyone's pause, seek or skip, forgets it.
 - A jump has failed once its player reports from no more than 1 s before where it was sent, and over
