@@ -7,9 +7,11 @@ pub const day = 86_400_000
 
 pub type Position = Int where 0 <= it <= day
 
-// A recap or a break, which takes up the positions `from..to`.
-pub data Insert { from: Position, to: Position, skippable: Bool }
+// A recap or a break, which takes up the positions `from..to`. A movable break may be watched
+// before the story gets to it.
+pub data Insert { from: Position, to: Position, skippable: Bool, movable: Bool = false }
 
+// Here, an insert that's both movable and skippable is a break that has been watched.
 pub type Edition { pub readonly length: Position, inserts: List<Insert> }
   claim are_in_order(@inserts), every insert in @inserts { insert.to <= @length }
 
@@ -23,7 +25,13 @@ spec fn are_in_order(inserts: [Insert]) -> Bool {
 pub fn Edition.of(length: Position, inserts: [Insert]) -> Edition? {
   claim (result is not none)
     == (are_in_order(inserts) and every insert in inserts { insert.to <= length })
-  claim if result is some(edition) { edition.length == length and edition.inserts == inserts }
+  claim if result is some(edition) {
+    edition.length == length
+      and edition.inserts.size == inserts.size
+      and every i, given in inserts {
+        edition.inserts[i] == Insert { ..given, movable: given.movable and not given.skippable }
+      }
+  }
 
   var end = 0
   for insert in inserts {
@@ -31,7 +39,22 @@ pub fn Edition.of(length: Position, inserts: [Insert]) -> Edition? {
     end = insert.to
   }
 
-  Edition { length, inserts: copy inserts }
+  // `movable` means nothing on an insert that could always be skipped.
+  Edition { length, inserts: inserts.map(it => Insert { ..it, movable: it.may_be_taken_early() }) }
+}
+
+fn Insert.may_be_taken_early(self) -> Bool { @movable and not @skippable }
+
+// This stays true once the break has been watched.
+pub fn Edition.begins_movable_break(self, position: Position) -> Bool {
+  @inserts.any(insert => insert.movable and insert.from == position)
+}
+
+// The movable breaks that begin at these positions may be skipped from now on.
+pub fn Edition.mark_watched(edit self, starts: [Position]) {
+  for edit insert in @inserts {
+    if insert.movable and starts.has(insert.from) { insert.skippable = true }
+  }
 }
 
 pub fn Edition.insert_at(self, position: Int) -> Insert? {

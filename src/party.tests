@@ -657,3 +657,65 @@ fn told_to_bob(moves: [Move], last_said: Int) -> List<Text> {
 test "what a viewer is told doesn't depend on reactions that they haven't reached" (moves: Moves) {
   expect told_to_bob(moves, last_said: 5004) == told_to_bob(moves, last_said: 5002)
 }
+
+fn movable(from: Position, to: Position) -> Insert {
+  Insert { from, to, skippable: false, movable: true }
+}
+
+// These are at the moments 30,000 and 600,000.
+const two_breaks: List<Insert> = [movable(30_000, 45_000), movable(615_000, 635_000)]
+
+// Bob's copy opens with a minute's break that can't be moved. Nobody has reported yet.
+fn party_with_breaks(cats: [Insert] = two_breaks, story: Size = hour) -> Party {
+  var party = Party(story, opened_by: :v4(1), now: 0)
+  party.join_with("ann", story, [])
+  party.join_with("bob", story + 60_000, [Insert { from: 0, to: 60_000, skippable: false }])
+  party.join_with("cat", story + cats.sum(insert => insert.to - insert.from), cats)
+  party
+}
+
+fn Party.add_dan(edit self) { @join_with("dan", hour + 35_000, two_breaks) }
+
+fn Party.cat_has_watched(edit self, watched: wire.Starts, position: Position = 0) -> Status {
+  @report_next("cat", Report { ..@reading(position, speed: 0), watched })
+}
+
+test "a break that has been watched is skippable from then on, for that seat alone" {
+  var party = party_with_breaks()
+  party.add_dan()
+  party.act_next("ann", seek(30_000, seen: 0))
+  expect party.stand_at("cat", 35_000).order == wait(none)
+  for _ in 0..each(1, 2) {
+    expect party.cat_has_watched([30_000], position: 45_000).order == wait(none)
+  }
+
+  expect party.stand_at("cat", 35_000).order == jump(45_000, none)
+  expect party.stand_at("dan", 35_000).order == wait(none)
+}
+
+test "the group doesn't hold for a watched break after skipping back, but does for the next" {
+  var party = party_with_breaks()
+  party.act_next("ann", seek(40_000, seen: 0))
+  party.act_next("ann", :play)
+  _ = party.cat_has_watched([30_000, 30_000], position: 55_000)
+  party.act_next("ann", skip(-10_500, seen: 0))
+  party.advance_to(1000)
+
+  // A repeat of her join forgets nothing.
+  party.join_with("cat", hour + 35_000, two_breaks)
+  status = party.report_next("cat", party.reading(30_100))
+  expect status.group == :playing and status.order == jump(45_000, 1000)
+
+  party.act_next("ann", seek(600_000, seen: 1000))
+  expect party.report_next("cat", party.reading(615_000)).waiting_for == "cat"
+}
+
+test "only the start of a movable break can be listed as watched" {
+  recap = Insert { from: 5000, to: 6000, skippable: true, movable: true }
+  fixed = Insert { from: 7000, to: 8000, skippable: false }
+  var party = party_with_breaks([recap, fixed, movable(30_000, 45_000)])
+  before = party.viewers[2]
+  wrong = each(0, 5000, 7000, 30_001, 45_000, 2 * hour)
+  expect party.cat_has_watched([30_000, wrong]) fails :bad_position
+  expect party.viewers[2].edition == before.edition and party.viewers[2].last_report == 0
+}

@@ -105,6 +105,11 @@ pub fn Viewer.hear(edit self, seq: Seq, report: Report, now: Size) -> Player {
   if seq <= @last_report { fail Refusal.stale }
   if report.stamp > now { fail Refusal.bad_stamp }
   @check_position(report.position)
+  if not report.watched.all(from => @edition.begins_movable_break(from)) {
+    fail Refusal.bad_position
+  }
+
+  @edition.mark_watched(report.watched)
   @last_report = seq
   @last_heard = now
   @stopped_at = if report.speed == 0 { report.position } else { none }
