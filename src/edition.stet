@@ -43,7 +43,7 @@ pub fn Edition.of(length: Position, inserts: [Insert]) -> Edition? {
   Edition { length, inserts: inserts.map(it => Insert { ..it, movable: it.may_be_taken_early() }) }
 }
 
-fn Insert.may_be_taken_early(self) -> Bool { @movable and not @skippable }
+pub fn Insert.may_be_taken_early(self) -> Bool { @movable and not @skippable }
 
 // This stays true once the break has been watched.
 pub fn Edition.begins_movable_break(self, position: Position) -> Bool {

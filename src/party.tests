@@ -719,3 +719,126 @@ test "only the start of a movable break can be listed as watched" {
   expect party.cat_has_watched([30_000, wrong]) fails :bad_position
   expect party.viewers[2].edition == before.edition and party.viewers[2].last_report == 0
 }
+
+// Everyone reports from 0, Ann presses play, and Bob plays his break.
+fn Party.begin_bobs_hold(edit self) {
+  for token in @viewers.map(viewer => viewer.token) { _ = @stand_at(token, 0) }
+  @act_next("ann", :play)
+  expect @bob_plays(0) is Status { group: :holding, moment: 0, .. }
+}
+
+fn Party.bob_plays(edit self, position: Position) -> Status {
+  @report_next("bob", @reading(position))
+}
+
+fn Party.cat_plays_early(
+  edit self,
+  early: Position,
+  speed: Int = 1000,
+  buffered: Int = 30_000,
+) -> Status {
+  @report_next("cat", Report { ..@reading(0, speed, buffered), early })
+}
+
+const play_on = steering.Order.play(steering.Play { speed: 1000 })
+
+test "an early break holds the group to its end, and nobody else is sent to one for it" {
+  var party = party_with_breaks()
+  party.add_dan()
+  party.begin_bobs_hold()
+  _ = party.report_next("dan", party.reading(0, speed: 0, buffered: 0))
+  expect party.cat_plays_early(31_000, buffered: 14_000).order == play_on
+  expect party.stand_at("bob", 60_000) is Status { group: :holding, moment: 0, .. }
+
+  status = party.stand_at("dan", 0)
+  expect status.order == wait(14_500) and status.waiting_for == "cat"
+
+  _ = party.cat_plays_early(44_900, buffered: 100)
+  expect party.stand_at("ann", 0).order == wait(600)
+}
+
+// How long the group will hold for Cat alone, after a report that took `age` to arrive.
+fn early_hold(early: Position, speed: Int, buffered: Int, age: Size) -> Int {
+  var party = party_with_breaks()
+  party.act_next("ann", :play)
+  report = Report { ..party.reading(0, speed, buffered), early }
+  _ = party.report_next("cat", report)
+  party.advance_to(age)
+  expect party.report_next("cat", report).order == play_on
+  party.hold()
+}
+
+test early_hold {
+  30_000, 1000, 500, 0      => 15_500
+  30_000, 1000, 499, 0      => 20_000
+  30_000, 0, 30_000, 0      => 20_000
+  44_900, 1000, 99, 0       => 20_000
+  44_999, 1000, 0, 0        => 20_000
+  44_999, 1000, 1, 0        => 501
+  30_000, 1000, 30_000, 400 => 15_100
+  44_900, 1000, 100, 400    => 500
+  44_900, 1000, 30_000, 400 => 500
+}
+
+test "an early break stops for a pause but not for a seek, and its player rejoins afterward" {
+  var party = party_with_breaks()
+  party.begin_bobs_hold()
+  _ = party.cat_plays_early(31_000)
+  party.act_next("ann", :pause)
+  expect party.cat_plays_early(31_000).order == wait(none)
+
+  party.act_next("ann", seek(100_000, seen: 0))
+  expect party.cat_plays_early(31_000, speed: 0).order == wait(none)
+  party.act_next("ann", :play)
+  expect party.cat_plays_early(31_000, speed: 0).order == play_on
+  expect party.cat_has_watched([30_000]).order is :jump(steering.Jump { to: 115_000, .. })
+}
+
+test "a player that stays in an early break is held for only so long, and is sent no spoiler" {
+  (speed, limit) = each((0, 20_000), (1000, 240_000))
+  var party = party_with_breaks()
+  party.say("ann", 20_000)
+  party.begin_bobs_hold()
+  expect party.cat_plays_early(44_000, speed).reactions.is_empty()
+
+  lost = party.watch(400_000, it => {
+    _ = it.bob_plays(60_000 + it.playhead.moment)
+    status = it.cat_plays_early(44_000, speed)
+    expect status.order == play_on and status.reactions.is_empty()
+  })
+
+  expect lost == limit
+  expect party.heard_at("cat", 19_999) == []
+  expect party.heard_at("cat", 20_000) == [20_000]
+}
+
+test "a viewer who is paused in an early break hears what's said" {
+  var party = party_with_breaks()
+  _ = party.cat_plays_early(31_000, speed: 0)
+  party.say("ann", 200)
+  expect party.cat_plays_early(31_000, speed: 0).reactions.map(it => it.moment) == [0]
+}
+
+test "an early break has to be an unwatched movable one, taken from the story" {
+  recap = Insert { from: 5000, to: 6000, skippable: true, movable: true }
+  fixed = Insert { from: 7000, to: 8000, skippable: false }
+  var party = party_with_breaks([recap, fixed, movable(9000, 10_000)] + two_breaks)
+  _ = party.cat_has_watched([9000])
+  before = party.viewers[2]
+  (position, early) = each(
+    (0, 5000),
+    (0, 7000),
+    (0, 9000),
+    (0, 29_999),
+    (0, 45_000),
+    (0, 615_000),
+    (0, 2 * hour),
+    (5000, 31_000),
+    (9000, 31_000),
+    (31_000, 31_000),
+  )
+
+  report = Report { ..party.reading(position), early, watched: [615_000] }
+  expect party.report_next("cat", report) fails :bad_position
+  expect party.viewers[2].edition == before.edition and party.viewers[2].last_report == 1
+}

@@ -23,7 +23,13 @@ const buffer_to_start = 2000
 const buffer_to_continue = 500
 
 // What a player is doing now.
-pub data Player { position: Position, buffered: Size, is_moving: Bool, clock: Int }
+pub data Player {
+  position: Position,
+  early_left: Size? = none,  // of an early break, which `buffered` and `is_moving` then describe
+  buffered: Size,
+  is_moving: Bool,
+  clock: Int,
+}
 
 // The group will move on from `moment` in `starts_in`, which is none in a pause.
 pub data Group { moment: Size, starts_in: Size?, story_end: Size } where moment <= story_end
@@ -91,6 +97,12 @@ pub fn condition(edition: Edition, player: Player, group: Group) -> Condition {
 
   // A player that has run out is stalled wherever it is, so it can't use the time for breaks.
   claim if player.buffered == 0 and player.position < edition.length { result is :stalled }
+
+  // The player goes back to the story afterward, so it needs nothing past the break's end.
+  if player.early_left is some(left) {
+    is_playing = player.is_moving and player.buffered >= min(buffer_to_continue, left)
+    return if is_playing { :in_break(left) } else { :stalled }
+  }
 
   if not can_play_from(player.position, edition, player) { return :stalled }
   if edition.insert_at(player.position) is some(insert) and not insert.skippable {
@@ -253,7 +265,7 @@ pub fn steer(edition: Edition, player: Player, group: Group, absence: Absence?) 
 
   stop = Order.wait(Wait { until: none })
   insert = edition.insert_at(player.position)
-  if insert?.skippable == false {
+  if player.early_left is not none or insert?.skippable == false {
     return if group.starts_in is none { stop } else { :play(Play { speed: normal_speed }) }
   }
 

@@ -92,6 +92,18 @@ pub fn Viewer.acknowledge(edit self, report: Report, reactions: Reactions) {
   @received.acknowledge(report.got, reactions, @edition, report.position)
 }
 
+// How much is left of the early break that the report says is playing, if there is one.
+fn Viewer.early_left(self, report: Report) -> Size? {
+  early = try report.early
+  insert = @edition.insert_at(early) else fail Refusal.bad_position
+  is_unwatched = insert.may_be_taken_early() and not report.watched.has(insert.from)
+  if not is_unwatched or @edition.insert_at(report.position) is not none {
+    fail Refusal.bad_position
+  }
+
+  insert.to - early
+}
+
 // Takes in a report, and returns what the player should be doing by now.
 pub fn Viewer.hear(edit self, seq: Seq, report: Report, now: Size) -> Player {
   // It's taken to have played on, at most for as long as it can have had its stamp.
@@ -109,6 +121,7 @@ pub fn Viewer.hear(edit self, seq: Seq, report: Report, now: Size) -> Player {
     fail Refusal.bad_position
   }
 
+  early_left = @early_left(report)
   @edition.mark_watched(report.watched)
   @last_report = seq
   @last_heard = now
@@ -126,9 +139,11 @@ pub fn Viewer.hear(edit self, seq: Seq, report: Report, now: Size) -> Player {
 
   // The player went on while its report was on the way, as far as it could.
   age = now - clock.to_server(report.clock)
-  played = min(age * report.speed / 1000, min(report.buffered, @edition.length - report.position))
+  room = early_left else (@edition.length - report.position)
+  played = min(age * report.speed / 1000, min(report.buffered, room))
   Player {
-    position: report.position + played,
+    position: if early_left is none { report.position + played } else { report.position },
+    early_left: early_left.map(left => left - played),
     buffered: report.buffered - played,
     is_moving: report.speed > 0,
     clock: clock.to_player(now),

@@ -61,11 +61,12 @@ pub data Report {
   clock: Reading,
   position: Position,
   speed: Speed,
-  buffered: Position,    // how much is loaded after the position
-  stamp: Reading,        // from the latest reply that had one
-  heard_at: Reading,     // the player's clock when that reply arrived
-  got: Ids = [],         // the reactions in that reply
-  watched: Starts = [],  // the movable breaks that it has played through
+  buffered: Position,       // how much is loaded after the position
+  stamp: Reading,           // from the latest reply that had one
+  heard_at: Reading,        // the player's clock when that reply arrived
+  got: Ids = [],            // the reactions in that reply
+  watched: Starts = [],     // the movable breaks that it has played through
+  early: Position? = none,  // where it is in an early break, which `speed` and `buffered` describe
 }
 
 pub type Starts = List<Position> where it.size <= max_inserts
