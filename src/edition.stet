@@ -50,6 +50,10 @@ pub fn Edition.begins_movable_break(self, position: Position) -> Bool {
   @inserts.any(insert => insert.movable and insert.from == position)
 }
 
+pub fn Edition.next_unwatched(self, position: Position) -> Insert? {
+  @inserts.first_where(insert => insert.from > position and insert.may_be_taken_early())
+}
+
 // The movable breaks that begin at these positions may be skipped from now on.
 pub fn Edition.mark_watched(edit self, starts: [Position]) {
   for edit insert in @inserts {

@@ -90,6 +90,7 @@ fn Friend.obey(edit self, status: Status, now: Int) {
   match status.order {
     :play(play) => @speed = play.speed
     :wait(wait) => @until = wait.until
+    :take_break(_) => panic("nobody has a movable break")
     :jump(jump) => {
       if not (@keeps_buffer and @position() <= jump.to <= @loaded_to) {
         @loaded_to = jump.to

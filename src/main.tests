@@ -86,11 +86,12 @@ fn Player.report(
   speed: Int = 0,
   buffered: Int = 30_000,
   got: Str = "[]",
+  more_fields: Str = "",
 ) -> Text {
   @reports += 1
   @ask("report", @reports, """
     ,"clock":{@clock()},"position":{position},"speed":{speed},"buffered":{buffered},
-    "stamp":{@stamp},"heard_at":{@heard_at},"got":{got}
+    "stamp":{@stamp},"heard_at":{@heard_at},"got":{got}{more_fields}
     """)
 }
 
@@ -394,6 +395,78 @@ test "a newcomer's bad join is offered a cookie, and then told which field is wr
       expect text_at(reply, "type") == "invalid"
       expect text_at(reply, "detail").starts_with(json.quote(field))
     }
+  })
+}
+
+const copy_with_opening_break =
+  `"length":3660000,"inserts":[{"from":0,"to":60000,"skippable":false}]`
+
+const copy_with_movable_breaks = `"length":3635000,"inserts":[`
+  + `{"from":30000,"to":45000,"skippable":false,"movable":true},`
+  + `{"from":615000,"to":635000,"skippable":false,"movable":true}]`
+
+const first_break = `{"do":"break","from":30000,"to":45000}`
+
+// Returns Bob, whose break the group is holding for, and Cat and Dan, who have movable ones.
+fn players_in_bobs_hold() -> List<Player> {
+  ann = Player("Ann", film: `"length":3600000`)
+  var players: List<Player> = [
+    Player("Bob", ann.party, copy_with_opening_break),
+    Player("Cat", ann.party, copy_with_movable_breaks),
+    Player("Dan", ann.party, copy_with_movable_breaks),
+  ]
+  for edit player in players { _ = player.report(0) }
+  _ = ann.ask("play", 1)
+  expect text_at(players[0].report(0, speed: 1000), "group") == "holding"
+  players
+}
+
+test "a report about a break that can't be is refused, and changes nothing" {
+  with_server(() => {
+    var players = players_in_bobs_hold()
+    for (seat, position, more_fields) in [
+      (0, 0, `,"watched":[0]`),
+      (1, 0, `,"watched":[30000,30001]`),
+      (1, 0, `,"early":45000`),
+      (1, 0, `,"early":31000,"watched":[30000]`),
+      (1, 620_000, `,"early":31000`),
+    ] {
+      reply = players[seat].report(position, more_fields: more_fields)
+      expect text_at(reply, "reason") == "bad_position"
+    }
+
+    reply = players[1].report(0, got: "[1]", more_fields: `,"watched":[30000]`)
+    expect text_at(reply, "reason") == "no_such_reaction"
+    expect order_in(players[1].report(0)) == first_break
+  })
+}
+
+test "watched has at most 64 items, and movable is true or false" {
+  with_server(() => {
+    var cat = Player("Cat", film: copy_with_movable_breaks)
+    for (size, kind) in [(65, "invalid"), (64, "status")] {
+      watched = json.encode(List.filled(size, 30_000))
+      expect text_at(cat.report(0, more_fields: ",\"watched\":{watched}"), "type") == kind
+    }
+
+    film = copy_with_movable_breaks.replace("true", "1")
+    expect text_at(cat.client.join("Cat", film: film), "type") == "invalid"
+  })
+}
+
+test "players who report at once in a hold are each given their own next break" {
+  with_server(() => {
+    var players = players_in_bobs_hold()
+    simulate(only: [], () => {
+      tasks.each(edit players, (i, player) => {
+        (speed, more_fields, expected) = [
+          (1000, "", `{"do":"play","speed":1000}`),
+          (0, `,"watched":[30000]`, `{"do":"break","from":615000,"to":635000}`),
+          (0, "", first_break),
+        ][i]
+        expect order_in(player.report(0, speed, more_fields: more_fields)) == expected
+      })
+    })
   })
 }
 

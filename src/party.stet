@@ -499,6 +499,7 @@ fn Party.group(self) -> Group {
     moment: @playhead.moment,
     starts_in: @playhead.starts_in(@hold()),
     story_end: @playhead.length,
+    has_time_for_breaks: @viewers.any(viewer => viewer.makes_time_for_breaks()),
   }
 }
 
@@ -602,6 +603,7 @@ pub fn Party.report(edit self, token: Str, seq: Seq, report: Report) -> Status {
         reckoned,
         @group(),
         (old @viewers)[asker].absence,
+        @viewers[asker].patience.longest_break(),
       )
   }
 

@@ -842,3 +842,107 @@ test "an early break has to be an unwatched movable one, taken from the story" {
   expect party.report_next("cat", report) fails :bad_position
   expect party.viewers[2].edition == before.edition and party.viewers[2].last_report == 1
 }
+
+fn take_break(from: Int, to: Int) -> steering.Order { :take_break(steering.Break { from, to }) }
+
+test "in someone's break, a player is given each of its own from the next 10 minutes" {
+  (second, expected) = each((615_000, take_break(615_000, 635_000)), (615_001, wait(60_500)))
+  var party = party_with_breaks([movable(30_000, 45_000), movable(second, 635_000)])
+  party.begin_bobs_hold()
+
+  // The first reply is lost.
+  for _ in 0..2 {
+    expect party.stand_at("cat", 0).order == take_break(30_000, 45_000)
+  }
+
+  expect party.cat_has_watched([30_000]).order == expected
+  expect party.cat_has_watched([30_000, second]).order == wait(60_500)
+  expect party.stand_at("ann", 0).order == wait(60_500)
+}
+
+type Obstacle =
+  | pause
+  | bob_stalls
+  | bob_stands_still
+  | bob_is_silent
+  | bob_has_left
+  | cat_is_loading
+  | cat_is_moving
+  | cat_is_away
+
+test "no break is given unless another is holding the group, and the player stands ready" {
+  var party = party_with_breaks()
+  party.begin_bobs_hold()
+  var report = party.reading(0, speed: 0)
+  match each(Obstacle.all) {
+    :pause => party.act_next("ann", :pause)
+    :bob_stalls => bob_stalls(edit party)
+    :bob_stands_still => _ = party.stand_at("bob", 0)
+    :bob_is_silent => party.advance_to(2001)
+    :bob_has_left => party.leave("bob")
+    :cat_is_loading => report.buffered = 1999
+    :cat_is_moving => report.speed = 1
+    :cat_is_away => report.position = 1001
+  }
+
+  expect party.report_next("cat", report).order is :wait(_) | :jump(_)
+}
+
+// What Cat is told at `position`, if she has just this break and Bob has got that far in his.
+fn order_in_bobs_hold(
+  bob: Position,
+  cats: Insert,
+  position: Position,
+  story: Size,
+) -> steering.Order {
+  var party = party_with_breaks([cats], story)
+  party.begin_bobs_hold()
+  _ = party.bob_plays(bob)
+  party.stand_at("cat", position).order
+}
+
+test order_in_bobs_hold {
+  55_500, movable(30_000, 45_000), 0, hour => take_break(30_000, 45_000)
+  55_501, movable(30_000, 45_000), 0, hour => wait(4999)
+  57_000, movable(30_000, 45_000), 0, hour => wait(3500)
+  0, movable(30_000, 269_500), 0, hour     => take_break(30_000, 269_500)
+  0, movable(30_000, 269_501), 0, hour     => wait(60_500)
+  0, movable(58_999, 75_000), 0, 60_000    => take_break(58_999, 75_000)
+  0, movable(59_000, 75_000), 0, 60_000    => wait(60_500)
+  0, movable(60_000, 75_000), 0, 60_000    => wait(60_500)
+  0, movable(500, 15_500), 499, hour       => take_break(500, 15_500)
+  0, movable(500, 15_500), 500, hour       => play_on
+  0, movable(500, 15_500), 15_500, hour    => wait(61_000)
+}
+
+test "only the next unwatched movable break is given, even if a later one would fit" {
+  recap = Insert { from: 5000, to: 6000, skippable: true, movable: true }
+  fixed = Insert { from: 7000, to: 8000, skippable: false }
+  var party = party_with_breaks([recap, fixed, movable(9000, 300_000), movable(310_000, 311_000)])
+  party.begin_bobs_hold()
+  expect party.stand_at("cat", 0).order == wait(60_500)
+  expect party.cat_has_watched([9000]).order == take_break(310_000, 311_000)
+}
+
+test "a latecomer has no time for breaks, and so is given none" {
+  var party = party_with_breaks()
+  party.begin_bobs_hold()
+  party.add_dan()
+  expect party.stand_at("dan", 0).order == wait(60_500)
+}
+
+test "an early break uses up the time that the next would need" {
+  (end, expected) = each((839_000, take_break(615_000, 839_000)), (839_001, wait(60_500)))
+  var party = party_with_breaks([movable(30_000, 45_000), movable(615_000, end)])
+  party.begin_bobs_hold()
+  _ = party.watch(15_500, it => {
+    _ = it.bob_plays(it.now)
+    _ = if it.now < 15_000 {
+      it.cat_plays_early(30_000 + it.now)
+    } else {
+      it.cat_has_watched([30_000])
+    }
+  })
+
+  expect party.stand_at("cat", 0).order == expected
+}

@@ -82,6 +82,11 @@ pub fn Patience.hold(self) -> Size {
   max(@stalls.hold, @breaks.hold)
 }
 
+pub fn Patience.break_hold(self) -> Size { @breaks.hold }
+
+// The longest break that the group would sit out in full. It's negative if there's no time at all.
+pub fn Patience.longest_break(self) -> Int { @breaks.left - start_notice }
+
 // Says that the group will wait as long as this condition calls for, and the allowances permit.
 pub spec fn Patience.is_for(self, condition: Condition) -> Bool {
   @is_ready == (condition is :ready)

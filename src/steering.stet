@@ -22,6 +22,9 @@ const max_lag_while_loading = 10_000
 const buffer_to_start = 2000
 const buffer_to_continue = 500
 
+const max_early_by = 600_000  // A break that's further ahead in the story isn't taken early.
+const closing_time = 1000     // Nor is one this near the end, where it may never stop the group.
+
 // What a player is doing now.
 pub data Player {
   position: Position,
@@ -32,15 +35,23 @@ pub data Player {
 }
 
 // The group will move on from `moment` in `starts_in`, which is none in a pause.
-pub data Group { moment: Size, starts_in: Size?, story_end: Size } where moment <= story_end
+pub data Group {
+  moment: Size,
+  starts_in: Size?,
+  story_end: Size,
+  has_time_for_breaks: Bool = false,  // A break in its own place has at least 5 s of hold left.
+} where moment <= story_end
 
 pub fn Group.has_ended(self) -> Bool { @moment == @story_end }
 
 fn Group.is_playing(self) -> Bool { @starts_in == 0 and not @has_ended() }
 
-pub type Order = play(Play) | wait(Wait) | jump(Jump)
+pub type Order = play(Play) | wait(Wait) | jump(Jump) | take_break(Break)
 
-pub Order is Json { tag = :member("do") }
+pub Order is Json {
+  tag = :member("do")
+  take_break as "break"
+}
 
 pub data Play { speed: Int }
 
@@ -49,6 +60,9 @@ pub data Wait { until: Int? }
 
 // Go to this position in the player's own copy, and then wait in the same way.
 pub data Jump { to: Int, until: Int? }
+
+// Leave the story, play these positions, go back, and wait.
+pub data Break { from: Int, to: Int }
 
 // The group's moment, unless this copy is a few frames shorter and has run out.
 fn goal(edition: Edition, group: Group) -> Int { min(group.moment, edition.story_length()) }
@@ -178,7 +192,23 @@ fn rejoin(edition: Edition, player: Player, group: Group, absence: Absence?) -> 
   :jump(jump)
 }
 
-pub fn steer(edition: Edition, player: Player, group: Group, absence: Absence?) -> Order {
+// Ask this of a ready player that would otherwise wait in the story for a hold to end.
+fn early_break(edition: Edition, player: Player, group: Group, longest_break: Int) -> Break? {
+  if not group.has_time_for_breaks or group.has_ended() or player.is_moving { return none }
+  next = try edition.next_unwatched(player.position)
+  moment = edition.moment_at(next.from)
+  is_due = moment - group.moment <= max_early_by and group.story_end - moment > closing_time
+  if not is_due or next.to - next.from > longest_break { return none }
+  Break { from: next.from, to: next.to }
+}
+
+pub fn steer(
+  edition: Edition,
+  player: Player,
+  group: Group,
+  absence: Absence?,
+  longest_break: Int,
+) -> Order {
   spec moment = min(group.moment, edition.story_before(edition.length))
   spec distance = edition.story_before(player.position) - moment
 
@@ -240,7 +270,7 @@ pub fn steer(edition: Edition, player: Player, group: Group, absence: Absence?) 
         wait.until is none or wait.until == start + edition.story_before(player.position)
       :jump(jump) if not edition.is_story(jump.to) => jump.until == player.clock
       :jump(jump) => jump.until == start + edition.story_before(jump.to)
-      :play(_) => true
+      :play(_) | :take_break(_) => true
     }
   }
 
@@ -281,6 +311,7 @@ pub fn steer(edition: Edition, player: Player, group: Group, absence: Absence?) 
 
   lead = ahead + (group.starts_in else return stop)
   if lead > if player.is_moving { max_lead } else { 0 } {
+    if early_break(edition, player, group, longest_break) is some(next) { return :take_break(next) }
     return :wait(Wait { until: player.clock + lead })
   }
 

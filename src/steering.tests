@@ -16,7 +16,13 @@ fn order(
   buffered: Size = 30_000,
 ) -> Order {
   player = Player { position, buffered, is_moving, clock: 7000 }
-  steer(broadcast(), player, Group { moment, starts_in, story_end: 600_000 }, absence: none)
+  steer(
+    broadcast(),
+    player,
+    Group { moment, starts_in, story_end: 600_000 },
+    absence: none,
+    longest_break: 0,
+  )
 }
 
 fn play(speed: Int) -> Order { :play(Play { speed }) }
@@ -69,7 +75,7 @@ test "everyone sees the last frames, and then stops" {
 test "a jump stops at the story's end, even if the copy is a few frames longer" {
   player = Player { position: 80_000, buffered: 0, is_moving: false, clock: 7000 }
   group = Group { moment: 599_000, starts_in: 0, story_end: 599_100 }
-  expect steer(broadcast(), player, group, absence: none) == jump(689_100, 7100)
+  expect steer(broadcast(), player, group, absence: none, longest_break: 0) == jump(689_100, 7100)
 }
 
 // The player was sent to moment 50,000 as its absence began, and has loaded nothing since.
@@ -77,7 +83,13 @@ fn after_failed_jump(position: Position, moment: Size, starts_in: Size?) -> Orde
   var absence = Absence(since: 49_500)
   absence.note_jump(80_000, is_far_ahead: false)
   player = Player { position, buffered: 0, is_moving: false, clock: 7000 }
-  steer(broadcast(), player, Group { moment, starts_in, story_end: 599_100 }, absence)
+  steer(
+    broadcast(),
+    player,
+    Group { moment, starts_in, story_end: 599_100 },
+    absence,
+    longest_break: 0,
+  )
 }
 
 test after_failed_jump {

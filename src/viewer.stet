@@ -10,6 +10,7 @@ import ./wire { Name, React, Refusal, Report, Seq }
 const max_silence = 2000
 const max_absence = 120_000
 const max_reactions_each = 500
+const min_hold_for_early_breaks = 5000
 
 pub data Viewer {
   join_id: Text,
@@ -19,7 +20,8 @@ pub data Viewer {
   patience: Patience,
   last_heard: Size,
   clock: ClockOffset? = none,
-  stopped_at: Position? = none,  // by its latest report, if that had speed 0
+  stopped_at: Position? = none,     // by its latest report, if that had speed 0
+  is_in_early_break: Bool = false,  // by its latest report
   absence: Absence? = none,
   last_report: Int = 0,
   last_action: Int = 0,
@@ -62,6 +64,11 @@ pub fn Viewer.watch(edit self, played: Size, now: Size) {
 }
 
 pub fn Viewer.is_gone(self, now: Size) -> Bool { now - @last_heard > max_absence }
+
+// An early break never starts another, or we'd be sitting them out one after another again.
+pub fn Viewer.makes_time_for_breaks(self) -> Bool {
+  not @is_in_early_break and @patience.break_hold() >= min_hold_for_early_breaks
+}
 
 fn Viewer.check_position(self, position: Position) {
   if position > @edition.length { fail Refusal.bad_position }
@@ -126,6 +133,7 @@ pub fn Viewer.hear(edit self, seq: Seq, report: Report, now: Size) -> Player {
   @last_report = seq
   @last_heard = now
   @stopped_at = if report.speed == 0 { report.position } else { none }
+  @is_in_early_break = early_left is not none
 
   exchange = Exchange {
     replied: report.stamp,
@@ -157,7 +165,7 @@ pub fn Viewer.observe(edit self, player: Player, group: Group) {
 }
 
 pub fn Viewer.steer(edit self, player: Player, group: Group) -> Order {
-  order = steering.steer(@edition, player, group, @absence)
+  order = steering.steer(@edition, player, group, @absence, @patience.longest_break())
   if order is :jump(jump) and edit @absence is some(away) {
     away.note_jump(jump.to, jump.is_far_ahead(@edition, group))
   }
