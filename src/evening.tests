@@ -1,12 +1,15 @@
 // Whole evenings, with players that obey their orders as README.md says, on a network that delays,
 // reorders, repeats and loses datagrams. The players know nothing of the server's clock.
 import random { Rng }
-import ./edition { Edition, Insert }
+import ./edition { Edition, Insert, Position }
 import ./party { Party }
 import ./wire { React, Report, Skip, Status }
 
 const story = 300_000
 const tick = 10
+
+// `left_at` is where the player stood in the story, in microseconds.
+type EarlyBreak { end: Int, left_at: Int }
 
 type Friend {
   name: Text,
@@ -30,13 +33,23 @@ type Friend {
   heard_at: Int = 0,
   got: List<Size> = [],
   jumps: List<Int> = [],  // how far ahead of the group each one aimed
+  early: EarlyBreak? = none,
+  early_breaks: Int = 0,
+  watched: List<Position> = [],  // each break that it has played through, as often as it has
+  listed: List<Size> = [],       // how many of those it had watched by each report
+  answered: Size = 0,            // and how many the server is known to have heard of
+  furthest: Int = 0,
+  missed: Int = 0,  // how much story it has jumped over
   seconds_seen: Set<Int> = Set(),
   reactions_seen: Set<Int> = Set(),
 }
 
 fn Friend.clock(self, now: Int) -> Int { @clock_ahead + now + now * @drift_per_million / 1_000_000 }
 
-fn Friend.position(self) -> Int { @micros / 1000 }
+// What's on the screen, which may be an early break.
+fn Friend.showing(self) -> Int { @micros / 1000 }
+
+fn Friend.position(self) -> Int { (@early?.left_at else @micros) / 1000 }
 
 fn Friend.length(self) -> Int {
   story + @longer_by + @inserts.sum(insert => insert.to - insert.from)
@@ -49,10 +62,23 @@ fn Friend.moment(self) -> Int {
 fn Friend.run(edit self, now: Int) {
   if now >= @loads_from {
     loaded = @download_speed * now / 1000 - @download_speed * (now - tick) / 1000
-    @loaded_to = min(@loaded_to + loaded, min(@position() + @buffer_size, @length()))
+    @loaded_to =
+      min(@loaded_to + loaded, min(@showing() + @buffer_size, @early?.end else @length()))
   }
 
+  before = @showing()
   @micros = min(@micros + @speed * tick, @loaded_to * 1000)
+  for insert in @inserts {
+    if insert.movable and before < insert.to <= @showing() { @watched.push(insert.from) }
+  }
+
+  if @early is some(early) and @showing() == early.end {
+    @go_to(early.left_at, now)
+    @early = none
+    @speed = 0
+  }
+
+  @furthest = max(@furthest, @moment())
   if @speed > 0 { @seconds_seen.add(@moment() / 1000) }
   if @until is some(until) and @clock(now) >= until {
     @speed = 1000
@@ -60,9 +86,20 @@ fn Friend.run(edit self, now: Int) {
   }
 }
 
+fn Friend.go_to(edit self, micros: Int, now: Int) {
+  if not (@keeps_buffer and @showing() <= micros / 1000 <= @loaded_to) {
+    @loaded_to = micros.ceil_div(1000)
+    @loads_from = max(@loads_from, now + @load_delay)
+  }
+
+  @micros = micros
+  @ignores_up_to = @seq
+}
+
 fn Friend.report(edit self, now: Int) -> Report {
   @seq += 1
-  buffered = @loaded_to - @position()
+  @listed.push(@watched.size)
+  buffered = @loaded_to - @showing()
   Report {
     clock: @clock(now),
     position: @position(),
@@ -71,6 +108,8 @@ fn Friend.report(edit self, now: Int) -> Report {
     stamp: @stamp,
     heard_at: @heard_at,
     got: @got,
+    watched: copy @watched[@answered..],
+    early: @early.map(_ => @showing()),
   }
 }
 
@@ -82,6 +121,7 @@ fn Friend.obey(edit self, status: Status, now: Int) {
 
   if status.seq <= @ignores_up_to { return }
   @ignores_up_to = status.seq
+  @answered = @listed[status.seq - 1]
   @stamp = status.stamp
   @heard_at = @clock(now)
   @got = status.reactions.map(reaction => reaction.id)
@@ -90,16 +130,17 @@ fn Friend.obey(edit self, status: Status, now: Int) {
   match status.order {
     :play(play) => @speed = play.speed
     :wait(wait) => @until = wait.until
-    :take_break(_) => panic("nobody has a movable break")
+    :take_break(next) => {
+      expect @early is none
+      @early = EarlyBreak { end: next.to, left_at: @micros }
+      @go_to(next.from * 1000, now)
+      @early_breaks += 1
+    }
     :jump(jump) => {
-      if not (@keeps_buffer and @position() <= jump.to <= @loaded_to) {
-        @loaded_to = jump.to
-        @loads_from = max(@loads_from, now + @load_delay)
-      }
-
-      @micros = jump.to * 1000
+      expect @early is none
+      @go_to(jump.to * 1000, now)
       @until = jump.until
-      @ignores_up_to = @seq
+      @missed += max(@moment() - @furthest, 0)
       @jumps.push(@moment() - status.moment)
     }
   }
@@ -107,7 +148,14 @@ fn Friend.obey(edit self, status: Status, now: Int) {
 
 type Message = report(seq: Int, report: Report) | status(Status)
 type Packet { arrives: Int, friend: Int, message: Message }
-type Evening { party: Party, rng: Rng?, friends: List<Friend> = [], network: List<Packet> = [] }
+
+type Evening {
+  party: Party,
+  rng: Rng?,
+  friends: List<Friend> = [],
+  network: List<Packet> = [],
+  lost_in_20: Int = 1,
+}
 
 // With no seed, the network is fast and has no faults.
 fn Evening.new(seed: u8?, take friends: List<Friend>) -> Evening {
@@ -125,7 +173,7 @@ fn Evening.join(edit self, take friend: Friend) {
   @friends.push(friend)
 }
 
-// Of every 20 datagrams, one is lost and one is doubled.
+// Of every 20 datagrams, one is doubled, and usually one is lost.
 fn Evening.send(edit self, friend: Int, message: Message) {
   if @party.now < @friends[friend].silent_until { return }
   edit rng = @rng else {
@@ -134,8 +182,8 @@ fn Evening.send(edit self, friend: Int, message: Message) {
   }
 
   copies = match rng.below(20) {
-    0 => 0
     1 => 2
+    drawn if drawn <= @lost_in_20 => 0
     else => 1
   }
 
@@ -455,4 +503,91 @@ test "a viewer who is behind when the story ends still gets to its end, and hear
   evening.run_for(60_000)
   expect evening.friends[1].moment() == story
   expect evening.friends[1].reactions_seen.size == 1
+}
+
+fn movable(from: Position, length: Int) -> Insert {
+  Insert { from, to: from + length, skippable: false, movable: true }
+}
+
+// Ann has just pressed play. Each of the others has a 15 s break at one of these moments. All have
+// 2 s loaded 0.2 s after going anywhere, either bit by bit or all at once.
+fn evening_with_breaks(seed: u8?, moments: [Int], is_movable: Bool = true) -> Evening {
+  (load_delay, download_speed) = each((0, 10_000), (200, 200_000))
+  var friends: List<Friend> = [ann(), bob(), cat(), Friend { ..cat(), name: "dan" }]
+  for i, moment in moments {
+    friends[i + 1].inserts = [Insert { ..movable(moment, 15_000), movable: is_movable }]
+  }
+
+  var evening = Evening(seed, friends.map(friend => Friend {
+    ..friend,
+    load_delay,
+    download_speed,
+    keeps_buffer: false,
+  }))
+
+  evening.run_for(2000)
+  evening.party.act("ann", 1, :play)
+  evening
+}
+
+// Returns how long it took.
+fn Evening.run_until_ann_reaches(edit self, moment: Int) -> Int {
+  start = @party.now
+  while @friends[0].moment() < moment { @run_for(tick) }
+  @party.now - start
+}
+
+fn break_moments() -> [Int; 3] { each([10_000, 30_000, 50_000], [10_000, 10_600, 11_200]) }
+
+test "one stop serves three movable breaks, and nobody misses any story" {
+  var evening = evening_with_breaks(none, break_moments())
+  expect evening.run_until_ann_reaches(60_000) <= 82_000
+  expect evening.friends.map(friend => friend.early_breaks) == [0, 0, 1, 1]
+  for friend in evening.friends {
+    expect friend.watched == friend.inserts.map(insert => insert.from) and friend.missed == 0
+  }
+
+  evening.expect_together()
+}
+
+test "each plays their whole break just once, though a tenth of the datagrams are lost" (seed: u8) {
+  var evening = evening_with_breaks(seed, break_moments())
+  evening.lost_in_20 = 2
+  _ = evening.run_until_ann_reaches(60_000)
+  for friend in evening.friends {
+    expect friend.watched == friend.inserts.map(insert => insert.from)
+  }
+}
+
+test "breaks that aren't movable are sat out one after another" {
+  var evening = evening_with_breaks(none, [10_000, 30_000, 50_000], is_movable: false)
+  expect evening.run_until_ann_reaches(60_000) / 1000 == 106
+  expect evening.friends.all(friend => friend.early_breaks == 0)
+}
+
+test "after skipping back, nobody sits through a movable break again" {
+  var evening = evening_with_breaks(each(none, 1, 2), break_moments())
+  _ = evening.run_until_ann_reaches(60_000)
+  evening.party.act("ann", 2, :skip(Skip { by: -60_000, seen: evening.party.now }))
+  evening.run_for(5000)
+  expect evening.run_until_ann_reaches(60_000) <= 62_000
+  for friend in evening.friends {
+    expect friend.watched == friend.inserts.map(insert => insert.from)
+  }
+}
+
+test "any player within the limit is back 35 s after its early break, and stays" (seed: u32) {
+  var rng = random.new(seed)
+  slow = Friend { ..player_within_limit(edit rng), inserts: [movable(290_000, 30_000)] }
+  host = Friend { ..ann(), inserts: [movable(60_000, draw(edit rng, 8000, 40_000))] }
+  var evening = Evening(if rng.chance(0.5) { u8(rng.below(256)) } else { none }, [host, slow])
+
+  // This uses up his time for stalls, so the group plays on whenever he's loading.
+  evening.party.act("ann", 1, :play)
+  evening.cut_line(1, 21_000, is_silent: false)
+  while evening.friends[1].watched.is_empty() { evening.run_for(tick) }
+
+  expect evening.friends[1].early_breaks == 1
+  evening.run_for(35_000)
+  evening.expect_back(30_000)
 }
