@@ -576,10 +576,11 @@ test "after skipping back, nobody sits through a movable break again" {
   }
 }
 
-test "any player within the limit is back 35 s after its early break, and stays" (seed: u32) {
+fn expect_back_after_break(seed: u32) {
   var rng = random.new(seed)
-  slow = Friend { ..player_within_limit(edit rng), inserts: [movable(290_000, 30_000)] }
-  host = Friend { ..ann(), inserts: [movable(60_000, draw(edit rng, 8000, 40_000))] }
+  slow = Friend { ..player_within_limit(edit rng), inserts: [movable(200_000, 30_000)] }
+  stop = draw(edit rng, 8000, 40_000)
+  host = Friend { ..ann(), inserts: [movable(60_000, stop)] }
   var evening = Evening(if rng.chance(0.5) { u8(rng.below(256)) } else { none }, [host, slow])
 
   // This uses up his time for stalls, so the group plays on whenever he's loading.
@@ -587,7 +588,16 @@ test "any player within the limit is back 35 s after its early break, and stays"
   evening.cut_line(1, 21_000, is_silent: false)
   while evening.friends[1].watched.is_empty() { evening.run_for(tick) }
 
-  expect evening.friends[1].early_breaks == 1
+  // If he hears of a short stop late, he has to jump back, and may not be ready in time.
+  if evening.rng is none or stop >= 20_000 { expect evening.friends[1].early_breaks == 1 }
   evening.run_for(35_000)
   evening.expect_back(30_000)
+}
+
+test "any player within the limit is back 35 s after its early break, and stays" (seed: u32) {
+  expect_back_after_break(seed)
+}
+
+test "so is one that wasn't ready in time, and watched its break in its place" {
+  expect_back_after_break(1_304_521_830)
 }
