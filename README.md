@@ -15,6 +15,12 @@ line, and exits with 1.
     python3 demo/player.py 127.0.0.1:9000 Ann
     python3 demo/player.py 127.0.0.1:9000 Bob CODE --ads
 
+To see breaks taken together, add a third before you type `play`. `--movable 60` gives it a movable
+15 s break a minute into the story. When Bob's break stops the film at 20 s, Cat takes hers, and at
+60 s she jumps over it.
+
+    python3 demo/player.py 127.0.0.1:9000 Cat CODE --movable 60
+
 ## The protocol
 Each datagram is one JSON object of at most 8,192 bytes, and gets at most one reply of at most 1,200.
 Times are in milliseconds. A *position* is in a player's own copy, and a *moment* is in the story.
@@ -27,8 +33,8 @@ it isn't a request, or is smaller than the 44 bytes of a `retry`.
 
 | Request | Its other fields | Reply |
 |-|-|-|
-| `join` | `name`, the copy's `length`, its `inserts` in order, as in `[{"from":0,"to":30000,"skippable":true}]`, and a `party` code, or none to open a party | `welcome`, with `party`, `token` and `stamp` |
-| `report` | `clock`, `position`, `speed` (1000 is normal, 0 is stopped), `buffered` (after the position), the latest `stamp`, `heard_at` (the clock when it came), and `got` (the ids of the reactions that came with it) | `status` |
+| `join` | `name`, the copy's `length`, its `inserts` in order, as in `[{"from":0,"to":30000,"skippable":true}]` (each may also be `movable`), and a `party` code, or none to open a party | `welcome`, with `party`, `token` and `stamp` |
+| `report` | `clock`, `position`, `speed` (1000 is normal, 0 is stopped), `buffered` (after the position), the latest `stamp`, `heard_at` (the clock when it came), `got` (the ids of the reactions that came with it), and for movable breaks, `watched` and `early` | `status` |
 | `play`, `pause`, `leave` | | `done` |
 | `seek` | `position`, and `seen` (the latest stamp when the button was pressed) | `done` |
 | `skip` | `by` (negative to go back) and `seen` | `done` |
@@ -52,9 +58,38 @@ once. Ids aren't consecutive, and may need 40 bits. Each order replaces the last
 | `play` | plays at `speed` |
 | `wait` | stops and goes on loading. If there's an `until`, it plays at normal speed once its own clock reads that |
 | `jump` | goes to the position `to`, and then waits in the same way |
+| `break` | leaves the story, plays the positions `from` up to `to`, returns to where it stood, and waits |
 
 Ignore a status that's older than one you've obeyed, or that answers a report from before your last
-jump.
+jump. Beginning or ending an early break counts as a jump.
+
+## Movable breaks
+A break with `"movable":true` may be watched early and passed afterward, so one stop can serve
+everyone. That's false by default, and means nothing on a skippable insert.
+
+Once a player has played such a break through, early or in its place, it lists the break's `from` in
+`watched` (up to 64 of them) until a status answers. Repeats are harmless. From that report on, the
+break is a skippable insert for that seat, even after skipping back.
+
+A player is told `break`, in place of `wait`, just when:
+
+- the group is `holding`, with at least 5 s of hold left for another viewer's break, which needn't be
+  movable but is playing in its own place;
+- this player is ready, has speed 0, and is outside any insert or early break;
+- its next unwatched movable break, which is the one that it's given, is at most 10 minutes of story
+  ahead of the group, and more than 1 s before the story's end; and
+- its viewer's time left for breaks covers that whole break and half a second more.
+
+So it may take several in one stop, and may outlast the break that stopped the group.
+
+During an early break, reports keep `position` where the player left the story, and add `early`, its
+position in the break. `speed` and `buffered` describe the break, and nothing past its end need be
+loaded. Holds, stalls, limits and orders are as in any break: `wait` in a pause, otherwise `play`,
+and never a jump. Reactions go by `position`.
+
+A report is refused as `bad_position`, and changes nothing, if `watched` lists anything but a movable
+break's `from`, if `early` isn't in an unwatched movable break, or if `early` comes with a `position`
+in an insert. So a player that has played into an insert by the time `break` arrives should just wait.
 
 ## Slow players
 A player is playing with the group within 35 s of joining, of a seek or skip, or of its line coming
@@ -64,8 +99,8 @@ back, and then stays with it, so long as:
 - it loads at least 1.25 times as fast as it plays;
 - the group plays on.
 
-Nothing is promised for a slower one. An insert in its own copy can leave it behind again, if the
-group has no time left to wait for it. The 35 s then start at the insert's end.
+Nothing is promised for a slower one. An insert in its own copy, or an early break, can leave it
+behind again, if the group has no time left to wait for it. The 35 s then start when that ends.
 
 A jump usually aims half a second ahead of a playing group. If that has failed, and the group has
 played for 10 s without the viewer, the next aims 10 s ahead, or at the story's end. The player

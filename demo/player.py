@@ -57,12 +57,16 @@ class Link:
 
 class Player:
     def __init__(self, link, name, length, inserts=(), party=None):
-        self.link, self.length = link, length
+        self.link, self.length, self.inserts = link, length, inserts
         self.clock_ahead = random.randrange(10**9)  # so that no two players' clocks agree
         self.seq, self.got, self.reactions, self.stalled_until = 0, [], {}, 0
         # It plays from `start` at `speed`, once its clock reads `since`.
         self.start, self.speed, self.since = 0, 0, 0
         self.reported = 0
+        self.movable = [it for it in inserts if it.get("movable") and not it["skippable"]]
+        self.watched = set()  # the movable breaks that the server has yet to hear of
+        # In an early break, these are where it ends and where the story was left.
+        self.early_end, self.left_at = None, None
         welcome = link.ask({"type": "join", "seq": random.randrange(1, 2**50), "party": party,
                             "name": name, "length": length, "inserts": list(inserts)})
         self.party, self.token = welcome["party"], welcome["token"]
@@ -71,9 +75,22 @@ class Player:
     def clock(self):
         return int(time.monotonic() * 1000) + self.clock_ahead
 
-    def position(self):
+    def showing(self):
+        """What's on the screen, which may be an early break."""
         played = max(self.clock() - self.since, 0) * self.speed // 1000
-        return min(self.start + played, self.length)
+        return min(self.start + played, self.early_end or self.length)
+
+    def position(self):
+        return self.left_at if self.early_end else self.showing()
+
+    def finish_breaks(self):
+        """Notes the breaks that have ended, and leaves an early one. Returns what's showing."""
+        showing = self.showing()
+        self.watched.update(it["from"] for it in self.movable if self.start < it["to"] <= showing)
+        if showing != self.early_end:
+            return showing
+        self.start, self.speed, self.early_end = self.left_at, 0, None
+        return self.start
 
     def ask(self, kind, **fields):
         self.seq += 1
@@ -81,30 +98,43 @@ class Player:
                               "seq": self.seq, **fields})
 
     def stall(self, milliseconds):
-        self.start, self.speed = self.position(), 0
+        self.start, self.speed = self.finish_breaks(), 0
         self.stalled_until = self.clock() + milliseconds
 
     def report(self):
         """Reports once and obeys. Returns the status, less any reactions that it already had."""
-        clock, position = self.clock(), self.position()
-        self.reported = position
+        clock, showing = self.clock(), self.finish_breaks()
+        early_end, watched = self.early_end, sorted(self.watched)
+        self.reported = self.left_at if early_end else showing
+        buffered = min(30_000, (early_end or self.length) - showing)
         is_stalled = clock < self.stalled_until
-        status = self.ask("report", clock=clock, position=position,
+        status = self.ask("report", clock=clock, position=self.reported,
+                          early=showing if early_end else None, watched=watched,
                           speed=self.speed if clock >= self.since else 0,
-                          buffered=0 if is_stalled else min(30_000, self.length - position),
+                          buffered=0 if is_stalled else buffered,
                           stamp=self.stamp, heard_at=self.heard_at, got=self.got)
         self.stamp, self.heard_at = status["stamp"], self.clock()
         self.got = [reaction["id"] for reaction in status["reactions"]]
         status["reactions"] = [r for r in status["reactions"] if r["id"] not in self.reactions]
         self.reactions.update((reaction["id"], reaction) for reaction in status["reactions"])
 
-        order = status["order"]
-        self.start = order["to"] if order["do"] == "jump" else self.position()
-        self.speed = order.get("speed", 1000 if "until" in order else 0)
-        self.since = max(order.get("until", 0), self.clock())
+        showing = self.finish_breaks()
+        self.watched.difference_update(watched)
+        # If an early break has ended since the report, the order was for that and not for the story.
+        if self.early_end == early_end:
+            self.obey(status["order"], showing)
         if is_stalled:
             self.speed = 0
         return status
+
+    def obey(self, order, showing):
+        self.start = order["to"] if order["do"] == "jump" else showing
+        self.speed = order.get("speed", 1000 if "until" in order else 0)
+        self.since = max(order.get("until", 0), self.clock())
+        # If it has played into an insert since its report, it can't leave from there, and waits.
+        if order["do"] == "break" and not any(it["from"] <= showing < it["to"] for it in self.inserts):
+            self.start, self.speed = order["from"], 1000
+            self.early_end, self.left_at = order["to"], showing
 
     def command(self, line):
         verb, _, rest = line.strip().partition(" ")
@@ -143,13 +173,26 @@ def watch(player):
         for reaction in status["reactions"]:
             print(f"{reaction['from']} at {reaction['moment'] / 1000:.1f}: {reaction['text']}")
         group = status["group"] + (f" for {status['waiting_for']}" if "waiting_for" in status else "")
-        summary = (group, status["order"]["do"], status["moment"] // 5000)
+        order = status["order"]["do"] + (" (in an early break)" if player.early_end else "")
+        summary = (group, order, status["moment"] // 5000)
         if summary != shown:
             print(f"{group}, story {status['moment'] / 1000:.1f}, "
-                  f"my copy {player.position() / 1000:.1f}, told to {status['order']['do']}")
+                  f"my copy {player.position() / 1000:.1f}, told to {order}")
         shown = summary
         sys.stdout.flush()
         time.sleep(REPORT_INTERVAL)
+
+
+def inserts_for(options):
+    """Lays out a copy, from each insert's moment, length and kind."""
+    planned = [(0, 30_000, "recap"), (20_000, 10_000, "break")] if options.ads else []
+    planned += [(seconds * 1000, 15_000, "movable") for seconds in options.movable]
+    inserts, inserted = [], 0
+    for moment, length, kind in sorted(planned):
+        inserts.append({"from": moment + inserted, "to": moment + inserted + length,
+                        "skippable": kind == "recap", "movable": kind == "movable"})
+        inserted += length
+    return inserts
 
 
 def main():
@@ -159,12 +202,13 @@ def main():
     parser.add_argument("party", nargs="?", help="a party's code, or none to open one")
     parser.add_argument("--ads", action="store_true",
                         help="add a 30 s recap, and a 10 s break 20 s into the story")
+    parser.add_argument("--movable", type=int, action="append", default=[], metavar="SECONDS",
+                        help="add a movable 15 s break this far into the story (may be repeated)")
     options = parser.parse_args()
     host, _, port = options.server.rpartition(":")
     if not (port.isdecimal() and int(port) < 65536):
         sys.exit("can't join: the server must be HOST:PORT")
-    inserts = [{"from": 0, "to": 30_000, "skippable": True},
-               {"from": 50_000, "to": 60_000, "skippable": False}] if options.ads else []
+    inserts = inserts_for(options)
     length = 3_600_000 + sum(insert["to"] - insert["from"] for insert in inserts)
     try:
         player = Player(Link((host, int(port))), options.name, length, inserts, options.party)

@@ -132,8 +132,10 @@ fn Friend.obey(edit self, status: Status, now: Int) {
     :wait(wait) => @until = wait.until
     :take_break(next) => {
       expect @early is none
+      if @inserts.any(insert => insert.from <= @position() < insert.to) { return }
       @early = EarlyBreak { end: next.to, left_at: @micros }
       @go_to(next.from * 1000, now)
+      @speed = 1000
       @early_breaks += 1
     }
     :jump(jump) => {

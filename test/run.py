@@ -42,6 +42,55 @@ def two_friends_watch_together():
     watch_until([ann, bob], is_together)
 
 
+def movable(start, length):
+    return {"from": start, "to": start + length, "skippable": False, "movable": True}
+
+
+def one_stop_serves_two_breaks():
+    bob = Player(Link(SERVER), "Bob", HOUR + 9000, [movable(500, 9000)])
+    cat = Player(Link(SERVER), "Cat", HOUR + 3000, [movable(3000, 3000)], bob.party)
+    bob.ask("react", position=11_500, text="a twist")
+    bob.command("play")
+    breaks = []
+
+    def is_past_both(statuses):
+        order = statuses[1]["order"]
+        if order["do"] == "break":
+            breaks.append((order["from"], order["to"], statuses[1]["waiting_for"]))
+        assert not statuses[1]["reactions"] or cat.reported >= 2500, "a spoiler"
+        assert order["do"] == "jump" or not 3000 <= cat.reported < 6000, "a break was repeated"
+        return bob.reported > 13_000 and cat.reported > 7000
+
+    watch_until([bob, cat], is_past_both)
+    assert breaks == [(3000, 6000, "Bob")] and cat.reactions, breaks
+
+    # Bob watched his in its place, and so passes it the second time.
+    bob.command("seek 0")
+    watch_until([bob, cat], lambda statuses: statuses[0]["order"].get("to") == 9500)
+
+
+def the_most_breaks_are_taken_in_one_stop():
+    """15 viewers are each given their 64 breaks, and list all that they've watched every time."""
+    starts = list(range(80_010_000, 80_138_000, 2000))
+    host = Player(Link(SERVER), "Ann", 24 * HOUR, [movable(80_000_000, 64_000)])
+    guests = [Player(Link(SERVER, f"127.0.5.{i + 1}"), "Bob", 24 * HOUR,
+                     [movable(at, 1000) for at in starts], host.party) for i in range(15)]
+    host.command("seek 80000")
+    host.command("play")
+
+    def order_for(player, **fields):
+        return player.ask("report", clock=player.clock(), position=80_000_000, buffered=30_000,
+                          stamp=player.stamp, heard_at=player.heard_at, **fields)["order"]
+
+    for done, start in enumerate(starts):
+        order_for(host, speed=1000)
+        for guest in guests:
+            order = order_for(guest, speed=0, watched=starts[:done])
+            assert order == {"do": "break", "from": start, "to": start + 1000}, order
+            assert order_for(guest, speed=1000, early=start, watched=starts[:done])["do"] == "play"
+    assert all(order_for(guest, speed=0, watched=starts)["do"] == "wait" for guest in guests)
+
+
 def the_largest_party_works():
     """16 viewers with 64 inserts each send 500 of the longest reactions, and one reads them all."""
     inserts = [{"from": at, "to": at + 1000, "skippable": False}
@@ -105,7 +154,7 @@ def a_failed_join_is_explained_in_one_line():
 
 def the_server_fills_up_and_carries_on():
     first = Player(Link(SERVER, "127.0.3.1"), "Ann", HOUR)
-    opened = 4  # with those that the earlier checks opened
+    opened = 6  # with those that the earlier checks opened
     try:
         for household in range(250):
             link = Link(SERVER, f"127.0.4.{household + 1}")
@@ -122,7 +171,8 @@ server = subprocess.Popen([os.environ["PROGRAM"], "--listen", "%s:%d" % SERVER],
                           stdout=subprocess.PIPE, stderr=subprocess.PIPE, text=True)
 try:
     assert server.stdout.readline().startswith("listening on")
-    for check in [two_friends_watch_together, the_largest_party_works, noise_does_no_harm,
+    for check in [two_friends_watch_together, one_stop_serves_two_breaks,
+                  the_most_breaks_are_taken_in_one_stop, the_largest_party_works, noise_does_no_harm,
                   a_failed_join_is_explained_in_one_line, the_server_fills_up_and_carries_on]:
         start = time.monotonic()
         check()
