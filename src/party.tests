@@ -946,3 +946,16 @@ test "an early break uses up the time that the next would need" {
 
   expect party.stand_at("cat", 0).order == expected
 }
+
+test "a player that was sent ahead isn't ready, and so is given no break" {
+  var party = party_with_breaks([movable(300_000, 315_000)])
+  party.act_next("ann", :play)
+  _ = party.check_in("cat", buffered: 0)
+  party.advance_to(31_000)
+  expect party.stand_at("cat", 0).order == jump(11_500, 31_500)
+  party.advance_to(35_000)
+  expect party.stand_at("cat", 11_500).order == jump(25_000, 45_000)
+
+  expect party.bob_plays(0).waiting_for == "bob"
+  expect party.stand_at("cat", 25_000).order == wait(105_500)
+}

@@ -192,9 +192,12 @@ fn rejoin(edition: Edition, player: Player, group: Group, absence: Absence?) -> 
   :jump(jump)
 }
 
-// Ask this of a ready player that would otherwise wait in the story for a hold to end.
+// Ask this of a player that would otherwise wait in the story for a hold to end.
 fn early_break(edition: Edition, player: Player, group: Group, longest_break: Int) -> Break? {
   if not group.has_time_for_breaks or group.has_ended() or player.is_moving { return none }
+
+  // One that was sent ahead waits too, but isn't ready.
+  if condition(edition, player, group) is not :ready { return none }
   next = try edition.next_unwatched(player.position)
   moment = edition.moment_at(next.from)
   is_due = moment - group.moment <= max_early_by and group.story_end - moment > closing_time
