@@ -50,15 +50,78 @@ pub fn Edition.begins_movable_break(self, position: Position) -> Bool {
   @inserts.any(insert => insert.movable and insert.from == position)
 }
 
+pub spec fn Edition.has_unwatched(self, insert: Insert) -> Bool {
+  @inserts.has(insert) and insert.movable and not insert.skippable
+}
+
+// Says that this position is in a movable break that has been watched.
+pub spec fn Edition.has_watched(self, position: Int) -> Bool {
+  any insert in @inserts {
+    insert.movable and insert.skippable and insert.from <= position < insert.to
+  }
+}
+
 pub fn Edition.next_unwatched(self, position: Position) -> Insert? {
+  claim if result is some(next) { @has_unwatched(next) and next.from > position }
+  claim every insert in @inserts {
+    if @has_unwatched(insert) and insert.from > position {
+      result is some(next) and next.from <= insert.from
+    }
+  }
+
+  // None of it is story, and none of it has been watched.
+  claim if result is some(next) {
+    every shown in next.from..next.to { not @is_story(shown) and not @has_watched(shown) }
+  }
+
   @inserts.first_where(insert => insert.from > position and insert.may_be_taken_early())
+}
+
+// Says that this is `was`, but for movable breaks that have been watched since.
+pub spec fn Edition.follows(self, was: Edition) -> Bool {
+  @length == was.length and @inserts.size == was.inserts.size and every i, insert in was.inserts {
+    @inserts[i] == insert or insert.movable and @inserts[i] == Insert { ..insert, skippable: true }
+  }
+}
+
+// Says that it's just those that begin at `starts`.
+pub spec fn Edition.is_after_watching(self, was: Edition, starts: [Position]) -> Bool {
+  @follows(was) and every i, insert in was.inserts {
+    @inserts[i].skippable == (insert.skippable or insert.movable and starts.has(insert.from))
+  }
 }
 
 // The movable breaks that begin at these positions may be skipped from now on.
 pub fn Edition.mark_watched(edit self, starts: [Position]) {
+  claim @is_after_watching(old self, starts)
+  claim every position: Int {
+    @story_before(position) == (old self).story_before(position)
+      and @is_story(position) == (old self).is_story(position)
+  }
+
   for edit insert in @inserts {
     if insert.movable and starts.has(insert.from) { insert.skippable = true }
   }
+
+  prove every position: Int {
+    inserted_before(@inserts, position) == inserted_before(old @inserts, position)
+  } by {
+    same_places(@inserts, old @inserts, position)
+  }
+}
+
+// A break that has been watched stays so, and is never again one that has to be sat through.
+pub proof fn stays_watched(was: Edition, edition: Edition, position: Int) {
+  require edition.follows(was), was.has_watched(position)
+  claim edition.has_watched(position) and edition.may_skip(position)
+}
+
+proof fn same_places(a: [Insert], b: [Insert], position: Int) {
+  require a.size == b.size,
+    every i, insert in a { insert.from == b[i].from and insert.to == b[i].to }
+  claim inserted_before(a, position) == inserted_before(b, position)
+
+  if a.size > 0 { same_places(a[..a.size - 1], b[..b.size - 1], position) }
 }
 
 pub fn Edition.insert_at(self, position: Int) -> Insert? {

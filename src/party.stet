@@ -9,7 +9,7 @@ import ./reactions { Reactions, delivers, has_reached, own_moment, reach }
 import ./secrets
 import ./seeks { Seeks }
 import ./steering { Group }
-import ./viewer { Viewer }
+import ./viewer { Viewer, is_reckoned }
 import ./wire { GroupState, Name, React, Refusal, Report, Seek, Seq, Skip, Status }
 
 const max_viewers = 16
@@ -65,12 +65,13 @@ pub type Party {
     }
   }
 
-  // Only a press adds a reaction, and only a report acknowledges one.
+  // Only a press adds a reaction, and only a report acknowledges one or changes a copy.
   claim every pub method except [act] { identical(@reactions, old @reactions) }
   claim every pub method except [report] {
     every viewer in @viewers {
       every was in old @viewers {
-        viewer.token != was.token or identical(viewer.received, was.received)
+        viewer.token != was.token
+          or (identical(viewer.received, was.received) and identical(viewer.edition, was.edition))
       }
     }
   }
@@ -479,6 +480,13 @@ pub spec fn Party.has_done(self, token: Str, seq: Seq) -> Bool {
   @find(token) is some(seat) and seq <= @viewers[seat].last_action
 }
 
+// Says that someone's break is playing in its own place, with at least 5 s of hold left.
+spec fn Party.is_in_long_break(self) -> Bool {
+  any viewer in @viewers {
+    not viewer.is_in_early_break and viewer.patience.break_hold() >= 5000
+  }
+}
+
 fn Party.group(self) -> Group {
   claim result.moment == @playhead.moment and (result.starts_in is none) == @playhead.is_paused
   claim result.story_end == @playhead.length
@@ -490,6 +498,13 @@ fn Party.group(self) -> Group {
         or every viewer in @viewers { delay >= viewer.patience.hold() })
       and (delay == @playhead.countdown
         or any viewer in @viewers { delay == viewer.patience.hold() })
+  }
+
+  claim result.has_time_for_breaks == @is_in_long_break()
+  claim if result.has_time_for_breaks
+      and result.starts_in is some(delay)
+      and not result.has_ended() {
+    delay >= 5000
   }
 
   // With no story left, nobody is waited for.
@@ -518,9 +533,18 @@ pub fn Party.report(edit self, token: Str, seq: Seq, report: Report) -> Status {
       == (seq > was.last_report
         and report.stamp <= @now
         and report.position <= was.edition.length
+        and was.has_breaks_for(report)
         and every id in report.got {
           not @reactions.is_unknown(id, reach(was.edition, report.position))
         })
+  }
+
+  // From this report on, just the breaks that it lists are added to those that may be skipped.
+  // That doesn't change what has been reached.
+  claim if succeeds and (old self).find(token) is some(asker) {
+    spec (was, edition) = ((old @viewers)[asker].edition, @viewers[asker].edition)
+    edition.is_after_watching(was, report.watched)
+      and reach(edition, report.position) == reach(was, report.position)
   }
 
   // This goes by what the player said, and not by where it should be by now.
@@ -568,6 +592,7 @@ pub fn Party.report(edit self, token: Str, seq: Seq, report: Report) -> Status {
   claim if succeeds {
     (old self).find(token) is some(asker)
       and @viewers[asker].last_heard == @now
+      and @viewers[asker].is_in_early_break == (report.early is not none)
       and @viewers[asker].stopped_at == if report.speed == 0 { report.position } else { none }
   }
 
@@ -576,16 +601,8 @@ pub fn Party.report(edit self, token: Str, seq: Seq, report: Report) -> Status {
     (old self).find(token) is some(asker)
       and last Viewer.hear returned reckoned
       and last steering.condition returned found
-      and steering.is_condition(
-        found,
-        @viewers[asker].edition,
-        reckoned.position,
-        reckoned.buffered,
-        report.speed > 0,
-        @playhead.moment,
-      )
-      and 0 <= reckoned.position - report.position <= (@now - report.stamp) * report.speed / 1000
-      and reckoned.position + reckoned.buffered == report.position + report.buffered
+      and steering.is_condition(found, @viewers[asker].edition, reckoned, @playhead.moment)
+      and is_reckoned(reckoned, report, (old @viewers)[asker].edition, @now)
       and @viewers[asker].patience.is_for(found)
   }
 
@@ -605,6 +622,37 @@ pub fn Party.report(edit self, token: Str, seq: Seq, report: Report) -> Status {
         (old @viewers)[asker].absence,
         @viewers[asker].patience.longest_break(),
       )
+  }
+
+  // A break is given just when the group is holding for a long one, and the player is due its own.
+  claim if succeeds and (old self).find(token) is some(asker) {
+    spec viewer = @viewers[asker]
+    last Viewer.hear returned reckoned
+      and (result.order is :take_break(_))
+        == (result.group is :holding
+          and @is_in_long_break()
+          and steering.due_break(
+            viewer.edition,
+            reckoned,
+            @group(),
+            viewer.patience.longest_break(),
+          ) is not none)
+  }
+
+  // So the stop is for someone else, and the viewer has time for all of theirs. It has no story in
+  // it, and nothing that they've watched.
+  claim if succeeds
+      and result.order is :take_break(given)
+      and (old self).find(token) is some(asker) {
+    spec viewer = @viewers[asker]
+    result.group is :holding
+      and (any other in old @viewers {
+        other.token != token and other.patience.break_hold() >= 5000
+      })
+      and given.to - given.from <= viewer.patience.longest_break()
+      and every shown in given.from..given.to {
+        not viewer.edition.is_story(shown) and not viewer.edition.has_watched(shown)
+      }
   }
 
   // Reactions play no part in how a viewer is steered.

@@ -82,10 +82,18 @@ pub fn Patience.hold(self) -> Size {
   max(@stalls.hold, @breaks.hold)
 }
 
-pub fn Patience.break_hold(self) -> Size { @breaks.hold }
+pub fn Patience.break_hold(self) -> Size {
+  claim result == @breaks.hold  // The party's claims are stated in terms of this.
+
+  @breaks.hold
+}
 
 // The longest break that the group would sit out in full. It's negative if there's no time at all.
-pub fn Patience.longest_break(self) -> Int { @breaks.left - start_notice }
+pub fn Patience.longest_break(self) -> Int {
+  claim result + 500 == @breaks.left
+
+  @breaks.left - start_notice
+}
 
 // Says that the group will wait as long as this condition calls for, and the allowances permit.
 pub spec fn Patience.is_for(self, condition: Condition) -> Bool {

@@ -2,7 +2,7 @@
 // speeds in thousandths.
 import json { Json }
 import ./absence { Absence }
-import ./edition { Edition, Position }
+import ./edition { Edition, Insert, Position }
 import ./patience { Condition }
 
 const normal_speed = 1000
@@ -82,13 +82,12 @@ fn can_play_from(position: Int, edition: Edition, player: Player) -> Bool {
 pub spec fn is_condition(
   condition: Condition,
   edition: Edition,
-  position: Int,
-  buffered: Int,
-  is_moving: Bool,
+  player: Player,
   moment: Int,
 ) -> Bool {
-  needed = min(if is_moving { 500 } else { 2000 }, edition.length - position)
-  if edition.break_left(position) is some(left) {
+  Player { position, early_left, buffered, is_moving, .. } = player
+  needed = min(if is_moving { 500 } else { 2000 }, early_left else (edition.length - position))
+  if (early_left else edition.break_left(position)) is some(left) {
     return if is_moving and buffered >= needed {
       condition is :in_break(remaining) and remaining == left
     } else {
@@ -105,12 +104,18 @@ pub spec fn is_condition(
 }
 
 pub fn condition(edition: Edition, player: Player, group: Group) -> Condition {
-  claim is_condition(
-    result, edition, player.position, player.buffered, player.is_moving, group.moment,
-  )
+  claim is_condition(result, edition, player, group.moment)
 
   // A player that has run out is stalled wherever it is, so it can't use the time for breaks.
-  claim if player.buffered == 0 and player.position < edition.length { result is :stalled }
+  claim if player.buffered == 0
+      and (player.early_left else (edition.length - player.position)) > 0 {
+    result is :stalled
+  }
+
+  // Nobody is waited for to sit through a break that they've watched.
+  claim if player.early_left is none and edition.has_watched(player.position) {
+    result is not :in_break(_)
+  }
 
   // The player goes back to the story afterward, so it needs nothing past the break's end.
   if player.early_left is some(left) {
@@ -192,6 +197,24 @@ fn rejoin(edition: Edition, player: Player, group: Group, absence: Absence?) -> 
   :jump(jump)
 }
 
+// A player that stands ready in the story is due its next unwatched break, if that's within 10
+// minutes, over a second before the end, and short enough.
+pub spec fn due_break(
+  edition: Edition,
+  player: Player,
+  group: Group,
+  longest_break: Int,
+) -> Insert? {
+  next = try edition.next_unwatched(player.position)
+  is_due = is_condition(:ready, edition, player, group.moment)
+    and not player.is_moving
+    and edition.is_story(player.position)
+    and edition.story_before(next.from) <= group.moment + 600_000
+    and edition.story_before(next.from) < group.story_end - 1000
+    and next.to - next.from <= longest_break
+  if is_due { next } else { none }
+}
+
 // Ask this of a player that would otherwise wait in the story for a hold to end.
 fn early_break(edition: Edition, player: Player, group: Group, longest_break: Int) -> Break? {
   if not group.has_time_for_breaks or group.has_ended() or player.is_moving { return none }
@@ -215,16 +238,57 @@ pub fn steer(
   spec moment = min(group.moment, edition.story_before(edition.length))
   spec distance = edition.story_before(player.position) - moment
 
+  spec is_early = player.early_left is not none
+  spec shows_story = not is_early and edition.is_story(player.position)
+
+  // An early break stops for a pause, and for nothing else.
+  claim if is_early {
+    result
+      == if group.starts_in is none {
+        Order.wait(Wait { until: none })
+      } else {
+        :play(Play { speed: 1000 })
+      }
+  }
+
+  // In a hold of 5 s or more, a break is given just when it's due.
+  claim if result is :take_break(given) {
+    group.has_time_for_breaks
+      and group.starts_in is not none
+      and not group.has_ended()
+      and due_break(edition, player, group, longest_break) is some(due)
+      and given.from == due.from
+      and given.to == due.to
+  }
+
+  claim if group.has_time_for_breaks
+      and (group.starts_in else 0) >= 5000
+      and not group.has_ended()
+      and due_break(edition, player, group, longest_break) is not none {
+    result is :take_break(_)
+  }
+
+  // Nobody is told to play a break that they've watched, or to play any story as a break.
+  claim if result is :take_break(given) {
+    every shown in given.from..given.to {
+      not edition.is_story(shown) and not edition.has_watched(shown)
+    }
+  }
+
+  claim if not is_early and edition.has_watched(player.position) {
+    result is :jump(_) | :wait(Wait { until: none })
+  }
+
   // A change of speed is slight.
   claim if result is :play(play) { 950 <= play.speed <= 1050 }
 
   // Nobody is told to go on with the story while more than a second away from the group.
-  claim if result is :play(_) and edition.is_story(player.position) {
+  claim if result is :play(_) and shows_story {
     (edition.story_before(player.position) - moment).abs() <= 1000
   }
 
   // A player that's with the group skips all that it may, but no break and none of the story.
-  spec is_skipping = edition.may_skip(player.position) and distance.abs() <= 1000
+  spec is_skipping = not is_early and edition.may_skip(player.position) and distance.abs() <= 1000
   claim if is_skipping {
     result is :jump(jump)
       and player.position < jump.to <= edition.length
@@ -247,7 +311,7 @@ pub fn steer(
   claim if result is :jump(jump) and edition.story_before(jump.to) - moment > 1000 { has_failed }
 
   // Once such a player has been away for 10 s, it gets all the time to load that there is.
-  spec is_in_break = edition.break_left(player.position) is not none
+  spec is_in_break = is_early or edition.break_left(player.position) is not none
   claim if has_failed
       and not is_in_break
       and absence is some(away)
@@ -278,7 +342,7 @@ pub fn steer(
   }
 
   // One that's early is slowed and one that's late is hurried, unless it's within 20 ms.
-  claim if result is :play(play) and edition.is_story(player.position) {
+  claim if result is :play(play) and shows_story {
     spec early = edition.story_before(player.position) - moment + (group.starts_in else 0)
     (play.speed < 1000) == (early > 20) and (play.speed > 1000) == (early < -20)
   }

@@ -31,7 +31,7 @@ pub data Viewer {
 
 // Says that this may be what has become of `was`.
 pub spec fn Viewer.follows(self, was: Viewer) -> Bool {
-  @join_id == was.join_id and identical(@edition, was.edition) and @last_action >= was.last_action
+  @join_id == was.join_id and @edition.follows(was.edition) and @last_action >= was.last_action
 }
 
 // Says what time does to a viewer, if the story `played` for part of what has `elapsed`. One who
@@ -99,6 +99,34 @@ pub fn Viewer.acknowledge(edit self, report: Report, reactions: Reactions) {
   @received.acknowledge(report.got, reactions, @edition, report.position)
 }
 
+// Says that what the report tells of movable breaks may be true.
+pub spec fn Viewer.has_breaks_for(self, report: Report) -> Bool {
+  (every from in report.watched {
+    @edition.insert_at(from) is some(it) and it.from == from and it.movable
+  })
+    and if report.early is some(early) {
+      @edition.insert_at(early) is some(insert)
+        and @edition.has_unwatched(insert)
+        and not report.watched.has(insert.from)
+        and @edition.is_story(report.position)
+    }
+}
+
+// The player is taken to have played on, at most for as long as it can have had its stamp. In an
+// early break, that's only to the break's end, and its position stands still.
+pub spec fn is_reckoned(player: Player, report: Report, edition: Edition, now: Int) -> Bool {
+  played = report.buffered - player.buffered
+  0 <= played <= (now - report.stamp) * report.speed / 1000
+    and player.is_moving == (report.speed > 0)
+    and if report.early is some(early) {
+      player.position == report.position
+        and player.early_left is some(left)
+        and edition.break_left(early) == left + played
+    } else {
+      player.position == report.position + played and player.early_left is none
+    }
+}
+
 // How much is left of the early break that the report says is playing, if there is one.
 fn Viewer.early_left(self, report: Report) -> Size? {
   early = try report.early
@@ -113,13 +141,12 @@ fn Viewer.early_left(self, report: Report) -> Size? {
 
 // Takes in a report, and returns what the player should be doing by now.
 pub fn Viewer.hear(edit self, seq: Seq, report: Report, now: Size) -> Player {
-  // It's taken to have played on, at most for as long as it can have had its stamp.
-  claim if succeeds {
-    spec played = result.position - report.position
-    0 <= played <= (now - report.stamp) * report.speed / 1000
-      and result.buffered == report.buffered - played
-      and result.is_moving == (report.speed > 0)
-  }
+  claim if succeeds { is_reckoned(result, report, old @edition, now) }
+  claim succeeds
+    == (seq > old @last_report
+      and report.stamp <= now
+      and report.position <= old @edition.length
+      and (old self).has_breaks_for(report))
 
   if seq <= @last_report { fail Refusal.stale }
   if report.stamp > now { fail Refusal.bad_stamp }

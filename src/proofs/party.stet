@@ -169,9 +169,17 @@ pub fn hides_what_is_not_reached(
 
     // The viewer is steered alike in both, so both hold for the same person.
     prove identical(as_steered(was_a.viewers[seat]), as_steered(was_b.viewers[seat]))
+    prove was_a.is_in_long_break() == was_b.is_in_long_break()
     prove identical(was_a.group(), was_b.group())
     prove identical(a.viewers[seat].patience, b.viewers[seat].patience)
     prove every i, viewer in a.viewers { viewer.patience.hold() == b.viewers[i].patience.hold() }
+    prove identical(a.viewers[seat].edition, b.viewers[seat].edition)
+    prove every i, viewer in a.viewers {
+      viewer.makes_time_for_breaks() == b.viewers[i].makes_time_for_breaks()
+    }
+
+    prove a.is_in_long_break() == b.is_in_long_break()
+    prove identical(a.group(), b.group())
     prove every i, viewer in a.viewers { viewer.name == b.viewers[i].name }
     prove a.slowest()?.name == b.slowest()?.name
   }
