@@ -102,26 +102,12 @@ pub fn Edition.mark_watched(edit self, starts: [Position]) {
   for edit insert in @inserts {
     if insert.movable and starts.has(insert.from) { insert.skippable = true }
   }
-
-  prove every position: Int {
-    inserted_before(@inserts, position) == inserted_before(old @inserts, position)
-  } by {
-    same_places(@inserts, old @inserts, position)
-  }
 }
 
 // A break that has been watched stays so, and is never again one that has to be sat through.
 pub proof fn stays_watched(was: Edition, edition: Edition, position: Int) {
   require edition.follows(was), was.has_watched(position)
   claim edition.has_watched(position) and edition.may_skip(position)
-}
-
-proof fn same_places(a: [Insert], b: [Insert], position: Int) {
-  require a.size == b.size,
-    every i, insert in a { insert.from == b[i].from and insert.to == b[i].to }
-  claim inserted_before(a, position) == inserted_before(b, position)
-
-  if a.size > 0 { same_places(a[..a.size - 1], b[..b.size - 1], position) }
 }
 
 pub fn Edition.insert_at(self, position: Int) -> Insert? {

@@ -261,9 +261,6 @@ pub fn hides_it_from_a_press(
       and not was_a.has_done(token, seq) {
     spec attached = a.reactions.moments().last() else 0
     spec own = max(reach(was_a.viewers[presser].edition, react.position), 0)
-    prove every i, viewer in was_a.viewers {
-      was_a.stopped_with(viewer) == was_b.stopped_with(was_b.viewers[i])
-    }
 
     prove was_b.may_attach(own, attached)
     prove b.reactions.moments().last() == attached
@@ -281,8 +278,9 @@ pub fn hides_it_from_a_press(
     )
   }
 
-  // Both parties have the same playhead and seeks afterward.
   spec is_done = applies and told_a is :done
+
+  // Both parties have the same playhead and seeks afterward.
   prove if is_done { identical(a.playhead, b.playhead) }
   prove if is_done { identical(a.seeks, b.seeks) and a.now == b.now }
 
