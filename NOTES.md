@@ -1,7 +1,9 @@
 # Notes
 
 ## Open questions
-None.
+- **What should a player do if `break` arrives just after it has played into an insert?** That can
+  happen if an earlier `until` comes due while the order is on its way. Its reports from the early
+  break would all be refused, so README.md has it wait instead, and its next report gets a new order.
 
 ## Rules that must always hold
 1. Nobody is sent a reaction to a moment they haven't reached.

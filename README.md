@@ -89,7 +89,7 @@ and never a jump. Reactions go by `position`.
 
 A report is refused as `bad_position`, and changes nothing, if `watched` lists anything but a movable
 break's `from`, if `early` isn't in an unwatched movable break, or if `early` comes with a `position`
-in an insert. So a player that has played into an insert by the time `break` arrives should just wait.
+in an insert. So if a player has played into an insert by the time `break` arrives, it just waits.
 
 ## Slow players
 A player is playing with the group within 35 s of joining, of a seek or skip, or of its line coming
@@ -143,10 +143,10 @@ names, and that the one datagram sent back is the JSON of that result.
   is added to the total of a viewer that it was holding for. Over their whole stay, a viewer's total
   is at most 20 s for stalls and 4 minutes for breaks, and as much again for each 5 minutes of story
   played while they were ready. Ready means that their latest report is at most 2 s old, and put
-  them within 1 s of the group, with enough loaded, and outside any break that can't be skipped.
-  Someone who leaves and joins again is a new viewer, with no allowance at first if the film is
-  playing. A player that has run out of buffer is stalled, even in a break. Nobody is charged in a
-  pause or after the end. Pauses and seeks aren't limited.
+  them within 1 s of the group, with enough loaded, and outside any break that can't be skipped,
+  early or not. Someone who leaves and joins again is a new viewer, with no allowance at first if the
+  film is playing. A player that has run out of buffer is stalled, even in a break. Nobody is charged
+  in a pause or after the end. Pauses and seeks aren't limited.
 - **The right name.** A status has `waiting_for` just when the story hasn't ended and some viewer
   has over half a second of hold left. It names one with the longest.
 - **The same moment.** The map from a copy to the story counts exactly what isn't inserted. An order
@@ -161,9 +161,19 @@ names, and that the one datagram sent back is the JSON of that result.
   jump, ordered since it was last back and since the last pause, seek or skip. After 10 s away, such
   a player is sent the full 10 s ahead, or to the end, unless it's in a break. The group doesn't
   hold for it there, and it's told to wait. After a pause, seek or skip, it's told to jump back.
-- **Only recaps are skipped.** A player that's reckoned to be in a skippable insert, within a second
-  of the group, jumps to the next position that isn't in one. So it passes no story, and no break
-  that can't be skipped. Any other jump lands in the story, and not past its end.
+- **Only what's skippable is skipped.** A player that's reckoned to be in a skippable insert, within
+  a second of the group, jumps to the next position that isn't in one. So it passes no story, and no
+  break that can't be skipped. Any other jump lands in the story, and not past its end.
+- **Early breaks only when we're stopped anyway.** A player is told `break` just when the four
+  conditions above hold, and is given its next unwatched movable break. So the group is already
+  holding for someone else's break, and the viewer has time left for all of theirs.
+- **A break is watched once.** A report makes just the breaks that it lists skippable, for its own
+  seat, and they stay so. Such a break is never given early, and is refused in `early`. A player
+  that's reckoned to be in one isn't told to play it, and isn't held for as in a break. It can still
+  stall there, as anywhere.
+- **An early break spoils nothing.** The positions in a `break` order have no story in them. During
+  it, a player is told only to `wait` in a pause and otherwise to `play`, and is sent only the
+  reactions that its `position` has reached. Stopping at the break's end is up to the player.
 - **No needless waits.** Outside a pause, a player is told to wait with no `until` only if it has
   under 2 s loaded, is at the end with the group, or is at most 10 s behind a playing group. That
   it then catches up is only tested.
@@ -185,7 +195,8 @@ an HMAC, that a change is given the server's time, and that a party's reason for
 that's sent.
 
 Also only tested: that simulated players with drifting clocks, on a network that loses and delays
-datagrams, stay within 80 ms of each other; that slow ones are back in 35 s, and stay; the limits on
-parties and on requests a second; how the JSON is spelled; and, on real sockets, the largest party,
-the fullest server and the refusal when memory is low. Arithmetic and indexes are checked at run
-time, and a failure there loses just that datagram.
+datagrams, stay within 80 ms of each other; that slow ones are back in 35 s, and stay; that one stop
+serves several movable breaks, and each is played through once; the limits on parties and on requests
+a second; how the JSON is spelled; and, on real sockets, the largest party, the fullest server and
+the refusal when memory is low. Arithmetic and indexes are checked at run time, and a failure there
+loses just that datagram.
