@@ -73,8 +73,8 @@ break is a skippable insert for that seat, even after skipping back.
 
 A player is told `break`, in place of `wait`, just when:
 
-- the group is `holding`, with at least 5 s of hold left for another viewer's break, which needn't be
-  movable but is playing in its own place;
+- the group is `holding`, with at least 5 s of hold left for another viewer's break, which needn't
+  be movable but is playing in its own place;
 - this player is ready, has speed 0, and is outside any insert or early break;
 - its next unwatched movable break, which is the one that it's given, is at most 10 minutes of story
   ahead of the group, and more than 1 s before the story's end; and

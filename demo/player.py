@@ -132,7 +132,8 @@ class Player:
         self.speed = order.get("speed", 1000 if "until" in order else 0)
         self.since = max(order.get("until", 0), self.clock())
         # If it has played into an insert since its report, it can't leave from there, and waits.
-        if order["do"] == "break" and not any(it["from"] <= showing < it["to"] for it in self.inserts):
+        is_in_insert = any(it["from"] <= showing < it["to"] for it in self.inserts)
+        if order["do"] == "break" and not is_in_insert:
             self.start, self.speed = order["from"], 1000
             self.early_end, self.left_at = order["to"], showing
 
