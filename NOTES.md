@@ -1,9 +1,13 @@
 # Notes
 
 ## Open questions
-- **What should a player do if `break` arrives just after it has played into an insert?** That can
-  happen if an earlier `until` comes due while the order is on its way. Its reports from the early
-  break would all be refused, so README.md has it wait instead, and its next report gets a new order.
+- **May a reaction's moment be -1?** Someone in a break before the story hasn't reached moment 0, so
+  rule 1 forbids sending them a reaction to it. What's said with them goes to -1, and so has a
+  negative id. A player that reads either as unsigned has to change.
+- **Should someone hear us in a break that we've left over 1 s behind?** "Wherever in the film" is
+  taken to include its start and end, and not to lift the 1 s limit. So they hear it afterward.
+- **Which gives way, rule 7 or the 2 s?** They clash if a break is exactly 1 s behind the group, and a
+  reaction exactly 1 s ahead, which would have to move 2,001 ms. It isn't moved for that viewer.
 
 ## Rules that must always hold
 1. Nobody is sent a reaction to a moment they haven't reached.
@@ -14,8 +18,8 @@
    sent to wait.
 5. One press of a button counts once, however often the network repeats it.
 6. A stranger can't touch our party, or use the server to flood someone else.
-7. What one of us says while we're stopped together, in a pause or at the end, reaches all who are
-   stopped with us, without anyone pressing play.
+7. What one of us says while we wait, in a hold, in a pause or at the end, reaches all who are
+   stopped with us, even those in a break, without the film going on.
 8. A reply gives away nothing about a reaction that its viewer hasn't reached, not even that there
    is one. The exceptions are the refusals when a party has 8,000 reactions, or memory is low.
 9. Skipping a recap never takes a player past a break that can't be skipped, or past any story.
@@ -44,8 +48,8 @@
 - If the next unwatched movable break is too long for a viewer's time left, no later one is given.
 - An early break is held for, stalls and is charged like any break, even if it wasn't ordered. So
   loading it, or the story after it, comes out of the viewer's 20 s for stalls.
-- A viewer who is paused in an early break counts as stopped at their `position`, and so hears
-  what's said in that pause.
+- A player that has played into an insert by the time `break` arrives just waits.
+- The half second before a start is a hold, so what's said in it may be moved too.
 - Seeks race as skips do, in either direction: the first to arrive wins, and the other is refused as
   `overtaken`. One person's own presses all count. For play and pause, the last to arrive wins.
 - A viewer is stalled if they're over 1 s from the group, silent for 2 s, or short of buffer, which
@@ -63,7 +67,7 @@
   1 s behind the group. So an order that's lost on its way to a straggler doesn't count.
 - A player that was sent ahead stays there while the group holds for someone else.
 - In an insert, a reaction's own moment is the one before the insert. Its author is sent it too.
-  But in an insert before the story it's 0, which its author reaches only afterward.
+  But in an insert before the story it's 0, so unless it's moved, they're sent it only afterward.
 - A reaction has the same id for everyone: 8,000 times its moment, plus the number of earlier ones
   at that moment. An unknown id in `got` is refused only if the report has reached its moment.
 - Of the reactions that are due, the newest are sent first. A rewind doesn't send any again.
