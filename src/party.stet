@@ -414,7 +414,7 @@ fn Party.move_to(edit self, moment: Int, token: Str, seen: Int) {
 fn Party.reaction_moment(self, own: Int) -> Int {
   claim @may_attach(own, result)
 
-  if state_of(@group()) is :holding | :playing or not @is_near(own) { return own }
+  if state_of(@group()) is :playing or not @is_near(own) { return own }
 
   var earliest = own
   for viewer in @viewers {
@@ -427,10 +427,16 @@ fn Party.reaction_moment(self, own: Int) -> Int {
 
 fn Party.is_near(self, moment: Int) -> Bool { (moment - @playhead.moment).abs() <= max_stopped_gap }
 
-// Says that the group is paused or has ended, within a second of this moment.
+// Says that the group is paused, has ended, or is holding for a countdown or a viewer.
+spec fn Party.is_waiting(self) -> Bool {
+  @playhead.is_paused
+    or @playhead.moment == @playhead.length
+    or @playhead.countdown > 0
+    or any viewer in @viewers { viewer.patience.hold() > 0 }
+}
+
 spec fn Party.stands_near(self, moment: Int) -> Bool {
-  (@playhead.is_paused or @playhead.moment == @playhead.length)
-    and (moment - @playhead.moment).abs() <= 1000
+  @is_waiting() and (moment - @playhead.moment).abs() <= 1000
 }
 
 // The viewer's position, if they're stopped with the group.
@@ -490,6 +496,7 @@ spec fn Party.is_in_long_break(self) -> Bool {
 fn Party.group(self) -> Group {
   claim result.moment == @playhead.moment and (result.starts_in is none) == @playhead.is_paused
   claim result.story_end == @playhead.length
+  claim (state_of(result) is not :playing) == @is_waiting()
 
   // It starts after its countdown, or after the longest hold if that's later.
   claim if result.starts_in is some(delay) {

@@ -331,7 +331,7 @@ fn Party.stand_at(edit self, token: Str, position: Position) -> Status {
 
 // The moments of the reactions that a viewer is sent when they report standing at `position`.
 fn Party.heard_at(edit self, token: Str, position: Position) -> List<Int> {
-  @stand_at(token, position).reactions.map(reaction => reaction.moment)
+  moments_in(@stand_at(token, position))
 }
 
 test "a reaction in a pause reaches a friend who stopped a little earlier, and keeps its moment" {
@@ -399,16 +399,62 @@ test "a reaction in a pause is never moved later" {
   expect party.heard_at("bob", 8601) == [8000]
 }
 
-test "a reaction isn't moved while the group is holding" {
-  var party = paused_party(["ann", "bob"])
+// Ann has pressed play at 10,000, and stands at 10,400. Bob has a break at 10,000, and Cat has a
+// movable one later.
+fn waiting_party(friends: [Str]) -> Party {
+  var party = party_of(["ann"])
+  for name in friends {
+    inserts: List<Insert> = match name {
+      "bob" => [Insert { from: 10_000, to: 70_000, skippable: false }]
+      "cat" => [movable(30_000, 45_000)]
+      else => []
+    }
+
+    party.join_with(name, hour + inserts.sum(insert => insert.to - insert.from), inserts)
+  }
+
+  party.act_next("ann", seek(10_000, seen: 0))
+  _ = party.stand_at("ann", 10_400)
   party.act_next("ann", :play)
-  _ = party.report_next("bob", party.reading(8400, speed: 0, buffered: 0))
-  party.advance_to(1000)
-  expect party.stand_at("ann", 8683)
-    is Status { group: :holding, moment: 8500, waiting_for: "bob", .. }
-  party.say("ann", 8683)
-  expect party.heard_at("ann", 8683) == [8683]
-  expect party.heard_at("bob", 8400) == []
+  party
+}
+
+fn Party.dan_loads(edit self) -> Status {
+  @report_next("dan", @reading(9900, speed: 0, buffered: 0))
+}
+
+fn moments_in(status: Status) -> List<Int> { status.reactions.map(reaction => reaction.moment) }
+
+// The moment of what Ann says in a hold for Dan, `age` after Cat reported from `cat`.
+fn said_in_dans_hold(cat: Position, speed: Int, age: Size) -> List<Int> {
+  var party = waiting_party(["cat", "dan"])
+  _ = party.dan_loads()
+  _ = party.report_next("cat", party.reading(cat, speed))
+  party.advance_to(age)
+  _ = party.stand_at("ann", 10_400)
+  expect party.dan_loads() is Status { group: :holding, moment: 10_000, .. }
+
+  party.say("ann", 10_400)
+  heard = party.heard_at("ann", 10_400)
+  expect moments_in(party.dan_loads()) == heard
+  expect party.heard_at("cat", cat) == heard.filter(moment => moment <= cat)
+  heard
+}
+
+test said_in_dans_hold {
+  10_200, 0, 1000  => [9900]
+  9500, 0, 1000    => [9500]
+  9500, 1000, 1000 => [9900]
+  9500, 0, 3000    => [9900]
+}
+
+test "a reaction is moved until the group begins to play, and no longer" {
+  (now, state, moment) = each((499, GroupState.holding, 9900), (500, :playing, 10_400))
+  var party = waiting_party(["dan"])
+  party.advance_to(now)
+  expect party.stand_at("dan", 9900).group == state
+  party.say("ann", 10_400)
+  expect party.heard_at("ann", 10_400) == [moment]
 }
 
 test "a reaction isn't moved while the group is playing" {
@@ -572,19 +618,27 @@ test "a reaction reaches all who are stopped with the group, and moves no furthe
   guests: Guests,
   author: Offset,
 ) {
-  (state, group) = each((GroupState.paused, 300), (:paused, 8500), (:holding, 8500), (:ended, hour))
+  (state, group) = each(
+    (GroupState.paused, 300),
+    (:paused, 8500),
+    (:holding, 8500),
+    (:playing, 8500),
+    (:ended, hour),
+  )
   var party = party_of([])
   party.join_with("ann", hour + 1000, [])
   party.act_next("ann", :seek(Seek { position: group, seen: 0 }))
   moments = guests.map(guest => (group + guest.offset).clamp(0, hour + 1000))
 
-  // When Ann reacts, these reports are 2,001 ms old, and the next ones 2,000.
+  // The guests are latecomers. When Ann reacts, these reports are 2,001 ms old, and the next 2,000.
+  party.act_next("ann", :play)
   var positions = List<Position>()
   for i, guest in guests {
     positions.push(party.seat_guest("{i}", moments[i], guest.doing))
     if guest.doing is not :not_yet_reporting { _ = party.stand_at("{i}", positions[i]) }
   }
 
+  party.act_next("ann", :pause)
   party.advance_to(1)
   for i, guest in guests {
     if guest.doing is :silent | :not_yet_reporting { continue }
@@ -592,13 +646,16 @@ test "a reaction reaches all who are stopped with the group, and moves no furthe
     _ = party.report_next("{i}", party.reading(positions[i], speed))
   }
 
-  party.advance_to(2001)
+  // Latecomers aren't waited for, so the group is playing once its countdown ends.
+  party.advance_to(if state is :playing { 1501 } else { 1502 })
   if state is not :paused { party.act_next("ann", :play) }
+  party.advance_to(2001)
   own = (group + author).clamp(0, hour + 1000)
+  expect state_of(party.group()) == state
   party.say("ann", own)
 
   var earliest = own
-  is_said_together = state is not :holding and (own - group).abs() <= 1000
+  is_said_together = state is not :playing and (own - group).abs() <= 1000
   for i, guest in guests {
     is_stopped = guest.doing is :standing | :standing_after_break
     if is_said_together and is_stopped and (moments[i] - group).abs() <= 1000 {
@@ -607,7 +664,6 @@ test "a reaction reaches all who are stopped with the group, and moves no furthe
     }
   }
 
-  expect party.stand_at("ann", own).group == state
   expect party.heard_at("ann", own) == [earliest]
 }
 

@@ -2,8 +2,8 @@
 // return true for every party.
 part of party
 
-// What's said in a pause or at the end is in the next status of anyone who is stopped with the
-// group, unless they've moved or say that they already have it.
+// What's said while the group waits is in the next status of anyone who is stopped with it,
+// unless they've moved or say that they already have it.
 pub fn is_heard_when_stopped(
   edit party: Party,
   author: Str,
