@@ -3,7 +3,7 @@
 import random { Rng }
 import ./edition { Edition, Insert, Position }
 import ./party { Party }
-import ./wire { React, Report, Skip, Status }
+import ./wire { Id, React, Report, Skip, Status }
 
 const story = 300_000
 const tick = 10
@@ -31,7 +31,7 @@ type Friend {
   ignores_up_to: Int = 0,
   stamp: Int = 0,
   heard_at: Int = 0,
-  got: List<Size> = [],
+  got: List<Id> = [],
   jumps: List<Int> = [],  // how far ahead of the group each one aimed
   early: EarlyBreak? = none,
   early_breaks: Int = 0,

@@ -680,7 +680,7 @@ type Moves = List<Move> where it.size <= 500  // Ann may not say more than that.
 
 // What Bob is told in a party where Ann says only what's at or before `last_said`.
 fn told_to_bob(moves: [Move], last_said: Int) -> List<Text> {
-  var party = party_of(["ann", "bob"]), told = List<Text>(), got = List<Size>()
+  var party = party_of(["ann", "bob"]), told = List<Text>(), got = List<wire.Id>()
   for move in moves {
     at = match move {
       :say(at) => {

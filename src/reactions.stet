@@ -7,15 +7,18 @@ part proofs/reactions
 import bitset { BitSet }
 import json
 import ./edition { Edition, Position }
-import ./wire { Comment, Name, Reaction, Refusal }
+import ./wire { Comment, Id, Name, Reaction, Refusal }
 
 const max_reactions = 8000
+
+// Everyone has reached this moment, even in an insert that opens their copy.
+const before_story = -1
 
 // This keeps a status small enough for any network to carry in one packet.
 const max_bytes_per_status = 900
 const max_per_status = 16  // No more would fit, even of the shortest.
 
-pub type Entry { id: Size, from: Name, moment: Int, text: Comment }
+pub type Entry { id: Id, from: Name, moment: Int, text: Comment }
 
 // The oldest come first. Only `due` lets a reaction out.
 pub type Reactions { entries: Frozen<List<Frozen<Entry>>> }
@@ -29,8 +32,8 @@ pub type Reactions { entries: Frozen<List<Frozen<Entry>>> }
   claim every entry in @entries.value {
     0 <= entry.id - entry.moment * 8000 < count_at(@entries.value, entry.moment)
   }
-  claim every id: Size {
-    if id % 8000 < count_at(@entries.value, id / 8000) {
+  claim every id: Id {
+    if id.floor_mod(8000) < count_at(@entries.value, id.floor_div(8000)) {
       any entry in @entries.value { entry.id == id }
     }
   }
@@ -98,7 +101,7 @@ pub spec fn is_added_at(before: Reactions, after: Reactions, moment: Int) -> Boo
     and entry.id == moment * 8000 + count_at(before.entries.value, moment)
 }
 
-pub spec fn Reactions.moment_of(self, id: Size) -> Int? {
+pub spec fn Reactions.moment_of(self, id: Id) -> Int? {
   @entries.value.first_where(entry => entry.id == id)?.moment
 }
 
@@ -116,21 +119,21 @@ pub spec fn Reactions.covers(self, received: Received) -> Bool {
   every place: Size { place < @entries.value.size or not received.has(place) }
 }
 
-pub spec fn Reactions.acknowledges(self, before: Received, after: Received, ids: [Size]) -> Bool {
+pub spec fn Reactions.acknowledges(self, before: Received, after: Received, ids: [Id]) -> Bool {
   every place, entry in @entries.value {
     after.has(place) == (before.has(place) or ids.has(entry.id))
   }
 }
 
-pub spec fn Reactions.is_unknown(self, id: Size, reach: Int) -> Bool {
-  id / 8000 <= reach and id % 8000 >= count_at(@entries.value, id / 8000)
+pub spec fn Reactions.is_unknown(self, id: Id, reach: Int) -> Bool {
+  id.floor_div(8000) <= reach and id.floor_mod(8000) >= count_at(@entries.value, id.floor_div(8000))
 }
 
 // An id from beyond `position` is never refused, since that would say whether it exists. It still
 // counts, because a player may jump back before it acknowledges what it was sent.
 pub fn Received.acknowledge(
   edit self,
-  ids: [Size],
+  ids: [Id],
   reactions: Reactions,
   edition: Edition,
   position: Position,
@@ -147,7 +150,7 @@ pub fn Received.acknowledge(
   var missing = Set.of(ids)
   for place, entry in reverse reactions.entries.value {
     invariant reactions.covers(self)
-    invariant every id: Size {
+    invariant every id: Id {
       missing.has(id)
         == (ids.has(id) and every i in place..reactions.entries.value.size {
           reactions.entries.value[i].id != id
@@ -162,7 +165,7 @@ pub fn Received.acknowledge(
     if missing.swap_remove(entry.id) { @mark(place) }
   }
 
-  if missing.any(id => id / max_reactions <= last_shown(edition, position)) {
+  if missing.any(id => id.floor_div(max_reactions) <= last_shown(edition, position)) {
     fail Refusal.no_such_reaction
   }
 }
@@ -212,7 +215,11 @@ pub spec fn delivers(sent: [Reaction], owed: [Frozen<Entry>], edition: Edition) 
       and reaction.from == owed[i].from
       and reaction.text == owed[i].text
       and reaction.moment == owed[i].moment
-      and edition.story_before(reaction.position) == reaction.moment
+      and if reaction.moment == -1 {
+        reaction.position == 0
+      } else {
+        edition.story_before(reaction.position) == reaction.moment
+      }
   }
 }
 
@@ -267,7 +274,7 @@ fn pack(entries: [Frozen<Entry>], edition: Edition) -> List<Reaction> {
       id: entry.id,
       from: entry.from,
       moment: entry.moment,
-      position: edition.position_of(entry.moment),
+      position: if entry.moment == before_story { 0 } else { edition.position_of(entry.moment) },
       text: entry.text,
     }
 

@@ -25,12 +25,27 @@ test "a reaction during a break is to what came before it" {
   expect reactions.due(Received(), broadcast(), 500).size == 1
 }
 
+test "a reaction before the story is sent anywhere, and is acknowledged like any other" {
+  position = each(0, 99, 100, 1300)
+  var reactions = Reactions(), received = Received()
+  for _ in 0..2 { reactions.add("ann", -1, "tea?") }
+  received.acknowledge([-7999], reactions, broadcast(), position)
+  expect reactions.due(received, broadcast(), position)
+    == [Reaction { id: -8000, from: "ann", moment: -1, position: 0, text: "tea?" }]
+  expect received.acknowledge(
+    [each(-7998, -1)],
+    reactions,
+    broadcast(),
+    position,
+  ) fails :no_such_reaction
+}
+
 type Step = react(at: Spot, is_long: Bool) | report(at: Spot, is_reply_lost: Bool)
 type Spot = Int where 0 <= it <= 1000
 
 // Ann reacts in the plain copy, and Bob moves about in the other.
 test "each reaction arrives, never early, and never after it's acknowledged" (steps: List<Step>) {
-  var reactions = Reactions(), received = Received(), ids = List<Size>(), got = List<Size>()
+  var reactions = Reactions(), received = Received(), ids = List<Id>(), got = List<Id>()
   for step in steps {
     match step {
       :react(at, is_long) => {

@@ -71,7 +71,9 @@ pub data Report {
 
 pub type Starts = List<Position> where it.size <= max_inserts
 
-pub type Ids = List<Size> where it.size <= max_acknowledged
+pub type Id = Int where -8000 <= it <= 1 << 56  // negative for a reaction before the story
+
+pub type Ids = List<Id> where it.size <= max_acknowledged
 
 // `seen` is the latest stamp that the player had when the button was pressed.
 pub data Seek { position: Position, seen: Reading }
@@ -105,8 +107,9 @@ pub data Status {
   reactions: List<Reaction>,
 }
 
-// `position` is where the moment is in the copy of the viewer who is sent this.
-pub data Reaction is Json { id: Size, from: Name, moment: Int, position: Int, text: Comment }
+// `position` is where the moment is in the copy of the viewer who is sent this. The moment -1 is
+// before the story, at position 0.
+pub data Reaction is Json { id: Id, from: Name, moment: Int, position: Int, text: Comment }
 
 pub type GroupState = paused | holding | playing | ended
 

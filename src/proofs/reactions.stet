@@ -35,7 +35,7 @@ proof fn owed_after_acknowledging(
   reactions: Reactions,
   before: Received,
   after: Received,
-  ids: [Size],
+  ids: [Id],
   horizon: Int,
   first: Int,
 ) {
@@ -72,7 +72,7 @@ pub proof fn agree_after_acknowledging(
   b: Reactions,
   got_b: Received,
   now_b: Received,
-  ids: [Size],
+  ids: [Id],
   horizon: Int,
 ) {
   claim if agree(a, got_a, b, got_b, horizon)
