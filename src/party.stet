@@ -5,7 +5,7 @@ import addr { Addr }
 import ./edition { Edition, Position }
 import ./patience { Patience }
 import ./playhead { Playhead, start_notice }
-import ./reactions { Reactions, delivers, has_reached, own_moment, reach }
+import ./reactions { Reactions, delivers, has_reached, last_shown, own_moment, reach }
 import ./secrets
 import ./seeks { Seeks }
 import ./steering { Group }
@@ -20,6 +20,7 @@ const max_length_difference = 1000
 
 // A viewer or a reaction that's further than this from a stopped group isn't with it.
 const max_stopped_gap = 1000
+const max_reaction_move = 2000
 
 pub type Action = play | pause | seek(Seek) | skip(Skip) | react(React)
 
@@ -418,8 +419,12 @@ fn Party.reaction_moment(self, own: Int) -> Int {
 
   var earliest = own
   for viewer in @viewers {
-    moment = viewer.stopped_moment(@now) else continue
-    if @is_near(moment) { earliest = min(earliest, moment) }
+    position = viewer.stopped_position(@now) else continue
+    if not @is_near(viewer.edition.moment_at(position)) { continue }
+
+    // In a break this is 1 ms earlier still, which can be too far.
+    shown = last_shown(viewer.edition, position)
+    if own - shown <= max_reaction_move { earliest = min(earliest, shown) }
   }
 
   earliest
@@ -439,26 +444,41 @@ spec fn Party.stands_near(self, moment: Int) -> Bool {
   @is_waiting() and (moment - @playhead.moment).abs() <= 1000
 }
 
+// Says that the report is from an early break, one that can't be skipped, or a stop in the story.
+spec fn says_stopped(report: Report, edition: Edition) -> Bool {
+  report.early is not none
+    or edition.break_left(report.position) is not none
+    or (report.speed == 0 and edition.is_story(report.position))
+}
+
 // The viewer's position, if they're stopped with the group.
 spec fn Party.stopped_with(self, viewer: Viewer) -> Position? {
   position = try viewer.stopped_at
-  is_with = @now - viewer.last_heard <= 2000
-    and viewer.edition.is_story(position)
-    and @stands_near(viewer.edition.story_before(position))
+  is_with = @now - viewer.last_heard <= 2000 and @stands_near(viewer.edition.story_before(position))
   if is_with { position } else { none }
 }
 
-// All who are stopped with the group have reached what's said there. It goes back no further than
-// one of them stands, so it gives away at most 2 s. Any other reaction keeps its own moment.
+// Says that the viewer is in a break a full second behind the group, and that `own` is a full
+// second ahead. That reaction would have to move 2,001 ms.
+spec fn Party.is_out_of_earshot(self, viewer: Viewer, position: Position, own: Int) -> Bool {
+  not viewer.edition.is_story(position)
+    and viewer.edition.story_before(position) == @playhead.moment - 1000
+    and own == @playhead.moment + 1000
+}
+
+// All others who are stopped with the group have reached what's said there. It goes back no further
+// than one of them needs, and gives away at most 2 s. Any other reaction keeps its own moment.
 spec fn Party.may_attach(self, own: Int, attached: Int) -> Bool {
   if not @stands_near(own) { return attached == own }
 
   reaches_all = every viewer in @viewers {
-    if @stopped_with(viewer) is some(position) { has_reached(viewer.edition, position, attached) }
+    if @stopped_with(viewer) is some(position) and not @is_out_of_earshot(viewer, position, own) {
+      has_reached(viewer.edition, position, attached)
+    }
   }
 
   is_at_a_viewer = any viewer in @viewers {
-    @stopped_with(viewer) is some(position) and viewer.edition.story_before(position) == attached
+    @stopped_with(viewer) is some(position) and reach(viewer.edition, position) == attached
   }
 
   reaches_all and (attached == own or is_at_a_viewer) and own - 2000 <= attached <= own
@@ -600,7 +620,8 @@ pub fn Party.report(edit self, token: Str, seq: Seq, report: Report) -> Status {
     (old self).find(token) is some(asker)
       and @viewers[asker].last_heard == @now
       and @viewers[asker].is_in_early_break == (report.early is not none)
-      and @viewers[asker].stopped_at == if report.speed == 0 { report.position } else { none }
+      and @viewers[asker].stopped_at
+        == if says_stopped(report, @viewers[asker].edition) { report.position } else { none }
   }
 
   // It also says whether they're ready, and so how long the group will wait for them.

@@ -375,9 +375,9 @@ test "a viewer or a reaction that's over a second from the paused group isn't wi
   expect party.heard_at("ann", 9501) == [9501, 7500]
 }
 
-test "a viewer who is moving, silent or in a break isn't stopped with the group" {
+test "a viewer who is moving, silent or in a skippable insert isn't stopped with the group" {
   var party = paused_party(["ann", "bob", "cat"])
-  party.join_with("dan", hour + 11_600, [Insert { from: 8400, to: 20_000, skippable: false }])
+  party.join_with("dan", hour + 11_600, [Insert { from: 8400, to: 20_000, skippable: true }])
   _ = party.stand_at("cat", 8550)
   party.advance_to(2001)
   _ = party.stand_at("ann", 8683)
@@ -463,6 +463,89 @@ test "a reaction isn't moved while the group is playing" {
   party.say("ann", 500)
   expect party.heard_at("bob", 400) == []
   expect party.heard_at("bob", 500) == [500]
+}
+
+fn ids_and_moments(status: Status) -> List<(wire.Id, Int)> {
+  status.reactions.map(reaction => (reaction.id, reaction.moment))
+}
+
+test "friends talk during a break, in a hold or a pause, and nothing is sent again after it" {
+  (state, speed) = each((GroupState.holding, 1000), (:paused, 0))
+  var party = waiting_party(["bob", "dan"])
+  _ = party.bob_plays(20_000)
+  party.advance_to(1000)
+  if state is :paused { party.act_next("ann", :pause) }
+  in_break = party.reading(20_000, speed)
+  expect party.report_next("bob", in_break).group == state
+  _ = party.stand_at("dan", 10_200)
+
+  party.say("ann", 10_400)
+  party.say("dan", 10_200)
+  party.say("bob", 20_000)
+  said = ids_and_moments(party.report_next("bob", in_break))
+  expect said == [(79_992_002, 9999), (79_992_001, 9999), (79_992_000, 9999)]
+  expect ids_and_moments(party.stand_at("ann", 10_400)) == said
+  expect ids_and_moments(party.stand_at("dan", 10_200)) == said
+
+  _ = party.report_next("bob", Report { ..in_break, got: said.map(it => it.0) })
+  expect party.heard_at("bob", 71_000) == []
+}
+
+test "a viewer who is playing an early break hears what's said, and plays on" {
+  var party = waiting_party(["cat"])
+  in_break = Report { ..party.reading(10_100, buffered: 14_000), early: 31_000 }
+  _ = party.report_next("cat", in_break)
+  party.advance_to(1000)
+  party.say("ann", 10_400)
+  expect party.heard_at("ann", 10_400) == [10_100]
+  status = party.report_next("cat", in_break)
+  expect moments_in(status) == [10_100] and status.order == play_on
+}
+
+test "a viewer in a closing break hears what's said at the end, even if their story is shorter" {
+  end = each(hour, hour - 1000)
+  var party = party_of(["ann"])
+  party.join_with("bob", end + 60_000, [Insert { from: end, to: end + 60_000, skippable: false }])
+  party.act_next("ann", seek(hour, seen: 0))
+  party.act_next("ann", :play)
+  _ = party.stand_at("ann", hour)
+  expect party.bob_plays(3_610_000).group == :ended
+  party.say("ann", hour)
+  expect party.heard_at("ann", hour) == [end - 1]
+  expect moments_in(party.bob_plays(3_610_000)) == [end - 1]
+}
+
+test "a viewer in an opening break hears what's said with them, but no reaction to the story" {
+  var party = party_with_recap_and_break()
+  party.say("ann", 0)
+  if each(false, true) { party.act_next("ann", :play) }
+  _ = party.bob_plays(35_000)
+  party.advance_to(1000)
+  party.say("ann", each(0, 1000))
+  party.say("bob", 36_000)
+  expect moments_in(party.bob_plays(36_000)) == [-1, -1]
+  expect party.heard_at("ann", 0) == [-1, -1, 0]
+}
+
+// The moment of what Ann says at `own`, while Bob is in his break at 10,000.
+fn said_in_bobs_break(group: Position, own: Position, age: Size) -> List<Int> {
+  var party = waiting_party(["bob"])
+  party.act_next("ann", seek(group, seen: 0))
+  _ = party.bob_plays(20_000)
+  party.advance_to(age)
+  _ = party.stand_at("ann", own)
+  party.say("ann", own)
+  party.heard_at("ann", own)
+}
+
+test said_in_bobs_break {
+  10_000, 10_400, 2000 => [9999]
+  10_000, 10_400, 2001 => [10_400]
+  10_000, 11_001, 0    => [11_001]
+  10_000, 9500, 0      => [9500]
+  11_000, 11_999, 0    => [9999]
+  11_000, 12_000, 0    => [12_000]
+  11_001, 11_001, 0    => [11_001]
 }
 
 fn jump(to: Int, until: Int?) -> steering.Order { :jump(steering.Jump { to, until }) }
@@ -598,20 +681,34 @@ test "a failed jump is forgotten once the player is back, but not if it has yet 
 }
 
 type Offset = Int where -1001 <= it <= 1001  // from the group's moment
-type Doing = standing | standing_after_break | in_break | moving | silent | not_yet_reporting
+
+type Doing =
+  | standing
+  | standing_after_break
+  | in_break(speed: wire.Speed)
+  | in_early_break(speed: wire.Speed)
+  | in_recap
+  | moving
+  | silent
+  | not_yet_reporting
+
 type Guest { offset: Offset, doing: Doing }
 type Guests = List<Guest> where it.size < max_viewers
 
 // Joins with a copy that ends at `moment`, if the story's length allows it. Returns the position.
 fn Party.seat_guest(edit self, name: Str, moment: Int, doing: Doing) -> Position {
   story = moment.clamp(hour - 1000, hour + 1000)
-  if doing is :standing_after_break | :in_break {
-    @join_with(name, story + 500, [Insert { from: moment, to: moment + 500, skippable: false }])
+  if doing is :standing_after_break | :in_break(_) | :in_recap {
+    @join_with(name, story + 500, [
+      Insert { from: moment, to: moment + 500, skippable: doing is :in_recap },
+    ])
+  } else if doing is :in_early_break(_) {
+    @join_with(name, story + 500, [movable(0, 500)])
   } else {
     @join_with(name, story, [])
   }
 
-  if doing is :standing_after_break { moment + 500 } else { moment }
+  if doing is :standing_after_break | :in_early_break(_) { moment + 500 } else { moment }
 }
 
 test "a reaction reaches all who are stopped with the group, and moves no further than that takes" (
@@ -641,9 +738,15 @@ test "a reaction reaches all who are stopped with the group, and moves no furthe
   party.act_next("ann", :pause)
   party.advance_to(1)
   for i, guest in guests {
-    if guest.doing is :silent | :not_yet_reporting { continue }
-    speed = if guest.doing is :moving { 1 } else { 0 }
-    _ = party.report_next("{i}", party.reading(positions[i], speed))
+    report = match guest.doing {
+      :silent | :not_yet_reporting => continue
+      :standing | :standing_after_break | :in_recap => party.reading(positions[i], speed: 0)
+      :moving => party.reading(positions[i], speed: 1)
+      :in_break(speed) => party.reading(positions[i], speed)
+      :in_early_break(speed) => Report { ..party.reading(positions[i], speed), early: 0 }
+    }
+
+    _ = party.report_next("{i}", report)
   }
 
   // Latecomers aren't waited for, so the group is playing once its countdown ends.
@@ -657,10 +760,15 @@ test "a reaction reaches all who are stopped with the group, and moves no furthe
   var earliest = own
   is_said_together = state is not :playing and (own - group).abs() <= 1000
   for i, guest in guests {
-    is_stopped = guest.doing is :standing | :standing_after_break
-    if is_said_together and is_stopped and (moments[i] - group).abs() <= 1000 {
+    shown = match guest.doing {
+      :standing | :standing_after_break | :in_early_break(_) => moments[i]
+      :in_break(_) => moments[i] - 1
+      :in_recap | :moving | :silent | :not_yet_reporting => continue
+    }
+
+    if is_said_together and (moments[i] - group).abs() <= 1000 and shown >= own - 2000 {
       expect party.heard_at("{i}", positions[i]).size == 1
-      earliest = min(earliest, moments[i])
+      earliest = min(earliest, shown)
     }
   }
 
@@ -764,6 +872,14 @@ test "the group doesn't hold for a watched break after skipping back, but does f
 
   party.act_next("ann", seek(600_000, seen: 1000))
   expect party.report_next("cat", party.reading(615_000)).waiting_for == "cat"
+}
+
+test "a viewer in a break that they've watched isn't sitting through it" {
+  var party = party_with_breaks()
+  party.act_next("ann", seek(30_000, seen: 0))
+  _ = party.cat_has_watched([30_000], position: 35_000)
+  party.say("ann", 30_000)
+  expect party.heard_at("ann", 30_000) == [30_000]
 }
 
 test "only the start of a movable break can be listed as watched" {

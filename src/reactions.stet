@@ -59,7 +59,7 @@ spec fn Received.is_marked(self, place: Int) -> Bool {
 
 // The moment just after an insert hasn't been shown while the insert is still playing. So this is
 // -1 during a recap at the very start.
-fn last_shown(edition: Edition, position: Position) -> Int {
+pub fn last_shown(edition: Edition, position: Position) -> Int {
   edition.moment_at(position) - if edition.insert_at(position) is none { 0 } else { 1 }
 }
 

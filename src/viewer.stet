@@ -20,7 +20,7 @@ pub data Viewer {
   patience: Patience,
   last_heard: Size,
   clock: ClockOffset? = none,
-  stopped_at: Position? = none,     // by its latest report, if that had speed 0
+  stopped_at: Position? = none,     // by its latest report, if that was standing or in a break
   is_in_early_break: Bool = false,  // by its latest report
   absence: Absence? = none,
   last_report: Int = 0,
@@ -79,11 +79,14 @@ pub fn Viewer.moment_at(self, position: Position) -> Int {
   @edition.moment_at(position)
 }
 
-// Returns none if the player is moving, silent or in an insert.
-pub fn Viewer.stopped_moment(self, now: Size) -> Int? {
-  position = try @stopped_at
-  if now - @last_heard > max_silence or @edition.insert_at(position) is not none { return none }
-  @edition.moment_at(position)
+pub fn Viewer.stopped_position(self, now: Size) -> Position? {
+  if now - @last_heard > max_silence { none } else { @stopped_at }
+}
+
+// The story stands still in a break, at any speed. A skippable insert isn't sat through.
+fn Viewer.is_stopped(self, report: Report) -> Bool {
+  if @edition.insert_at(report.position) is some(insert) { return not insert.skippable }
+  report.speed == 0 or report.early is not none
 }
 
 pub fn Viewer.react(edit self, react: React, moment: Int, edit reactions: Reactions) {
@@ -159,7 +162,7 @@ pub fn Viewer.hear(edit self, seq: Seq, report: Report, now: Size) -> Player {
   @edition.mark_watched(report.watched)
   @last_report = seq
   @last_heard = now
-  @stopped_at = if report.speed == 0 { report.position } else { none }
+  @stopped_at = if @is_stopped(report) { report.position } else { none }
   @is_in_early_break = early_left is not none
 
   exchange = Exchange {
