@@ -59,6 +59,10 @@ fn Friend.moment(self) -> Int {
   @position() - @inserts.sum(insert => @position().clamp(insert.from, insert.to) - insert.from)
 }
 
+fn Friend.is_in_break(self) -> Bool {
+  @inserts.any(insert => not insert.skippable and insert.from <= @showing() < insert.to)
+}
+
 fn Friend.run(edit self, now: Int) {
   if now >= @loads_from {
     loaded = @download_speed * now / 1000 - @download_speed * (now - tick) / 1000
@@ -465,9 +469,9 @@ test "a clock that's set during the film disturbs nobody" {
 }
 
 // Everyone reacts where they stand, and soon has all that has been said.
-fn Evening.expect_all_heard(edit self, seq: Int, in_all: Int) {
+fn Evening.expect_all_heard(edit self, seq: Int, in_all: Int, during_breaks: Bool = false) {
   for friend in @friends {
-    expect friend.speed == 0
+    expect friend.speed == 0 or (friend.is_in_break() and during_breaks)
     @party.act(friend.name, seq, :react(React { position: friend.position(), text: "tea?" }))
   }
 
@@ -559,6 +563,15 @@ test "each plays their whole break just once, though a tenth of the datagrams ar
   for friend in evening.friends {
     expect friend.watched == friend.inserts.map(insert => insert.from)
   }
+}
+
+test "friends hear each other during their breaks, early or not, before the film goes on" {
+  var evening = evening_with_breaks(each(none, 1, 2, 3, 4, 5), break_moments())
+  evening.run_for(15_000)
+  held_at = evening.friends[0].moment()
+  evening.expect_all_heard(seq: 2, in_all: 4, during_breaks: true)
+  expect evening.friends[0].moment() == held_at
+  expect evening.friends[1..].all(friend => friend.is_in_break() and friend.speed > 0)
 }
 
 test "breaks that aren't movable are sat out one after another" {

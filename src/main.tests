@@ -470,6 +470,28 @@ test "players who report at once in a hold are each given their own next break" 
   })
 }
 
+test "three people who speak at once in an opening break hear each other, and can acknowledge it" {
+  with_server(() => {
+    var players = players_in_bobs_hold()
+    doing = [(5000, 1000, ""), (100, 1000, `,"early":31000`), (400, 0, "")]
+    _ = simulate(only: [], () => {
+      tasks.map_index(
+        3,
+        i => players[i].ask("react", 1, ",\"position\":{doing[i].0},\"text\":\"tea?\""),
+      )
+    })
+
+    for i, (position, speed, more_fields) in doing {
+      sent = reactions_in(players[i].report(position, speed, more_fields: more_fields))
+      expect sent.count(`"moment":-1,"position":0,`) == 3
+      expect reactions_in(players[i].report(position, speed, got: "[-8000,-7999,-7998]")) == "[]"
+    }
+
+    expect text_at(players[2].report(400, got: "[-7997]"), "reason") == "no_such_reaction"
+    expect text_at(players[2].report(400, got: "[-8001]"), "type") == "invalid"
+  })
+}
+
 test "a shutdown is prompt" {
   with_server(() => {
     since = checkpoint()

@@ -113,6 +113,28 @@ def the_largest_party_works():
             assert reader.link.reply_size <= 1200, reader.link.reply_size
 
 
+def the_largest_party_talks_in_its_opening_breaks():
+    """16 viewers with 64 breaks each use every id before the story, and one reads them all."""
+    inserts = [{"from": at, "to": at + 200_000, "skippable": False}
+               for at in range(0, 64_000_000, 1_000_000)]
+    players = []
+    for i in range(16):
+        party = players[0].party if players else None
+        players.append(Player(Link(SERVER, f"127.0.6.{i + 1}"), "Ann", 24 * HOUR, inserts, party))
+    players[0].command("play")
+    for _ in range(500):
+        for player in players:
+            assert player.report()["group"] == "holding"
+            player.command("say tea?")
+
+    reader = players[0]
+    reader.link = Link(SERVER, "127.0.6.17")
+    while reader.report()["reactions"]:
+        pass
+    assert sorted(reader.reactions) == list(range(-8000, 0)) and not reader.got
+    assert 0 < reader.reported < 200_000
+
+
 def noise_does_no_harm():
     link = Link(SERVER)
     player = Player(link, "Ann", HOUR)
@@ -154,7 +176,7 @@ def a_failed_join_is_explained_in_one_line():
 
 def the_server_fills_up_and_carries_on():
     first = Player(Link(SERVER, "127.0.3.1"), "Ann", HOUR)
-    opened = 6  # with those that the earlier checks opened
+    opened = 7  # with those that the earlier checks opened
     try:
         for household in range(250):
             link = Link(SERVER, f"127.0.4.{household + 1}")
@@ -172,7 +194,8 @@ server = subprocess.Popen([os.environ["PROGRAM"], "--listen", "%s:%d" % SERVER],
 try:
     assert server.stdout.readline().startswith("listening on")
     for check in [two_friends_watch_together, one_stop_serves_two_breaks,
-                  the_most_breaks_are_taken_in_one_stop, the_largest_party_works, noise_does_no_harm,
+                  the_most_breaks_are_taken_in_one_stop, the_largest_party_works,
+                  the_largest_party_talks_in_its_opening_breaks, noise_does_no_harm,
                   a_failed_join_is_explained_in_one_line, the_server_fills_up_and_carries_on]:
         start = time.monotonic()
         check()
