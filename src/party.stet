@@ -415,6 +415,14 @@ fn Party.move_to(edit self, moment: Int, token: Str, seen: Int) {
 fn Party.reaction_moment(self, own: Int) -> Int {
   claim @may_attach(own, result)
 
+  // No earlier moment has any ids.
+  claim if own >= 0 { result >= -1 } by {
+    prove every viewer in @viewers { reach(viewer.edition, viewer.stopped_at else 0) >= -1 } by {
+      edition.only_story_counts(viewer.edition, 0)
+      reactions.stays_reached(viewer.edition, 0, viewer.stopped_at else 0)
+    }
+  }
+
   if state_of(@group()) is :playing or not @is_near(own) { return own }
 
   var earliest = own

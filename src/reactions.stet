@@ -6,7 +6,7 @@ part proofs/reactions
 
 import bitset { BitSet }
 import json
-import ./edition { Edition, Position }
+import ./edition { Edition, Position, only_story_counts }
 import ./wire { Comment, Id, Name, Reaction, Refusal }
 
 const max_reactions = 8000
@@ -73,6 +73,17 @@ pub spec fn reach(edition: Edition, position: Position) -> Int {
   claim every moment: Int { has_reached(edition, position, moment) == (moment <= result) }
 
   edition.story_before(position) - if edition.is_story(position) { 0 } else { 1 }
+}
+
+// Playing on, even through a break, never takes back what has been reached.
+pub proof fn stays_reached(edition: Edition, from: Position, to: Position) {
+  require from <= to
+  claim reach(edition, from) <= reach(edition, to)
+
+  if from < to {
+    stays_reached(edition, from, to - 1)
+    only_story_counts(edition, to - 1)
+  }
 }
 
 // A reaction's own moment is the last that its author has been shown.

@@ -2,8 +2,8 @@
 // return true for every party.
 part of party
 
-// What's said while the group waits is in the next status of anyone who is stopped with it,
-// unless they've moved or say that they already have it.
+// What's said while the group waits is in the next status of anyone who is stopped with it, even in
+// a break, unless they've gone back or say that they already have it.
 pub fn is_heard_when_stopped(
   edit party: Party,
   author: Str,
@@ -17,10 +17,17 @@ pub fn is_heard_when_stopped(
 
   seat = party.find(author) else return proof_only(true)
   friends_seat = party.find(friend) else return proof_only(true)
+  spec own = max(reach(party.viewers[seat].edition, react.position), 0)
+  spec listener = party.viewers[friends_seat]
   spec applies = (not party.has_done(author, seq)
-    and party.stands_near(max(reach(party.viewers[seat].edition, react.position), 0))
-    and party.stopped_with(party.viewers[friends_seat]) == report.position
+    and party.stands_near(own)
+    and party.stopped_with(listener) is some(position)
+    and not party.is_out_of_earshot(listener, position, own)
+    and position <= report.position
     and report.got.is_empty())
+  proof if applies and listener.stopped_at is some(stood) {
+    reactions.stays_reached(listener.edition, stood, report.position)
+  }
 
   party.act(author, seq, :react(react)) catch _ { return proof_only(true) }
   prove party.find(friend) == friends_seat

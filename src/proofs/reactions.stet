@@ -10,7 +10,7 @@ pub spec fn agree(
   got_b: Received,
   horizon: Int,
 ) -> Bool {
-  a.owed(got_a, horizon) == b.owed(got_b, horizon) and every moment: Size {
+  a.owed(got_a, horizon) == b.owed(got_b, horizon) and every moment: Int {
     moment > horizon or count_at(a.entries.value, moment) == count_at(b.entries.value, moment)
   }
 }
