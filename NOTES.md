@@ -6,8 +6,8 @@
   negative id. A player that reads either as unsigned has to change.
 - **Should someone hear us in a break that we've left over 1 s behind?** "Wherever in the film" is
   taken to include its start and end, and not to lift the 1 s limit. So they hear it afterward.
-- **Which gives way, rule 7 or the 2 s?** They clash if a break is exactly 1 s behind the group, and a
-  reaction exactly 1 s ahead, which would have to move 2,001 ms. It isn't moved for that viewer.
+- **Which gives way, rule 7 or the 2 s?** They clash if a break is exactly 1 s behind the group, and
+  a reaction exactly 1 s ahead, which would have to move 2,001 ms. It isn't moved for that viewer.
 
 ## Rules that must always hold
 1. Nobody is sent a reaction to a moment they haven't reached.

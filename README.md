@@ -17,7 +17,7 @@ line, and exits with 1.
 
 To see breaks taken together, add a third before you type `play`. `--movable 60` gives it a movable
 15 s break a minute into the story. When Bob's break stops the film at 20 s, Cat takes hers, and at
-60 s she jumps over it.
+60 s she jumps over it. Type `say tea?` during the breaks, and all three see it at once.
 
     python3 demo/player.py 127.0.0.1:9000 Cat CODE --movable 60
 
@@ -51,7 +51,7 @@ repeat each unchanged until it's answered. A request may also be `refused`, with
 
 `group` is `paused`, `holding`, `playing` or `ended`. `waiting_for` names whoever it's holding for,
 or in a pause would hold for. A reaction comes again until it's listed in `got`, so show each id
-once. Ids aren't consecutive, and may need 40 bits. Each order replaces the last:
+once. Ids aren't consecutive, and may need 40 bits and a sign. Each order replaces the last:
 
 | `do` | The player |
 |-|-|
@@ -109,14 +109,27 @@ scene, and is sent the reactions up to it.** A pause, seek or skip brings it bac
 
 ## A reaction's moment
 A reaction's own moment is the last that its author has been shown, and it's usually attached there.
-But players never stop at quite the same place. So while the group is `paused` or `ended`, **a
-reaction may be attached up to 2 s earlier than its author stood.**
+But players never stop at quite the same place. So while the group is `holding` (for any reason),
+`paused` or `ended`, **a reaction may be attached up to 2 s before its own moment.**
 
-A viewer is then *stopped with the group* if their latest report came at most 2 s ago, has speed 0,
-and is outside any insert, at a moment within 1 s of the group's. A reaction whose own moment is
-within 1 s of the group's is attached to the earliest of that and those viewers' moments, so all of
-them are sent it. That is its one moment, for everyone and for good. So someone whose latest report
-was still from before they stopped may not be sent it until they play on.
+A viewer is then *stopped with the group* if their latest report came at most 2 s ago, has a
+`position` whose moment is within 1 s of the group's, and either:
+
+- has speed 0, outside any insert; or
+- is from an early break, or from one that can't be skipped, at any speed.
+
+A reaction whose own moment is within 1 s of the group's is attached to the latest moment, up to its
+own, that all those viewers have reached. So they're sent it on their next report. That is its one
+moment, for everyone and for good. Someone whose latest report was still from before they stopped,
+or before their break began, may not be sent it until they play on.
+
+In a break in its own place, a viewer has reached only the moment before it, so what's said during a
+break at 10,000 goes to 9,999. This has two effects:
+
+- **During a break before the story, the moment is -1.** Such a reaction has `position` 0, and an id
+  from -8,000 to -1, which goes in `got` like any other.
+- If a break is exactly 1 s behind the group and a reaction is exactly 1 s ahead, it would have to
+  move 2,001 ms. It isn't moved for that viewer, who is sent it once they reach it.
 
 ## What's proved
 The rules are proved of a party. It's also proved that a request does just that to the party that it
@@ -132,10 +145,11 @@ names, and that the one datagram sent back is the JSON of that result.
 - **Reactions arrive.** A viewer is owed every reaction that they've reached, until their own report
   lists it in `got`. While they're owed any, each status starts with the newest of them, with its
   author and text as they were given. No two have the same id. How many fit is only tested.
-- **Heard when stopped.** A reaction within 1 s of a paused or ended group is attached to a moment
-  that all who are stopped with the group have reached, so they're all owed it. That's its own
-  moment or one of theirs, and 0 to 2 s before its own. Any other reaction is attached to its own
-  moment. A status shows the moment that was attached.
+- **Heard when stopped.** A reaction within 1 s of a holding, paused or ended group is attached to a
+  moment that all who are stopped with the group have reached, even in a break, but for the one case
+  of 2,001 ms above. So they're all owed it, there or anywhere further on. That moment is its own or
+  the last that one of them has been shown, and 0 to 2 s before its own. Any other reaction is
+  attached to its own moment. A status shows the moment that was attached.
 - **One skip.** A skip moves the group by its distance, and a seek to the moment at that position in
   the seeker's copy, as far as the story's ends. Either makes every other viewer's skip or seek fail
   unless that was pressed with a stamp from at least a second later, however late it arrives.
