@@ -132,76 +132,82 @@ break at 10,000 goes to 9,999. This has two effects:
   move 2,001 ms. It isn't moved for that viewer, who is sent it once they reach it.
 
 ## What's proved
-The rules are proved of a party. It's also proved that a request does just that to the party that it
-names, and that the one datagram sent back is the JSON of that result.
+These rules are proved of a party. It's also proved that a request changes the party that it names
+by these rules, and that the one datagram sent back is the JSON of the result.
 
-- **No spoilers.** Each reaction in a status is to a moment that the player's report says it has
-  reached. What follows a break isn't reached during the break. The player is taken at its word.
-- **No hints either.** Take two parties that differ only in what's been said about moments that a
-  viewer hasn't reached. That viewer's report or press gets the same reply in both, ids and refusals
-  included, and the two still differ only in that. The exception is a reaction to a party that has
-  its 8,000. The proof is about one request at one instant. It leaves out joining, leaving, the time
-  between requests, low memory, and how long a reply takes.
-- **Reactions arrive.** A viewer is owed every reaction that they've reached, until their own report
-  lists it in `got`. While they're owed any, each status starts with the newest of them, with its
-  author and text as they were given. No two have the same id. How many fit is only tested.
-- **Heard when stopped.** A reaction within 1 s of a holding, paused or ended group is attached to a
-  moment that all who are stopped with the group have reached, even in a break, but for the one case
-  of 2,001 ms above. So they're all owed it, there or anywhere further on. That moment is its own or
-  the last that one of them has been shown, and 0 to 2 s before its own. Any other reaction is
-  attached to its own moment. A status shows the moment that was attached.
+Players are taken at their word. Reactions go by the position that's reported. Orders and holds go
+by where the player is *reckoned* to be: that position, plus some or all of what it can have played
+since. How much to add, and what the player's clock reads, are only tested.
+
+- **No spoilers.** Each reaction in a status is attached to a moment that the player's report has
+  reached. What follows a break isn't reached during the break. But a moment that was jumped over
+  counts as reached, and what's said while we wait may be attached up to 2 s early.
+- **No hints either.** What's been said about moments that a viewer hasn't reached makes no
+  difference to the reply to their report or press, ids and refusals included. The exception is a
+  reaction to a party that has its 8,000. This is proved of one request at one instant. It leaves
+  out joining, leaving, the time between requests, low memory, and how long a reply takes.
+- **Reactions arrive.** A viewer is owed every reaction made since they joined, from when they reach
+  it until their own report lists it in `got`. While they're owed any, each status starts with the
+  newest, with its author and text as they were given. No two have the same id. A latecomer is sent
+  the earlier ones too, but that isn't proved, and how many fit in a status is only tested.
+- **Heard when stopped.** A reaction within 1 s of a holding, paused or ended group is owed to all
+  who are stopped with the group, even in a break, but for the one case of 2,001 ms above. Someone
+  whose break is over 1 s from the group isn't stopped with it. The reaction is attached to its own
+  moment, or to the last that one of those viewers has been shown, at most 2 s earlier. Any other
+  reaction is attached to its own moment. A status shows the moment that was attached.
 - **One skip.** A skip moves the group by its distance, and a seek to the moment at that position in
   the seeker's copy, as far as the story's ends. Either makes every other viewer's skip or seek fail
   unless that was pressed with a stamp from at least a second later, however late it arrives.
 - **Limited holds.** Whenever a playing story loses more than its half-second countdown, all of that
-  is added to the total of a viewer that it was holding for. Over their whole stay, a viewer's total
-  is at most 20 s for stalls and 4 minutes for breaks, and as much again for each 5 minutes of story
-  played while they were ready. Ready means that their latest report is at most 2 s old, and put
-  them within 1 s of the group, with enough loaded, and outside any break that can't be skipped,
-  early or not. Someone who leaves and joins again is a new viewer, with no allowance at first if the
-  film is playing. A player that has run out of buffer is stalled, even in a break. Nobody is charged
-  in a pause or after the end. Pauses and seeks aren't limited.
+  is charged to a viewer that it was holding for. Over their whole stay, a viewer is charged at most
+  20 s for stalls and 4 minutes for breaks, and as much again for each 5 minutes of story played
+  while they were ready. Nobody is charged in a pause or after the end.
+  - *Ready* means that their latest report is at most 2 s old, and put them within 1 s of the group,
+    with enough loaded, and outside any break that can't be skipped, early or not. A player that has
+    run out of buffer is stalled, even in a break.
+  - Someone who leaves and joins again is a new viewer, with no time at first if the film is playing.
+    Pauses and seeks aren't limited.
+  - That a viewer gets their full time is only tested. If everyone falls silent at once, the group
+    doesn't wait (see REVIEWS.md).
 - **The right name.** A status has `waiting_for` just when the story hasn't ended and some viewer
   has over half a second of hold left. It names one with the longest.
 - **The same moment.** The map from a copy to the story counts exactly what isn't inserted. An order
-  to `play` the story goes only to a player that's reckoned to be within a second of the group, at a
-  speed within 5% of normal. (If a copy is a few frames short and has run out, its end stands for
-  the group.) In a pause, no order starts a player. Otherwise an `until` is when the group will get
-  to where the player stands, or is now for a jump to a break, and a change of speed is toward the
-  group. Bounds that hold a steady clock's true offset still hold it after each report. Reading the
-  player's clock from those bounds is only tested.
+  to `play` the story goes only to a player within a second of the group, or of its own end if its
+  copy has run out. The speed is within 5% of normal, and any change is toward the group. In a
+  pause, no order starts a player. Otherwise an `until` is when the group will get to where the
+  player stands, or is now for a jump to a break.
 - **Sent ahead only when needed.** A jump lands at most 1 s behind the group and 10 s ahead. It's
   over 1 s ahead only if the group is playing, and the player is over 1 s behind despite an earlier
   jump, ordered since it was last back and since the last pause, seek or skip. After 10 s away, such
   a player is sent the full 10 s ahead, or to the end, unless it's in a break. The group doesn't
   hold for it there, and it's told to wait. After a pause, seek or skip, it's told to jump back.
-- **Only what's skippable is skipped.** A player that's reckoned to be in a skippable insert, within
-  a second of the group, jumps to the next position that isn't in one. So it passes no story, and no
-  break that can't be skipped. Any other jump lands in the story, and not past its end.
+- **Skipping a recap skips nothing else.** A player in a skippable insert, within a second of the
+  group, jumps to the next position that isn't in one. So it passes no story, and no break that
+  can't be skipped. Any other jump may pass both, but lands in the story, and not past its end.
 - **Early breaks only when we're stopped anyway.** A player is told `break` just when the four
   conditions above hold, and is given its next unwatched movable break. So the group is already
   holding for someone else's break, and the viewer has time left for all of theirs.
-- **A break is watched once.** A report makes just the breaks that it lists skippable, for its own
-  seat, and they stay so. Such a break is never given early, and is refused in `early`. A player
-  that's reckoned to be in one isn't told to play it, and isn't held for as in a break. It can still
-  stall there, as anywhere.
+- **A break is watched once.** A report makes just the breaks that it lists in `watched` skippable,
+  for as long as that seat lasts. Such a break is never given early, and is refused in `early`. A
+  player in one isn't told to play it, and isn't held for as in a break. It can still stall there.
 - **An early break spoils nothing.** The positions in a `break` order have no story in them. During
   it, a player is told only to `wait` in a pause and otherwise to `play`, and is sent only the
   reactions that its `position` has reached. Stopping at the break's end is up to the player.
 - **No needless waits.** Outside a pause, a player is told to wait with no `until` only if it has
   under 2 s loaded, is at the end with the group, or is at most 10 s behind a playing group. That
   it then catches up is only tested.
-- **One press counts once.** A play, pause, seek, skip or reaction is carried out only if its `seq`
-  is above that of the viewer's latest one, and then becomes their latest. That never goes back
-  while they keep their seat. That a later seat has another token is only tested.
+- **One press counts once.** Once a play, pause, seek, skip or reaction has been carried out, no
+  press with that `seq` or a lower one is carried out for that seat. That a later seat has another
+  token is only tested.
 - **No strangers.** A party is joined only by its code. Any other request is refused unless it has
   the token of a viewer in that party. No request changes another party. A viewer loses their seat
   only by leaving or by 2 minutes of silence. Forgetting idle parties is only tested.
 - **No floods.** A datagram is carried out only if it has exactly its address's cookie. Without
   that, its reply is no larger than it was. A reply goes only to the sender.
 - **Good requests work.** A join, a new report, a new press or a leave is accepted, unless it's
-  impossible, overtaken or over a limit. Low memory refuses only a new seat or a new reaction.
-  Opening a party is only tested.
+  impossible, overtaken or over a limit. Low memory refuses only a new seat or a new reaction. Three
+  parts of this are only tested: opening a party, that a higher `seq` is always taken as new, and
+  counting a viewer's 500 reactions.
 
 The proofs stop at the libraries. They trust that a refused change is dropped and any other is kept,
 and that nobody can guess an HMAC or a random token. Tests check that cookies and codes are made by
