@@ -10,7 +10,8 @@ All of this was tried on the built server, over real sockets.
   presses, stalls and loss. No reaction came early, changed its id or moved over 2 s, and everyone
   who was stopped with the group heard what was said. No watched break was given again, and every
   player got to the end.
-- **Outages** of one viewer and of all, and each gap that README.md or NOTES.md names about talk.
+- **Outages** of one viewer and of all.
+- **Edges of talk:** moment -1, and moves of 2,000 and 2,001 ms, which are all as README.md says.
 
 ### Bug: if everyone's line drops at once, the group doesn't hold, and they all miss that part
 **Input.** Ann and Bob join a new party, with no inserts, and play. At moment 3,276 neither sends
@@ -18,7 +19,7 @@ anything for 15 s, as when they share a Wi-Fi or the server's own line drops. Th
 of buffer at about 5,000. Then both report again from there. Neither has stalled before.
 
 **The right answer.** The group is at about 5,300, and they go on from where they stopped. NOTES.md
-says that a viewer who is silent for 2 s is stalled, and each has 20 s for stalls. That's just what
+says that a viewer who is silent for 2 s is stalled, and each has 20 s for stalls. That's what
 happens if only Bob is silent: the group holds at 5,279.
 
 **What it did.** The group is at 18,527, and both are told `{"do":"jump","to":18527,…}`. So everyone
@@ -49,3 +50,5 @@ These follow the written rules, but could hurt a viewer.
 8. **A player that can only land on a frame may never leave its recap in a pause.** Bob's ends at
    30,010. Reporting from 30,000, he was told to jump in every status, and wasn't sent Ann's "hi".
    NOTES.md allows for landing short after other jumps.
+9. **Anyone with the code can speak as anyone.** A second "Ann" joined, and her reaction couldn't be
+   told from the first one's. A guest can also pause and seek at will, and can't be removed.
