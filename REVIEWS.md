@@ -52,3 +52,80 @@ These follow the written rules, but could hurt a viewer.
    NOTES.md allows for landing short after other jumps.
 9. **Anyone with the code can speak as anyone.** A second "Ann" joined, and her reaction couldn't be
    told from the first one's. A guest can also pause and seek at will, and can't be removed.
+
+## 2027-01-08, of c08de79
+This looked where the review above didn't, again on the built server and real sockets.
+
+- **Lines:** quick and slow players, with round trips of 20 ms to 3.2 s, and some slow one way only.
+- **Players:** a clock that stops in sleep, a frozen break, breaks that nearly coincide, leaving in
+  a hold, stories of 0 and 1 ms, and demo/player.py through outages.
+- **Time:** a party played for 17 minutes on a server with 10,000 parties, and another on one filled
+  to its memory limit. Both stayed together, and the idle parties were forgotten on time.
+- **Strangers:** JSON made to be costly (0.4 ms at worst), 400,000 addresses with memory low, and
+  forged source ports. None did harm. IPv6 works, and a second server can't take the port.
+
+### Bug: on a line with a 2 s round trip, a slow player never gets back to the group
+**Input.** Ann is playing, 10 minutes in, with no inserts. Bob joins, and his datagrams take about
+1 s each way. None is lost. His player has room for 2 s, starts loading 6 s after a jump, and loads
+at 1.25 times normal speed, so it has its 2 s in 7.6 s. It reports and obeys as README.md says.
+
+**The right answer.** He's playing with the group within 35 s, and stays. His player is within
+README.md's limit, which sets none on the line's delay, so rule 10 of NOTES.md applies.
+
+**What it did.** In three runs of 5 minutes, he jumped 25 or 26 times, and played with the group for
+15 to 20 s in all. He's sent ahead, loads, and starts. Then he's told to `wait` with no `until`, in
+answer to a report from before he started, and is left behind again. With a round trip of 1.6 s he
+was back in 22 s. With 3 s, even a player that has its 2 s in 5 s never settled.
+
+### Bug: with the pretend player, two people skipping back at once can cause two skips
+**Input.** The group is paused at 100,000, and Bob runs demo/player.py. His line drops for 1.75 s.
+Half a second into that, he types `skip -10`, just as Ann skips back 10 s.
+
+**The right answer.** 90,000, with Bob's skip `overtaken`, as happens with no outage. Both pressed
+at once from the same moment, which SPEC.md says is one skip.
+
+**What it did.** The group went to 80,000. His player sent `seen` 279,494, though its latest stamp
+when he pressed was 277,490. The server's answer to that was right, but the pretend player says that
+it "shows what a real one has to do".
+
+### Bug: a player whose clock stopped while it slept is told to jump out of its break
+**Input.** Bob has a break from 2,000 to 17,000 that can't be skipped, and the group is holding for
+it. His laptop sleeps for 18 s, and its clock stands still, as a monotonic one often does. On waking
+he reports from 4,519, with speed 1000 and 30,000 buffered.
+
+**The right answer.** `play`. NOTES.md says that a player isn't told to jump while in a break.
+
+**What it did.** `{"do":"jump","to":17137,…}`, so he passed the other 12.5 s of it. Likewise, a
+latecomer who slept for 10 s in the story was told to `play` at 6,528, with the group at 16,559,
+against rule 4. His next status put that right. Such a report looks the same as one that was long on
+its way, so the owner may prefer to require a clock that runs in sleep. README.md doesn't today.
+
+### Bug: the pretend player crashes after 10 s without a line
+**Input.** Bob runs demo/player.py, and his line drops for 12 s while the film is playing.
+
+**The right answer.** He goes on when it's back. The group was still holding for him, and his seat
+lasts for 2 minutes.
+
+**What it did.** It exited with a traceback that ends `TimeoutError: the server doesn't answer`.
+
+### For the owner to decide
+These follow the written rules, but could hurt a viewer.
+
+1. **An early break can cost its viewer part of the film.** Cat has a 90 s break at moment 30,000,
+   and a movable one of 3 minutes at 360,000. She was sent to the second at 5,000, during Bob's. That
+   left her 1 minute for the first, so she missed 30 s of story. With neither movable, her time was
+   renewed between them, and she missed nothing.
+2. **Breaks at the same moment can be sat through one after another.** Ann and Bob each have 15 s at
+   moment 3,200, not movable. Bob was about 200 ms behind after skipping a recap, and was stopped
+   12 ms short of his until hers was over. The group waited 31 s, where 15.5 s would do.
+3. **The film plays to an empty room if a crashed player still has a seat.** Bob crashed, and Ann
+   left at 12,356. When she came back 70 s later, it was playing at 82,608. Coming back after 95 s,
+   once his seat had gone, she found it paused at 12,607.
+4. **A frozen break holds us for 4 minutes, not 20 s.** In a 15 s break, Bob kept reporting the same
+   position, with speed 1000 and 5,000 buffered. The group held for 240 s.
+5. **A stranger can keep everyone else from opening a party.** From 200 addresses, it took under a
+   second to open all 10,000, and nobody could open one for 15 minutes. With `STET_MEMORY=32M`, one
+   address got to `server_full` in 37 s, by reactions.
+6. **Small things.** Skipping back 1 s in a pause can leave the picture where it was. If the viewer
+   we're holding for leaves, the group starts with no notice: two players were 123 ms apart a second
+   later. Hebrew with a right-to-left mark (U+200F) is refused as not printable.
