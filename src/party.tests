@@ -177,6 +177,41 @@ test "a silent viewer counts as stalled" {
   expect party.watch(100_000, _ => {}) == 20_000
 }
 
+// They were all playing, and last reported `silence` ago, when the group was at 102,500.
+fn party_after_silence(names: [Str], silence: Size) -> Party {
+  var party = party_of(names)
+  party.act_next("ann", seek(100_000, seen: 0))
+  party.act_next("ann", :play)
+  while party.playhead.moment < 102_500 {
+    party.advance_to(party.now + 250)
+    for name in names { _ = party.check_in(name) }
+  }
+
+  party.advance_to(party.now + silence)
+  party
+}
+
+test "the group holds if every line drops at once, even in a party of one" {
+  names = ["ann", "bob"][..each(1, 2)]
+  var party = party_after_silence(names, 15_000)
+  for name in names {
+    expect party.stand_at(name, 104_500) is Status { moment: 104_500, order: :wait(_), .. }
+  }
+}
+
+test "a long silence of everyone uses up their time for stalls, and the film then plays on" {
+  var party = party_after_silence(["ann", "bob"], 100_000)
+  for name in ["ann", "bob"] {
+    expect party.check_in(name, buffered: 0) is Status { group: :playing, moment: 182_500, .. }
+  }
+}
+
+test "a party whose seats have all lapsed is found paused where it was left" {
+  var party = party_after_silence(["ann", "bob"], 125_000)
+  party.join_with("cat", hour, [])
+  expect party.stand_at("cat", 0) is Status { group: :paused, moment: 102_500, .. }
+}
+
 test "patience comes back only after five minutes of watching along" {
   var party = playing_party()
   expect party.watch(900_000, bob_stalls) == 20_000
