@@ -134,6 +134,13 @@ pub fn Party.advance_to(edit self, now: Size) {
       or @playhead.moment - began <= max(elapsed - was.patience.hold(), 0)
   }
 
+  // From 2 s after a viewer's latest report, it waits for as long as they have time and a seat.
+  claim every was in old @viewers {
+    spec silence = min(now, was.last_heard + 120_000) - max(old @now, was.last_heard + 2000)
+    was.last_report == 0
+      or elapsed - (@playhead.moment - began) >= min(silence, was.patience.left_for_stalls())
+  }
+
   // Nobody is charged for time in which the story wouldn't have moved anyway.
   claim if old @playhead.is_paused or began == @playhead.length {
     every viewer in @viewers {

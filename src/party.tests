@@ -1166,3 +1166,64 @@ test "a player that was sent ahead isn't ready, and so is given no break" {
   expect party.bob_plays(0).waiting_for == "bob"
   expect party.stand_at("cat", 25_000).order == wait(105_500)
 }
+
+type Sign = is_ready | stalls | plays_break | plays_early_break | pauses | plays | all_watch_along
+type Seat = Int where 0 <= it <= 2
+type Quiet = Int where 0 <= it <= 120_000  // Any longer, and every seat might lapse.
+type Signs = List<(Seat, Sign, Quiet)> where it.size <= 12
+
+// Anyone who has no seat joins first. Each copy ends with a movable break of 150 s.
+fn Party.hear_from(edit self, seat: Seat, sign: Sign) {
+  name = "{seat}"
+  @join_with(name, hour + 150_000, [movable(hour, hour + 150_000)])
+  here = @reading(@playhead.moment)
+  _ = @report_next(name, match sign {
+    :stalls => Report { ..here, buffered: 0 }
+    :plays_break => @reading(hour + seat * 74_000)
+    :plays_early_break => Report { ..here, early: hour + seat * 74_000 }
+    else => here
+  })
+
+  if sign is :pauses { @act_next(name, :pause) }
+  if sign is :plays { @act_next(name, :play) }
+}
+
+// Nobody is heard from, but the party is brought up to date this often, as a request would do.
+fn Party.stay_quiet(edit self, time: Int, tick: Int) {
+  end = @now + time
+  while @now < end { @advance_to(min(@now + tick, end)) }
+}
+
+fn party_after(signs: Signs, tick: Int) -> Party {
+  var party = party_of([])
+  for seat in 0..2 { party.hear_from(seat, :is_ready) }
+  party.hear_from(0, :plays)
+  for (seat, sign, quiet) in signs {
+    // That's long enough for a latecomer's time to be granted.
+    for _ in 0..if sign is :all_watch_along { 20 } else { 0 } {
+      for watcher in 0..=2 { party.hear_from(watcher, :is_ready) }
+      party.stay_quiet(1700, tick)
+    }
+
+    party.hear_from(seat, sign)
+    party.stay_quiet(quiet, tick)
+  }
+
+  party
+}
+
+// The hold, the time left for stalls and for breaks, and how soon that's renewed.
+fn times_in(take patience: Patience) -> [Int; 4] {
+  hold = patience.hold()
+  patience.observe(:stalled)
+  [hold, patience.hold(), patience.longest_break(), patience.until_renewal]
+}
+
+test "the group waits for everyone just as long, whether or not requests keep coming" (
+  signs: Signs,
+) {
+  (quiet, busy) = (party_after(signs, tick: 120_000), party_after(signs, tick: 250))
+  expect quiet.playhead == busy.playhead
+  expect quiet.viewers.map(it => times_in(it.patience))
+    == busy.viewers.map(it => times_in(it.patience))
+}

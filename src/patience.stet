@@ -68,6 +68,8 @@ pub fn Patience.for_latecomer() -> Patience {
 
 pub spec fn Patience.left(self) -> Int { @stalls.left + @breaks.left }
 
+pub spec fn Patience.left_for_stalls(self) -> Int { @stalls.left }
+
 pub spec fn Patience.waited(self) -> Int { @totals.stalls + @totals.breaks }
 
 // Says that the group plays on without this viewer, and has no time left for their stalls.
