@@ -28,6 +28,7 @@
     have time left for all of mine.
 12. Once I've watched a movable break, the group never holds for me to watch it again.
 13. Taking a break early shows me nothing from later in the story, and no reaction to it.
+14. The group waits for me just as long, whether or not anyone else's line is up.
 
 ## Other rules
 - There are no accounts, and nothing is encrypted. Anyone who can reach the port may open a party,
@@ -71,8 +72,8 @@
 - A reaction has the same id for everyone: 8,000 times its moment, plus the number of earlier ones
   at that moment. An unknown id in `got` is refused only if the report has reached its moment.
 - Of the reactions that are due, the newest are sent first. A rewind doesn't send any again.
-- A viewer who doesn't report for 2 minutes has to join again. An empty party pauses, and is
-  forgotten about 15 minutes after its last request.
+- A viewer who doesn't report for 2 minutes has to join again, and may be waited for until then. An
+  empty party is paused where its last request left it, and is forgotten about 15 minutes later.
 - A join that's repeated gets the same seat and token. Once that seat is gone, it gets new ones.
 - A party has at most 16 viewers and 8,000 reactions. A viewer has at most 64 inserts and 500
   reactions. A name has up to 24 bytes and needn't be unique, and a reaction has up to 280.

@@ -167,8 +167,7 @@ since. How much to add, and what the player's clock reads, are only tested.
     run out of buffer is stalled, even in a break.
   - Someone who leaves and joins again is a new viewer, with no time at first if the film is playing.
     Pauses and seeks aren't limited.
-  - That a viewer gets their full time is only tested. If everyone falls silent at once, the group
-    doesn't wait (see REVIEWS.md).
+  - That a viewer gets their full time is only tested.
 - **The right name.** A status has `waiting_for` just when the story hasn't ended and some viewer
   has over half a second of hold left. It names one with the longest.
 - **The same moment.** The map from a copy to the story counts exactly what isn't inserted. An order

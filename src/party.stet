@@ -32,7 +32,8 @@ pub spec fn seen_by(press: Action) -> Int? {
   }
 }
 
-// A party has no timer. Each request first brings it up to the present, by `advance_to`.
+// A party has no timer. Each request first brings it up to the present, by `advance_to`, which goes
+// through all that has happened since the last.
 pub type Party {
   pub readonly opened_by: Addr,
   pub readonly now: Size,  // the time of its latest request
@@ -150,25 +151,25 @@ pub fn Party.advance_to(edit self, now: Size) {
     }
   }
 
-  @keep_viewers(viewer => not viewer.is_gone(now))
-  spec kept = @viewers
-  prove every was in old @viewers {
-    (now - was.last_heard <= 120_000) == any viewer in kept { viewer.token == was.token }
-  }
+  // If every seat lapses, the story stays where the latest request left it.
+  if @viewers.all(viewer => viewer.is_gone(now)) { @playhead.pause() }
+  while @now < now { @step_to(@next_change(now)) }
+}
 
-  prove every viewer in kept {
-    any was in old @viewers { identical(viewer, was) }
-  }
+// When someone next falls silent or loses their seat, or `latest` if that's sooner.
+fn Party.next_change(self, latest: Size) -> Size {
+  var next = latest
+  for viewer in @viewers { next = min(next, viewer.next_change(@now)) }
+  next
+}
 
+// Nobody may fall silent or lose their seat before `now`.
+fn Party.step_to(edit self, now: Size) {
   start = @playhead.moment
   @pass_time(now - @now)
-  @now = now
   for edit viewer in @viewers { viewer.watch(@playhead.moment - start, now) }
-  prove @viewers.size == kept.size and every i, viewer in @viewers {
-    viewer.is_later(kept[i], now, elapsed, @playhead.moment - began)
-  }
-
-  prove every i, was in kept { @viewers[i].token == was.token }
+  @keep_viewers(viewer => not viewer.is_gone(now))
+  @now = now
 }
 
 // The film doesn't play to an empty room, so whoever comes back finds it where it was left.

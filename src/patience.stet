@@ -174,5 +174,7 @@ pub fn Patience.earn(edit self, played: Size) {
 
   @stalls.left = stall_allowance
   @breaks.left = break_allowance
-  @until_renewal = renewal_time
+
+  // What was played after the renewal counts toward the next.
+  @until_renewal = renewal_time - (played - @until_renewal) % renewal_time
 }

@@ -54,16 +54,21 @@ pub spec fn Viewer.is_sent_ahead(self) -> Bool { @absence?.is_sent_ahead == true
 
 // A player that has never reported isn't waited for.
 fn Viewer.has_gone_silent(self, now: Size) -> Bool {
-  @last_report > 0 and now - @last_heard > max_silence
+  @last_report > 0 and now - @last_heard >= max_silence
 }
 
 // Call this for story that the group has played, up to `now`.
 pub fn Viewer.watch(edit self, played: Size, now: Size) {
-  if @has_gone_silent(now) { @patience.observe(:stalled) }
   @patience.earn(played)
+  if @has_gone_silent(now) { @patience.observe(:stalled) }
 }
 
 pub fn Viewer.is_gone(self, now: Size) -> Bool { now - @last_heard > max_absence }
+
+// When they'll fall silent, or after that be gone, unless they report.
+pub fn Viewer.next_change(self, now: Size) -> Size {
+  @last_heard + if now - @last_heard < max_silence { max_silence } else { max_absence + 1 }
+}
 
 // An early break never starts another, or we'd be sitting them out one after another again.
 pub fn Viewer.makes_time_for_breaks(self) -> Bool {
