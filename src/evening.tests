@@ -591,6 +591,30 @@ test "after skipping back, nobody sits through a movable break again" {
   }
 }
 
+test "a slow viewer misses no story, whether or not her breaks are movable" {
+  is_movable = each(true, false)
+  starts: List<Position> = [10_000, 30_000, 50_000, 70_000]
+  host = Friend { ..bob(), inserts: [Insert { from: 5000, to: 65_000, skippable: false }] }
+  slow = Friend {
+    ..cat(),
+    inserts: starts.map(from => Insert { ..movable(from, 15_000), movable: is_movable }),
+    buffer_size: 4000,
+    download_speed: 4000,
+    load_delay: 1500,
+    loads_from: 1500,
+    keeps_buffer: false,
+  }
+
+  var evening = Evening(none, [ann(), host, slow])
+  evening.run_for(each(0, 3000))
+  evening.party.act("ann", 1, :play)
+  _ = evening.run_until_ann_reaches(55_000)
+  expect evening.friends[2].missed == 0
+  expect evening.friends[2].watched == if is_movable { starts } else { [] }
+  expect (evening.friends[2].early_breaks > 0) == is_movable
+  evening.expect_together()
+}
+
 fn expect_back_after_break(seed: u32) {
   var rng = random.new(seed)
   slow = Friend { ..player_within_limit(edit rng), inserts: [movable(200_000, 30_000)] }

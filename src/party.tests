@@ -302,6 +302,38 @@ test "a line that dies during a break holds the group for 20 s, like any other s
   expect lost == 20_000
 }
 
+// The group has just got to Bob's 30 s break at moment 3,000. The clock reads 3,500.
+fn party_at_bobs_break() -> Party {
+  var party = party_of(["ann", "cat"])
+  party.join_with("bob", hour + 30_000, [Insert { from: 3000, to: 33_000, skippable: false }])
+  party.act_next("ann", :play)
+  expect party.watch(3500, bob_keeps_up) == start_notice
+  party
+}
+
+// Bob plays his break and then keeps up, while Cat has this much buffered, or is silent.
+fn Party.watch_with_bobs_break(edit self, time: Int, cat_has: Int?) -> Int {
+  @watch(time, it => {
+    _ = it.bob_plays(if it.now < 33_500 { it.now - 500 } else { it.playhead.moment + 30_000 })
+    if cat_has is some(buffered) { _ = it.check_in("cat", buffered) }
+  })
+}
+
+test "a viewer who was silent during someone's break is still waited for afterward" {
+  var party = party_at_bobs_break()
+  _ = party.watch_with_bobs_break(3000, cat_has: 30_000)
+  _ = party.watch_with_bobs_break(24_000, cat_has: none)
+  expect party.watch_with_bobs_break(8500, cat_has: 30_000) == 3500
+  expect party.watch_with_bobs_break(5000, cat_has: 0) == 5000
+  expect party.stand_at("cat", 8000) is Status { moment: 8000, order: :wait(_), .. }
+}
+
+test "a viewer who is still stalled when someone's break ends gets their 20 s from then" {
+  var party = party_at_bobs_break()
+  _ = party.watch_with_bobs_break(2000, cat_has: 30_000)
+  expect party.watch_with_bobs_break(100_000, cat_has: 0) == 28_500 + 20_000
+}
+
 test "nobody is waited for once the story has ended, and the end uses no patience" {
   var party = party_of(["ann"])
   party.join_with("bob", hour + 60_000, [
