@@ -198,6 +198,14 @@ fn Party.pass_time(edit self, elapsed: Size) {
     @playhead.moment - old @playhead.moment <= max(elapsed - viewer.patience.hold(), 0)
   }
 
+  // Nobody's time for stalls is used while the group is holding for someone else's break.
+  claim every i, was in old @viewers {
+    spec used = was.patience.left_for_stalls() - @viewers[i].patience.left_for_stalls()
+    every j, other in old @viewers {
+      i == j or used <= max(elapsed - other.patience.break_hold(), 0)
+    }
+  }
+
   // Each viewer is charged for as long as the group held for them.
   spec was_stopped = old @playhead.is_paused or old @playhead.moment == old @playhead.length
   claim @viewers.size == old @viewers.size and every i, viewer in @viewers {

@@ -234,6 +234,19 @@ type Spell = keeps_up | stalls | is_ahead | is_silent | presses_play
 type Seconds = Int where 1 <= it <= 110  // Two minutes of silence would cost Bob his seat.
 type Spells = List<(Spell, Seconds)> where it.size <= 12
 
+fn Party.bob_does(edit self, spell: Spell) {
+  match spell {
+    :keeps_up => bob_keeps_up(edit self)
+    :stalls => bob_stalls(edit self)
+    :is_ahead => _ = @report_next("bob", @reading(@playhead.moment + 1001))
+    :is_silent => {}
+    :presses_play => {
+      bob_stalls(edit self)
+      @act_next("bob", :play)
+    }
+  }
+}
+
 test "whatever a viewer does, they cost 20 s, and 20 s more for each 5 minutes of watching" (
   spells: Spells,
 ) {
@@ -241,17 +254,7 @@ test "whatever a viewer does, they cost 20 s, and 20 s more for each 5 minutes o
   for (spell, seconds) in spells {
     time = seconds * 1000
     if spell is :is_silent { bob_stalls(edit party) }
-    held = party.watch(time, it => match spell {
-      :keeps_up => bob_keeps_up(edit it)
-      :stalls => bob_stalls(edit it)
-      :is_ahead => _ = it.report_next("bob", it.reading(it.playhead.moment + 1001))
-      :is_silent => {}
-      :presses_play => {
-        bob_stalls(edit it)
-        it.act_next("bob", :play)
-      }
-    })
-
+    held = party.watch(time, it => it.bob_does(spell))
     lost += held
     if spell is :keeps_up { watched += time - held }
     expect held <= if spell is :keeps_up { start_notice } else { 20_000 }
@@ -332,6 +335,42 @@ test "a viewer who is still stalled when someone's break ends gets their 20 s fr
   var party = party_at_bobs_break()
   _ = party.watch_with_bobs_break(2000, cat_has: 30_000)
   expect party.watch_with_bobs_break(100_000, cat_has: 0) == 28_500 + 20_000
+}
+
+type ShortSpell = Int where 1 <= it <= 35  // in half seconds, so that six fit in two minutes
+type ShortSpells = List<(Spell, ShortSpell)> where it.size <= 6
+
+test "whatever a viewer does in someone's break, early or not, they have their 20 s afterward" (
+  spells: ShortSpells,
+  is_early: Bool,
+  is_seated_first: Bool,
+) {
+  length = 500 * spells.sum(it => it.1)
+  var party = party_of(if is_seated_first { ["bob", "ann"][..] } else { ["ann"][..] })
+  from = if is_early { 300_000 } else { 0 }
+  party.join_with("cat", hour + length + 1, [movable(from, from + length + 1)])
+  party.join_with("bob", hour, [])
+  party.act_next("ann", :play)
+  for (spell, halves) in spells {
+    _ = party.watch(500 * halves, it => {
+      _ = if is_early {
+        it.cat_plays_early(from + it.now)
+      } else {
+        it.report_next("cat", it.reading(it.now))
+      }
+
+      it.bob_does(spell)
+    })
+  }
+
+  // The half second before the restart belongs to her break.
+  lost = party.watch(30_000, it => {
+    position = it.playhead.moment + if is_early { 0 } else { length + 1 }
+    _ = it.cat_has_watched([from], position)
+    bob_stalls(edit it)
+  })
+
+  expect lost == 20_000 + if spells.is_empty() { 0 } else { start_notice }
 }
 
 test "nobody is waited for once the story has ended, and the end uses no patience" {
