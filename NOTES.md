@@ -29,6 +29,7 @@
 12. Once I've watched a movable break, the group never holds for me to watch it again.
 13. Taking a break early shows me nothing from later in the story, and no reaction to it.
 14. The group waits for me just as long, whether or not anyone else's line is up.
+15. My time for stalls isn't used while we're holding for someone else's break.
 
 ## Other rules
 - There are no accounts, and nothing is encrypted. Anyone who can reach the port may open a party,
@@ -47,8 +48,7 @@
 - The 5 s of hold that an early break needs include the half second before the restart. The story's
   end is the party's, even in a copy that's a little longer or shorter.
 - If the next unwatched movable break is too long for a viewer's time left, no later one is given.
-- An early break is held for, stalls and is charged like any break, even if it wasn't ordered. So
-  loading it, or the story after it, comes out of the viewer's 20 s for stalls.
+- An early break is held for, stalls and is charged like any break, even if it wasn't ordered.
 - A player that has played into an insert by the time `break` arrives just waits.
 - The half second before a start is a hold, so what's said in it may be moved too.
 - Seeks race as skips do, in either direction: the first to arrive wins, and the other is refused as
@@ -56,8 +56,8 @@
 - A viewer is stalled if they're over 1 s from the group, silent for 2 s, or short of buffer, which
   means under 2 s to start and under 0.5 s to keep going. In a break that can't be skipped, the
   distance doesn't count, but standing still does. One who has never reported isn't waited for.
-- A viewer's 20 s for stalls and 4 minutes for breaks are renewed after each 5 minutes of watching
-  along. A pause uses none, nor does the end. The half second before a restart is charged too.
+- The half second after a break is part of the hold for it, and so uses nobody else's time.
+- `waiting_for` compares what's left of a break with what's left of a stalled viewer's own 20 s.
 - Someone who joins outside a pause isn't waited for until they've watched for 30 s.
 - A viewer who is left behind jumps to the group, and misses what's between.
 - If the group has no time left for a viewer, it plays on through their inserts and early breaks. A

@@ -63,6 +63,18 @@ once. Ids aren't consecutive, and may need 40 bits and a sign. Each order replac
 Ignore a status that's older than one you've obeyed, or that answers a report from before your last
 jump. Beginning or ending an early break counts as a jump.
 
+## How long the group waits
+Each viewer has 20 s for stalls and 4 minutes for breaks, renewed after each 5 minutes of watching
+along. A pause uses none, nor does the end. A viewer is stalled from 2 s after their latest report,
+and is held for within their time, whether or not anyone else sends anything. But if every seat
+lapses, after 2 minutes of silence, the party is found paused where it was left.
+
+**While the group is holding anyway for another viewer's break, early or not, a stall uses none of
+the 20 s.** Someone who is still stalled when that hold ends gets what they have left. Any other
+stall is charged, with the half second before the restart. That includes loading after a jump over a
+watched break, loading an early break or the story after it once the others' breaks are over, and
+stalling while someone else stalls, even in their break.
+
 ## Movable breaks
 A break with `"movable":true` may be watched early and passed afterward, so one stop can serve
 everyone. That's false by default, and means nothing on a skippable insert.

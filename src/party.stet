@@ -218,14 +218,35 @@ fn Party.pass_time(edit self, elapsed: Size) {
   had_ended = @playhead.has_ended()
   @playhead.advance(elapsed, @hold())
   if had_ended { return }
-  for edit viewer in @viewers { viewer.patience.spend(elapsed) }
+  others_breaks = List.filled_by(@viewers.size, seat => @hold_for_others_breaks(seat))
+  for seat, edit viewer in @viewers { viewer.patience.spend(elapsed, others_breaks[seat]) }
 }
 
-fn Party.slowest(self) -> read Viewer? { @viewers.max_by(viewer => viewer.patience.hold()) }
+fn Party.hold_for_others_breaks(self, seat: Int) -> Size {
+  var longest: Size = 0
+  for other, viewer in @viewers {
+    if other != seat { longest = max(longest, viewer.patience.break_hold()) }
+  }
 
+  longest
+}
+
+// How much longer the group will wait for its viewers, unless it hears something new.
 fn Party.hold(self) -> Size {
   if @playhead.has_ended() { return 0 }
-  if @slowest() is some(viewer) { viewer.patience.hold() } else { 0 }
+
+  var longest: Size = 0
+  for seat, viewer in @viewers {
+    longest = max(longest, viewer.patience.hold_beside(@hold_for_others_breaks(seat)))
+  }
+
+  longest
+}
+
+fn Party.waiting_for(self) -> Name? {
+  slowest = try @viewers.max_by(viewer => viewer.patience.hold())
+  is_held = not @playhead.has_ended() and slowest.patience.hold() > start_notice
+  if is_held { slowest.name } else { none }
 }
 
 pub spec fn Party.has_viewer(self, token: Str) -> Bool {
@@ -764,7 +785,7 @@ pub fn Party.report(edit self, token: Str, seq: Seq, report: Report) -> Status {
   }
 
   claim if succeeds and result.waiting_for is some(name) {
-    @slowest()?.name == name and any named in @viewers {
+    @waiting_for() == name and any named in @viewers {
       named.name == name
         and every viewer in @viewers { viewer.patience.hold() <= named.patience.hold() }
     }
@@ -790,7 +811,7 @@ pub fn Party.report(edit self, token: Str, seq: Seq, report: Report) -> Status {
     stamp: @now,
     group: state_of(group),
     moment: group.moment,
-    waiting_for: if @hold() > start_notice { @slowest()?.name } else { none },
+    waiting_for: @waiting_for(),
     order,
     reactions: @reactions.due(viewer.received, viewer.edition, report.position),
   }

@@ -337,6 +337,44 @@ test "a viewer who is still stalled when someone's break ends gets their 20 s fr
   expect party.watch_with_bobs_break(100_000, cat_has: 0) == 28_500 + 20_000
 }
 
+test "a player is told to start after someone's break and a stall that outlasts it" {
+  var party = party_at_bobs_break()
+  _ = party.watch_with_bobs_break(1000, cat_has: 0)
+  expect party.stand_at("ann", 3000).order == wait(34_000 + 20_000)
+  _ = party.watch_with_bobs_break(1000, cat_has: 30_000)
+  expect party.stand_at("ann", 3000).order == wait(34_000)
+}
+
+type NoExcuse = anothers_stall | anothers_frozen_break | own_break | watched_break
+
+test "any other stall is charged, even while loading after a jump over a watched break" {
+  var party = party_with_breaks([movable(0, 15_000)])
+  party.act_next("ann", :play)
+  case = each(NoExcuse.all)
+  if case is :own_break { _ = party.report_next("cat", party.reading(0)) }
+  watched: List<Position> = if case is :watched_break { [0] } else { [] }
+  cat = if case is :own_break { 0 } else { 15_000 }
+  lost = party.watch(30_000, it => {
+    if case is :anothers_stall { _ = it.report_next("bob", it.reading(60_000, buffered: 0)) }
+    if case is :anothers_frozen_break { _ = it.stand_at("bob", 0) }
+    _ = it.report_next("cat", Report { ..it.reading(cat, speed: 0, buffered: 0), watched })
+  })
+
+  expect lost == 20_000
+}
+
+test "a break that the group has no more time for no longer saves anyone's time" {
+  var party = party_of(["ann", "cat"])
+  party.join_with("bob", hour + 600_000, [Insert { from: 0, to: 600_000, skippable: false }])
+  party.act_next("ann", :play)
+  lost = party.watch(600_000, it => {
+    _ = it.bob_plays(it.now)
+    _ = it.check_in("cat", buffered: 0)
+  })
+
+  expect lost == 240_000 + 20_000
+}
+
 type ShortSpell = Int where 1 <= it <= 35  // in half seconds, so that six fit in two minutes
 type ShortSpells = List<(Spell, ShortSpell)> where it.size <= 6
 
@@ -1073,7 +1111,8 @@ test "an early break stops for a pause but not for a seek, and its player rejoin
 }
 
 test "a player that stays in an early break is held for only so long, and is sent no spoiler" {
-  (speed, limit) = each((0, 20_000), (1000, 240_000))
+  // Her time for stalls starts after the half second that ends Bob's break.
+  (speed, limit) = each((0, start_notice + 20_000), (1000, 240_000))
   var party = party_with_breaks()
   party.say("ann", 20_000)
   party.begin_bobs_hold()

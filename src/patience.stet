@@ -34,6 +34,7 @@ pub type Patience {
   stalls: Allowance,
   breaks: Allowance,
   pub readonly is_ready: Bool = false,
+  pub readonly is_stalled: Bool = false,
   pub readonly until_renewal: Size,
   pub readonly totals: ProofOnly<Totals> = proof_only(Totals { stalls: 0, breaks: 0, watched: 0 }),
 }
@@ -84,6 +85,11 @@ pub fn Patience.hold(self) -> Size {
   max(@stalls.hold, @breaks.hold)
 }
 
+// When the group will stop waiting, if it's holding for others' breaks for this long anyway.
+pub fn Patience.hold_beside(self, others_breaks: Size) -> Size {
+  if @is_stalled { max(others_breaks + @stalls.hold, @breaks.hold) } else { @hold() }
+}
+
 pub fn Patience.break_hold(self) -> Size {
   claim result == @breaks.hold  // The party's claims are stated in terms of this.
 
@@ -118,7 +124,8 @@ pub fn Patience.observe(edit self, condition: Condition) {
   claim if condition is :ready { @hold() <= 500 }
 
   @is_ready = condition is :ready
-  if condition is :stalled { @stalls.ask(@stalls.left) } else { @stalls.release() }
+  @is_stalled = condition is :stalled
+  if @is_stalled { @stalls.ask(@stalls.left) } else { @stalls.release() }
   if condition is :in_break(remaining) {
     @breaks.ask(remaining + start_notice)
   } else {
@@ -134,19 +141,24 @@ pub spec fn Patience.has_spent(self, was: Patience, elapsed: Int) -> Bool {
     and @hold() == max(was.hold() - elapsed, 0)
 }
 
-// Call this for time that passes while the group would like to play.
-pub fn Patience.spend(edit self, elapsed: Size) {
+// Call this for time that passes while the group would like to play. None of the time for stalls is
+// used while it's holding for others' breaks.
+pub fn Patience.spend(edit self, elapsed: Size, others_breaks: Size) {
   claim @left() <= old @left() - min(elapsed, old @hold())
   claim @has_spent(old self, elapsed)
+
+  // The notice after a stall runs out meanwhile. A stall that goes on is waited for afterward.
+  free = min(elapsed, others_breaks)
+  if not @is_stalled { @stalls.hold = max(@stalls.hold - free, 0) }
 
   @totals = proof_only(
     Totals {
       ..@totals,
-      stalls: @totals.stalls + min(elapsed, @stalls.hold),
+      stalls: @totals.stalls + min(elapsed - free, @stalls.hold),
       breaks: @totals.breaks + min(elapsed, @breaks.hold),
     }
   )
-  @stalls.spend(elapsed)
+  @stalls.spend(elapsed - free)
   @breaks.spend(elapsed)
 }
 

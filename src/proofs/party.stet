@@ -188,7 +188,7 @@ pub fn hides_what_is_not_reached(
     prove a.is_in_long_break() == b.is_in_long_break()
     prove identical(a.group(), b.group())
     prove every i, viewer in a.viewers { viewer.name == b.viewers[i].name }
-    prove a.slowest()?.name == b.slowest()?.name
+    prove a.waiting_for() == b.waiting_for()
   }
 
   proof_only(
