@@ -170,18 +170,23 @@ since. How much to add, and what the player's clock reads, are only tested.
 - **One skip.** A skip moves the group by its distance, and a seek to the moment at that position in
   the seeker's copy, as far as the story's ends. Either makes every other viewer's skip or seek fail
   unless that was pressed with a stamp from at least a second later, however late it arrives.
-- **Limited holds.** Whenever a playing story loses more than its half-second countdown, all of that
-  is charged to a viewer that it was holding for. Over their whole stay, a viewer is charged at most
+- **Limited holds.** All the time that a playing story loses, beyond its half-second countdown, is
+  charged to viewers that it was holding for. Over their whole stay, a viewer is charged at most
   20 s for stalls and 4 minutes for breaks, and as much again for each 5 minutes of story played
   while they were ready. Nobody is charged in a pause or after the end.
-  - *Ready* means that their latest report is at most 2 s old, and put them within 1 s of the group,
+  - *Ready* means that their latest report is under 2 s old, and put them within 1 s of the group,
     with enough loaded, and outside any break that can't be skipped, early or not. A player that has
     run out of buffer is stalled, even in a break.
   - Someone who leaves and joins again is a new viewer, with no time at first if the film is playing.
     Pauses and seeks aren't limited.
-  - That a viewer gets their full time is only tested.
+- **I'm waited for, whoever else is silent.** From one request to the next, the story stands still
+  for at least as long as a viewer is stalled, or has been silent for 2 s, while they have time for
+  stalls and a seat. That it makes no difference at all whether other requests come is only tested,
+  and so is where a party is left when every seat lapses.
+- **Your break costs me nothing.** No time for stalls is used while the group is holding for another
+  viewer's break. That a slow viewer then misses no story is only tested.
 - **The right name.** A status has `waiting_for` just when the story hasn't ended and some viewer
-  has over half a second of hold left. It names one with the longest.
+  has over half a second of hold left, counting only their own time. It names one with the longest.
 - **The same moment.** The map from a copy to the story counts exactly what isn't inserted. An order
   to `play` the story goes only to a player within a second of the group, or of its own end if its
   copy has run out. The speed is within 5% of normal, and any change is toward the group. In a

@@ -32,6 +32,8 @@ pub spec fn seen_by(press: Action) -> Int? {
   }
 }
 
+spec data Total { value: Int }
+
 // A party has no timer. Each request first brings it up to the present, by `advance_to`, which goes
 // through all that has happened since the last.
 pub type Party {
@@ -41,12 +43,19 @@ pub type Party {
   seeks: Seeks = Seeks(),
   reactions: Reactions = Reactions(),
   viewers: List<Viewer> = [],
+  charged: ProofOnly<Total> = proof_only(Total { value: 0 }),  // to viewers, even those now gone
 }
   claim @viewers.size <= 16
   claim every i, a in @viewers {
     every j, b in @viewers { i == j or (a.token != b.token and a.join_id != b.join_id) }
   }
   claim every viewer in @viewers { @reactions.covers(viewer.received) }
+
+  // Whoever has been silent for 2 s is stalled, and nobody keeps a seat for over 2 minutes of it.
+  claim every viewer in @viewers {
+    0 <= @now - viewer.last_heard <= 120_000
+      and if viewer.is_silent(@now) { viewer.patience.is_stalled }
+  }
 
   // The group never waits for someone who was sent ahead to wait for it.
   claim every viewer in @viewers {
@@ -96,79 +105,121 @@ pub fn Party.new(story_length: Size, opened_by: Addr, now: Size) -> Party {
   Party { opened_by, now, playhead: Playhead(story_length) }
 }
 
-pub fn Party.advance_to(edit self, now: Size) {
-  require now >= @now
-  spec elapsed = now - old @now
-  spec began = old @playhead.moment
-  claim @now == now and began <= @playhead.moment <= began + elapsed
-  claim identical(@seeks, old @seeks)
+// Says what the passing of time does to a party.
+spec fn Party.is_later(self, before: Party) -> Bool {
+  elapsed = @now - before.now
+  played = @playhead.moment - before.playhead.moment
+  lost = elapsed - played
 
   // Just those who have been silent for two minutes lose their seats, and only an empty party
   // pauses.
-  claim every was in old @viewers {
-    (now - was.last_heard <= 120_000) == any viewer in @viewers { viewer.token == was.token }
+  keeps_seats = every was in before.viewers {
+    (@now - was.last_heard <= 120_000) == any viewer in @viewers { viewer.token == was.token }
   }
 
-  claim @playhead.is_paused == (old @playhead.is_paused or @viewers.is_empty())
-  claim every viewer in @viewers {
-    any was in old @viewers { viewer.is_later(was, now, elapsed, @playhead.moment - began) }
-  }
-
-  // Time that a playing story loses is its countdown, which runs out, or is all added to the total
-  // of a viewer that it was holding for.
-  claim if not @playhead.is_paused and @playhead.moment < @playhead.length {
-    spec lost = elapsed - (@playhead.moment - began)
-    @playhead.countdown == max(old @playhead.countdown - elapsed, 0)
-      and (lost <= old @playhead.countdown or any viewer in @viewers {
-        any was in old @viewers {
-          was.token == viewer.token
-            and lost <= was.patience.hold()
-            and viewer.patience.waited() >= was.patience.waited() + lost
-        }
-      })
-  }
-
-  // The story doesn't move in a pause, or while it's holding for anyone who is still there.
-  claim if old @playhead.is_paused { @playhead.moment == began }
-  claim every was in old @viewers {
-    now - was.last_heard > 120_000
-      or @playhead.moment - began <= max(elapsed - was.patience.hold(), 0)
-  }
-
-  // From 2 s after a viewer's latest report, it waits for as long as they have time and a seat.
-  claim every was in old @viewers {
-    spec silence = min(now, was.last_heard + 120_000) - max(old @now, was.last_heard + 2000)
-    was.last_report == 0
-      or elapsed - (@playhead.moment - began) >= min(silence, was.patience.left_for_stalls())
-  }
+  pauses_if_empty = @playhead.is_paused == (before.playhead.is_paused or @viewers.is_empty())
 
   // Nobody is charged for time in which the story wouldn't have moved anyway.
-  claim if old @playhead.is_paused or began == @playhead.length {
-    every viewer in @viewers {
-      any was in old @viewers {
-        was.token == viewer.token and viewer.patience.waited() == was.patience.waited()
+  was_stopped = before.playhead.is_paused or before.playhead.moment == @playhead.length
+  ages_viewers = every viewer in @viewers {
+    any was in before.viewers {
+      viewer.is_later(was, before.now, @now, played)
+        and if was_stopped { viewer.patience.waited() == was.patience.waited() }
+    }
+  }
+
+  // Time that a playing story loses is its countdown, which runs out, or is charged to viewers.
+  is_paid_for = if not @playhead.is_paused and @playhead.moment < @playhead.length {
+    @playhead.countdown == max(before.playhead.countdown - elapsed, 0)
+      and lost
+        <= before.playhead.countdown - @playhead.countdown + @charged.value - before.charged.value
+  }
+
+  // The story doesn't move in a pause, or while it's holding for anyone.
+  waits = (if before.playhead.is_paused { played == 0 })
+    and every was in before.viewers { lost >= was.least_wait(before.now, @now) }
+
+  // A stall costs nothing while it's holding for a break of someone else who hasn't fallen silent.
+  spares_stalls = every viewer in @viewers {
+    every was in before.viewers {
+      every other in before.viewers {
+        spec free = min(other.patience.break_hold(), max(other.last_heard + 2000 - before.now, 0))
+        spec used = was.patience.left_for_stalls() - viewer.patience.left_for_stalls()
+        was.token != viewer.token or other.token == viewer.token or used <= max(elapsed - free, 0)
       }
     }
   }
 
+  0 <= played <= elapsed
+    and @playhead.length == before.playhead.length
+    and keeps_seats
+    and pauses_if_empty
+    and ages_viewers
+    and is_paid_for
+    and waits
+    and spares_stalls
+}
+
+pub fn Party.advance_to(edit self, now: Size) {
+  require now >= @now
+  claim @now == now and @is_later(old self)
+  claim identical(@seeks, old @seeks)
+
   // If every seat lapses, the story stays where the latest request left it.
-  if @viewers.all(viewer => viewer.is_gone(now)) { @playhead.pause() }
-  while @now < now { @step_to(@next_change(now)) }
+  if @viewers.all(viewer => viewer.is_gone(now)) { @keep_viewers(_ => false) }
+  spec start = self
+  while @now < now {
+    invariant @now <= now and @is_later(start)
+
+    spec before = self
+    @step_to(@next_change(now))
+    proof steps_add_up(start, before, self)
+  }
 }
 
 // When someone next falls silent or loses their seat, or `latest` if that's sooner.
 fn Party.next_change(self, latest: Size) -> Size {
+  claim result <= latest and @is_steady_until(result)
+  claim if @now < latest { @now < result }
+
   var next = latest
   for viewer in @viewers { next = min(next, viewer.next_change(@now)) }
   next
 }
 
-// Nobody may fall silent or lose their seat before `now`.
+// Says that nobody falls silent or loses their seat before `time`.
+spec fn Party.is_steady_until(self, time: Int) -> Bool {
+  every viewer in @viewers {
+    time <= viewer.last_heard + if @now < viewer.last_heard + 2000 { 2000 } else { 120_001 }
+  }
+}
+
 fn Party.step_to(edit self, now: Size) {
+  proved require @now <= now and @is_steady_until(now)
+  claim @now == now and @is_later(old self)
+
   start = @playhead.moment
   @pass_time(now - @now)
   for edit viewer in @viewers { viewer.watch(@playhead.moment - start, now) }
+  spec aged = @viewers
+  prove aged.size == old @viewers.size and every i, viewer in aged {
+    viewer.is_later((old @viewers)[i], old @now, now, @playhead.moment - start)
+  }
+
+  prove every i, was in old @viewers {
+    every j, other in old @viewers {
+      i == j
+        or was.patience.left_for_stalls() - aged[i].patience.left_for_stalls()
+          <= max(now - old @now - other.patience.break_hold(), 0)
+    }
+  }
+
   @keep_viewers(viewer => not viewer.is_gone(now))
+  prove every viewer in @viewers {
+    any was in aged { identical(viewer, was) }
+  }
+
+  prove every i, was in old @viewers { aged[i].token == was.token }
   @now = now
 }
 
@@ -184,13 +235,12 @@ fn Party.pass_time(edit self, elapsed: Size) {
     <= if @playhead.is_paused { 0 } else { elapsed }
   claim @playhead.is_paused or @playhead.countdown == max(old @playhead.countdown - elapsed, 0)
 
-  // If the story loses more time than the countdown, some viewer pays for all of it.
+  // If the story loses more time than the countdown, all of it is charged to viewers.
+  claim @charged.value - old @charged.value == waited_for(@viewers) - waited_for(old @viewers)
+  claim @charged.value >= old @charged.value
   claim if not @playhead.is_paused and @playhead.moment < @playhead.length {
     spec lost = elapsed - (@playhead.moment - old @playhead.moment)
-    lost <= old @playhead.countdown or any seat in 0..@viewers.size {
-      @viewers[seat].patience.left() <= (old @viewers)[seat].patience.left() - lost
-        and lost <= min((old @viewers)[seat].patience.hold(), elapsed)
-    }
+    lost <= old @playhead.countdown or lost <= @charged.value - old @charged.value
   }
 
   // The story doesn't move while it's holding for anyone.
@@ -206,12 +256,16 @@ fn Party.pass_time(edit self, elapsed: Size) {
     }
   }
 
-  // Each viewer is charged for as long as the group held for them.
+  // Otherwise each viewer is charged for as long as the group held for them.
   spec was_stopped = old @playhead.is_paused or old @playhead.moment == old @playhead.length
   claim @viewers.size == old @viewers.size and every i, viewer in @viewers {
     spec was = (old @viewers)[i]
     identical(viewer, Viewer { ..was, patience: viewer.patience })
-      and viewer.patience.has_spent(was.patience, if was_stopped { 0 } else { elapsed })
+      and viewer.patience.has_spent(
+        was.patience,
+        if was_stopped { 0 } else { elapsed },
+        (old self).hold_for_others_breaks(i),
+      )
   }
 
   if @playhead.is_paused { return }
@@ -220,9 +274,18 @@ fn Party.pass_time(edit self, elapsed: Size) {
   if had_ended { return }
   others_breaks = List.filled_by(@viewers.size, seat => @hold_for_others_breaks(seat))
   for seat, edit viewer in @viewers { viewer.patience.spend(elapsed, others_breaks[seat]) }
+  proof charges_add_up(old @viewers, @viewers)
+  @charged =
+    proof_only(Total { value: @charged.value + waited_for(@viewers) - waited_for(old @viewers) })
 }
 
+spec fn waited_for(viewers: [Viewer]) -> Int { viewers.sum(viewer => viewer.patience.waited()) }
+
 fn Party.hold_for_others_breaks(self, seat: Int) -> Size {
+  claim every other, viewer in @viewers { other == seat or viewer.patience.break_hold() <= result }
+  claim result == 0
+    or any other, viewer in @viewers { other != seat and viewer.patience.break_hold() == result }
+
   var longest: Size = 0
   for other, viewer in @viewers {
     if other != seat { longest = max(longest, viewer.patience.break_hold()) }
@@ -231,8 +294,36 @@ fn Party.hold_for_others_breaks(self, seat: Int) -> Size {
   longest
 }
 
+// Says that this time covers every hold, and every stall that's waited for after another's break.
+spec fn Party.outlasts_holds(self, time: Int) -> Bool {
+  every i, viewer in @viewers {
+    time >= viewer.patience.hold() and every j, other in @viewers {
+      if i != j and viewer.patience.is_stalled {
+        time >= other.patience.break_hold() + viewer.patience.left_for_stalls()
+      }
+    }
+  }
+}
+
+// Says that it's exactly one of those.
+spec fn Party.ends_a_hold(self, time: Int) -> Bool {
+  any i, viewer in @viewers {
+    time == viewer.patience.hold() or any j, other in @viewers {
+      i != j
+        and viewer.patience.is_stalled
+        and time == other.patience.break_hold() + viewer.patience.left_for_stalls()
+    }
+  }
+}
+
 // How much longer the group will wait for its viewers, unless it hears something new.
 fn Party.hold(self) -> Size {
+  claim if @playhead.moment == @playhead.length {
+    result == 0
+  } else {
+    @outlasts_holds(result) and (result == 0 or @ends_a_hold(result))
+  }
+
   if @playhead.has_ended() { return 0 }
 
   var longest: Size = 0
@@ -243,8 +334,10 @@ fn Party.hold(self) -> Size {
   longest
 }
 
+fn Party.slowest(self) -> read Viewer? { @viewers.max_by(viewer => viewer.patience.hold()) }
+
 fn Party.waiting_for(self) -> Name? {
-  slowest = try @viewers.max_by(viewer => viewer.patience.hold())
+  slowest = try @slowest()
   is_held = not @playhead.has_ended() and slowest.patience.hold() > start_notice
   if is_held { slowest.name } else { none }
 }
@@ -566,10 +659,8 @@ fn Party.group(self) -> Group {
   // It starts after its countdown, or after the longest hold if that's later.
   claim if result.starts_in is some(delay) {
     delay >= @playhead.countdown
-      and (@playhead.moment == @playhead.length
-        or every viewer in @viewers { delay >= viewer.patience.hold() })
-      and (delay == @playhead.countdown
-        or any viewer in @viewers { delay == viewer.patience.hold() })
+      and (@playhead.moment == @playhead.length or @outlasts_holds(delay))
+      and (delay == @playhead.countdown or @ends_a_hold(delay))
   }
 
   claim result.has_time_for_breaks == @is_in_long_break()
@@ -785,7 +876,7 @@ pub fn Party.report(edit self, token: Str, seq: Seq, report: Report) -> Status {
   }
 
   claim if succeeds and result.waiting_for is some(name) {
-    @waiting_for() == name and any named in @viewers {
+    @slowest()?.name == name and any named in @viewers {
       named.name == name
         and every viewer in @viewers { viewer.patience.hold() <= named.patience.hold() }
     }
@@ -799,8 +890,15 @@ pub fn Party.report(edit self, token: Str, seq: Seq, report: Report) -> Status {
     and every i, was in old @viewers { was.token == token or identical(@viewers[i], was) }
 
   seat = @find(token) else fail Refusal.not_joined
+  before = @group()
   player = @viewers[seat].hear(seq, report, @now)
-  @viewers[seat].observe(player, @group())
+  @viewers[seat].observe(player, before)
+  spec observed = @viewers[seat]
+  proof hears_alike((old @viewers)[seat], seq, report, @now, before)
+  prove after_hearing((old @viewers)[seat], seq, report, @now, before) returns heard
+    and identical(heard, (observed, player))
+  prove after_hearing(as_steered((old @viewers)[seat]), seq, report, @now, before) returns heard
+    and identical(heard, (as_steered(observed), player))
   @viewers[seat].acknowledge(report, @reactions)
 
   group = @group()

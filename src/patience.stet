@@ -49,6 +49,9 @@ pub type Patience {
   claim @totals.breaks + @breaks.left <= 240_000 * ((@totals.watched + @until_renewal) / 300_000)
   claim @stalls.left <= 20_000, @breaks.left <= 240_000
   claim if @is_ready { @stalls.hold <= 500 and @breaks.hold <= 500 }
+  claim if @is_stalled {
+    not @is_ready and @stalls.hold == @stalls.left and @breaks.hold <= 500
+  }
 
 pub fn Patience.full() -> Patience {
   Patience {
@@ -106,6 +109,7 @@ pub fn Patience.longest_break(self) -> Int {
 // Says that the group will wait as long as this condition calls for, and the allowances permit.
 pub spec fn Patience.is_for(self, condition: Condition) -> Bool {
   @is_ready == (condition is :ready)
+    and @is_stalled == (condition is :stalled)
     and (if condition is :stalled { @stalls.hold == @stalls.left } else { @stalls.hold <= 500 })
     and if condition is :in_break(remaining) {
       @breaks.hold == min(remaining + 500, @breaks.left)
@@ -133,19 +137,25 @@ pub fn Patience.observe(edit self, condition: Condition) {
   }
 }
 
-pub spec fn Patience.has_spent(self, was: Patience, elapsed: Int) -> Bool {
-  @totals.stalls == was.totals.stalls + min(elapsed, was.stalls.hold)
+// Says that a break was charged for all of its hold, and a stall for the part after others' breaks.
+pub spec fn Patience.has_spent(self, was: Patience, elapsed: Int, others_breaks: Int) -> Bool {
+  stall_ends = was.stalls.hold + if was.is_stalled { others_breaks } else { 0 }
+  for_stalls = max(min(elapsed, stall_ends) - others_breaks, 0)
+  @totals.stalls == was.totals.stalls + for_stalls
+    and @stalls.left == was.stalls.left - for_stalls
+    and @stalls.hold == max(was.stalls.hold - if was.is_stalled { for_stalls } else { elapsed }, 0)
     and @totals.breaks == was.totals.breaks + min(elapsed, was.breaks.hold)
+    and @breaks.left == was.breaks.left - min(elapsed, was.breaks.hold)
+    and @breaks.hold == max(was.breaks.hold - elapsed, 0)
     and @totals.watched == was.totals.watched
     and @is_ready == was.is_ready
-    and @hold() == max(was.hold() - elapsed, 0)
+    and @is_stalled == was.is_stalled
 }
 
 // Call this for time that passes while the group would like to play. None of the time for stalls is
 // used while it's holding for others' breaks.
 pub fn Patience.spend(edit self, elapsed: Size, others_breaks: Size) {
-  claim @left() <= old @left() - min(elapsed, old @hold())
-  claim @has_spent(old self, elapsed)
+  claim @has_spent(old self, elapsed, others_breaks)
 
   // The notice after a stall runs out meanwhile. A stall that goes on is waited for afterward.
   free = min(elapsed, others_breaks)
@@ -165,7 +175,11 @@ pub fn Patience.spend(edit self, elapsed: Size, others_breaks: Size) {
 // Call this for story that the group has played.
 pub fn Patience.earn(edit self, played: Size) {
   claim if not old @is_ready { identical(self, old self) }
-  claim if @left() != old @left() { played >= old @until_renewal and @until_renewal == 300_000 }
+  claim if @left() != old @left() {
+    played >= old @until_renewal
+      and @until_renewal == 300_000 - (played - old @until_renewal) % 300_000
+  }
+
   claim @until_renewal >= old @until_renewal - played
 
   // Watching along does earn the allowances back.

@@ -34,20 +34,50 @@ pub spec fn Viewer.follows(self, was: Viewer) -> Bool {
   @join_id == was.join_id and @edition.follows(was.edition) and @last_action >= was.last_action
 }
 
-// Says what time does to a viewer, if the story `played` for part of what has `elapsed`. One who
-// has been silent for 2 s is stalled. Only one who is ready has watched, and no total ever falls.
-pub spec fn Viewer.is_later(self, was: Viewer, now: Size, elapsed: Int, played: Int) -> Bool {
-  is_silent = was.last_report > 0 and now - was.last_heard > 2000
+pub spec fn Viewer.is_silent(self, now: Int) -> Bool {
+  @last_report > 0 and now - @last_heard >= 2000
+}
+
+// Says what the time from `start` to `now` does to a viewer, if the story `played` for part of it.
+// One who has been silent for 2 s is stalled. They've watched only while they were ready, no total
+// ever falls, and their time runs down only while the story stands still.
+pub spec fn Viewer.is_later(self, was: Viewer, start: Int, now: Int, played: Int) -> Bool {
   (totals, before) = (@patience.totals, was.patience.totals)
+  watched = totals.watched - before.watched
+  lost = now - start - played
   identical(self, Viewer { ..was, patience: @patience })
-    and (if is_silent {
-      @patience.is_for(:stalled)
+    and (if was.is_silent(now) {
+      @patience.is_stalled
     } else {
-      @patience.is_ready == was.patience.is_ready and @patience.hold() <= was.patience.hold()
+      @patience.is_ready == was.patience.is_ready
+        and @patience.is_stalled == was.patience.is_stalled
+        and @patience.hold() <= was.patience.hold()
     })
-    and totals.watched == before.watched + (if @patience.is_ready { played } else { 0 })
-    and before.stalls <= totals.stalls <= before.stalls + elapsed
-    and before.breaks <= totals.breaks <= before.breaks + elapsed
+    and (if @patience.is_ready {
+      watched == played
+    } else if was.patience.is_ready {
+      0 <= watched <= min(played, was.last_heard + 2000 - start)
+    } else {
+      watched == 0
+    })
+    and before.stalls <= totals.stalls <= before.stalls + lost
+    and before.breaks <= totals.breaks <= before.breaks + lost
+    and @patience.left_for_stalls() >= was.patience.left_for_stalls() - lost
+    and if was.patience.is_stalled or not was.is_silent(now) {
+      @patience.hold() >= was.patience.hold() - lost
+        and @patience.break_hold() >= was.patience.break_hold() - lost
+    }
+}
+
+// The least that the group waits for this viewer from `start` to `now`. It holds as their latest
+// report asked, and from 2 s after that for as long as they have time for stalls, and a seat.
+pub spec fn Viewer.least_wait(self, start: Int, now: Int) -> Int {
+  silent_from = max(start, @last_heard + 2000)
+  seated_until = min(now, @last_heard + 120_000)
+  asked_until = if @patience.is_stalled { seated_until } else { min(now, silent_from) }
+  asked = min(@patience.hold(), asked_until - start)
+  if @last_report <= 0 { return asked }
+  max(asked, min(@patience.left_for_stalls(), seated_until - silent_from))
 }
 
 pub spec fn Viewer.is_sent_ahead(self) -> Bool { @absence?.is_sent_ahead == true }

@@ -116,6 +116,14 @@ fn after_hearing(
   (viewer, player)
 }
 
+// The rest of a viewer makes no difference to how their report is taken.
+proof fn hears_alike(viewer: Viewer, seq: Seq, report: Report, now: Size, group: Group) {
+  claim if after_hearing(viewer, seq, report, now, group) returns whole {
+    after_hearing(as_steered(viewer), seq, report, now, group) returns heard
+      and identical(heard, (as_steered(whole.0), whole.1))
+  }
+}
+
 fn after_steering(
   take viewer: Viewer,
   player: steering.Player,
@@ -177,6 +185,7 @@ pub fn hides_what_is_not_reached(
     // The viewer is steered alike in both, so both hold for the same person.
     prove identical(as_steered(was_a.viewers[seat]), as_steered(was_b.viewers[seat]))
     prove was_a.is_in_long_break() == was_b.is_in_long_break()
+    same_holds(was_a, was_b)
     prove identical(was_a.group(), was_b.group())
     prove identical(a.viewers[seat].patience, b.viewers[seat].patience)
     prove every i, viewer in a.viewers { viewer.patience.hold() == b.viewers[i].patience.hold() }
@@ -186,9 +195,10 @@ pub fn hides_what_is_not_reached(
     }
 
     prove a.is_in_long_break() == b.is_in_long_break()
+    same_holds(a, b)
     prove identical(a.group(), b.group())
     prove every i, viewer in a.viewers { viewer.name == b.viewers[i].name }
-    prove a.waiting_for() == b.waiting_for()
+    prove a.slowest()?.name == b.slowest()?.name
   }
 
   proof_only(
@@ -305,4 +315,42 @@ pub fn hides_it_from_a_press(
       told_a == told_b and (told_a is :refused(_) or look_alike(a, b, seat, horizon))
     }
   )
+}
+
+// Time that passes in two steps does what it may do in one.
+proof fn steps_add_up(first: Party, second: Party, third: Party) {
+  require second.is_later(first), third.is_later(second)
+  claim third.is_later(first)
+}
+
+// All that's charged is at least one viewer's stall and one viewer's break.
+proof fn charges_add_up(before: [Viewer], after: [Viewer]) {
+  require before.size == after.size and every i in 0..after.size {
+    after[i].patience.totals.stalls >= before[i].patience.totals.stalls
+      and after[i].patience.totals.breaks >= before[i].patience.totals.breaks
+  }
+
+  spec charged = waited_for(after) - waited_for(before)
+  claim charged >= 0 and every i in 0..after.size {
+    spec stalls = after[i].patience.totals.stalls - before[i].patience.totals.stalls
+    after[i].patience.waited() - before[i].patience.waited() <= charged
+      and every j in 0..after.size {
+        stalls + after[j].patience.totals.breaks - before[j].patience.totals.breaks <= charged
+      }
+  }
+
+  if after.size > 0 {
+    charges_add_up(before[..before.size - 1], after[..after.size - 1])
+  }
+}
+
+// When the group starts depends only on its playhead and its viewers' patience.
+proof fn same_holds(a: Party, b: Party) {
+  require identical(a.playhead, b.playhead), a.viewers.size == b.viewers.size
+  require every i, viewer in a.viewers { identical(viewer.patience, b.viewers[i].patience) }
+  claim a.hold() == b.hold() and a.group().starts_in == b.group().starts_in
+
+  prove if a.playhead.moment < a.playhead.length {
+    b.outlasts_holds(a.hold()) and a.outlasts_holds(b.hold())
+  }
 }
