@@ -2,6 +2,7 @@
 import json
 import tasks
 import server/scenarios { checkpoint, send_sigterm, udp_connect_to, wait, write_bytes }
+import ./wire
 
 with scenarios
 
@@ -375,6 +376,38 @@ test "a bad request is told what's wrong with it" {
     }
 
     expect text_at(ann.ask(`"type":"dance"`), "type") == "invalid"
+  })
+}
+
+fn Player.say(self, text: Str) -> Text {
+  @ask("react", 1, ",\"position\":0,\"text\":{json.quote(text)}")
+}
+
+test "a name and a reaction with marks of direction are passed on unchanged" {
+  (name, text) = each(
+    ("דן\u{200f}"[..], "שלום!\u{200f}"[..]),
+    ("\u{200e}Dan", "wow\u{200e}"),
+    ("\u{61c}".repeat(12), "\u{61c}".repeat(140)),
+  )
+  with_server(() => {
+    var ann = Player("Ann"), dan = Player(name, ann.party)
+    _ = dan.report(0, buffered: 0)
+    expect text_at(dan.say(text), "type") == "done"
+
+    status = ann.report(0)
+    expect status.size <= 1200 and text_at(status, "waiting_for") == name
+    expect json.decode<List<wire.Reaction>>(reactions_in(status)).map(it => (it.from, it.text))
+      == [(name, text)]
+  })
+}
+
+test "marks of direction count toward the size, and overrides and line endings are still invalid" {
+  with_server(() => {
+    ann = Player("Ann")
+    expect text_at(ann.client.join("\u{61c}".repeat(13)), "type") == "invalid"
+    for text in ["\u{61c}".repeat(141)[..], "a\u{202e}", "a\u{2067}", "a\n", "a\r", "a\u{2028}"] {
+      expect text_at(ann.say(text), "type") == "invalid"
+    }
   })
 }
 
