@@ -77,6 +77,8 @@
 - A join that's repeated gets the same seat and token. Once that seat is gone, it gets new ones.
 - A party has at most 16 viewers and 8,000 reactions. A viewer has at most 64 inserts and 500
   reactions. A name has up to 24 bytes and needn't be unique, and a reaction has up to 280.
+- Names and reactions may have the marks U+200E, U+200F and U+061C, which count toward the size and
+  are passed on unchanged. Controls, line endings and other changes of direction are `invalid`.
 - Limits stay with each seat, since friends in one home share an address. Someone who leaves and
   joins again starts afresh.
 - A party's refusal at 8,000 reactions may hint that there are later ones.

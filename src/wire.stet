@@ -10,7 +10,11 @@ const max_comment_size = 280
 const max_inserts = 64
 const max_acknowledged = 64
 
-fn is_printable(text: Str) -> Bool { not text.chars.any(c => c.is_unsafe_to_print()) }
+// Hebrew and Arabic need the three marks of direction. Each acts as an invisible letter, and unlike
+// an override, can't reverse the words around it.
+fn is_printable(text: Str) -> Bool {
+  text.chars.all(c => c is '\u{200e}' | '\u{200f}' | '\u{61c}' or not c.is_unsafe_to_print())
+}
 
 pub type Name = Text
   where 1 <= it.size <= max_name_size and is_printable(it),
