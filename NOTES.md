@@ -1,13 +1,11 @@
 # Notes
 
 ## Open questions
-- **May a reaction's moment be -1?** Someone in a break before the story hasn't reached moment 0, so
-  rule 1 forbids sending them a reaction to it. What's said with them goes to -1, and so has a
-  negative id. A player that reads either as unsigned has to change.
-- **Should someone hear us in a break that we've left over 1 s behind?** "Wherever in the film" is
-  taken to include its start and end, and not to lift the 1 s limit. So they hear it afterward.
-- **Which gives way, rule 7 or the 2 s?** They clash if a break is exactly 1 s behind the group, and
-  a reaction exactly 1 s ahead, which would have to move 2,001 ms. It isn't moved for that viewer.
+- **Should the server change, so that the 35 s hold for every round trip up to 1.5 s?** Today rule 10
+  fails for about 2% of simulated players, mostly quick ones, on round trips from 0.5 s up. Take a
+  latecomer with a round trip of 1.2 s and room for 13 s, who loads from the moment of a jump at
+  2.5 times normal speed. It starts before it has 2 s, is stopped by a late `wait`, falls 1 s behind
+  and jumps, every 3.5 s for good. A cure would change when a viewer is back and who is sent ahead.
 
 ## Rules that must always hold
 1. Nobody is sent a reaction to a moment they haven't reached.
@@ -19,7 +17,9 @@
 5. One press of a button counts once, however often the network repeats it.
 6. A stranger can't touch our party, or use the server to flood someone else.
 7. What one of us says while we wait, in a hold, in a pause or at the end, reaches all who are
-   stopped with us, even those in a break, without the film going on.
+   stopped with us, even those in a break, without the film going on. Someone over 1 s from us
+   isn't stopped with us, even in a break. And no reaction moves over 2 s, so one from exactly 1 s
+   ahead isn't moved the 2,001 ms to a break that's exactly 1 s behind.
 8. A reply gives away nothing about a reaction that its viewer hasn't reached, not even that there
    is one. The exceptions are the refusals when a party has 8,000 reactions, or memory is low.
 9. Skipping a recap never takes a player past a break that can't be skipped, or past any story.
@@ -69,6 +69,7 @@
 - A player that was sent ahead stays there while the group holds for someone else.
 - In an insert, a reaction's own moment is the one before the insert. Its author is sent it too.
   But in an insert before the story it's 0, so unless it's moved, they're sent it only afterward.
+- A reaction's moment may be -1, before the story, and its id is then negative.
 - A reaction has the same id for everyone: 8,000 times its moment, plus the number of earlier ones
   at that moment. An unknown id in `got` is refused only if the report has reached its moment.
 - Of the reactions that are due, the newest are sent first. A rewind doesn't send any again.
