@@ -109,10 +109,13 @@ back, and then stays with it, so long as:
 
 - it has room for 2 s, and has that loaded within 8 s of any jump;
 - it loads at least 1.25 times as fast as it plays;
+- its round trip to the server is at most 1.5 s;
 - the group plays on.
 
-Nothing is promised for a slower one. An insert in its own copy, or an early break, can leave it
-behind again, if the group has no time left to wait for it. The 35 s then start when that ends.
+Nothing is promised for a slower player or line. An insert in its own copy, or an early break, can
+leave it behind again, if the group has no time left to wait for it. The 35 s then start when that
+ends. **There's a known gap:** with a round trip of 0.5 s or more, a few players within this limit
+take longer, or never settle. NOTES.md has an example.
 
 A jump usually aims half a second ahead of a playing group. If that has failed, and the group has
 played for 10 s without the viewer, the next aims 10 s ahead, or at the story's end. The player
@@ -231,8 +234,9 @@ an HMAC, that a change is given the server's time, and that a party's reason for
 that's sent.
 
 Also only tested: that simulated players with drifting clocks, on a network that loses and delays
-datagrams, stay within 80 ms of each other; that slow ones are back in 35 s, and stay; that one stop
-serves several movable breaks, and each is played through once; the limits on parties and on requests
-a second; how the JSON is spelled; and, on real sockets, the largest party, the fullest server and
-the refusal when memory is low. Arithmetic and indexes are checked at run time, and a failure there
-loses just that datagram.
+datagrams, stay within 80 ms of each other; that slow ones are back in 35 s, and stay (for a round
+trip of 1.5 s, just the slowest); that one stop serves several movable breaks, and each is played
+through once; the limits on parties and on requests a second; how the JSON is spelled; which
+characters a name or a reaction may have; and, on real sockets, the largest party, the fullest server
+and the refusal when memory is low. Arithmetic and indexes are checked at run time, and a failure
+there loses just that datagram.

@@ -21,6 +21,7 @@ type Friend {
   download_speed: Int = 3000,  // in thousandths of normal speed
   load_delay: Int = 300,       // after a jump that empties the buffer
   keeps_buffer: Bool = true,   // if a jump lands in it
+  line_delay: Int = 0,         // each way, beyond the network's own
   micros: Int = 0,             // the position, finely enough for a slight change of speed
   loaded_to: Int = 0,
   loads_from: Int = 0,
@@ -84,6 +85,10 @@ fn Friend.run(edit self, now: Int) {
 
   @furthest = max(@furthest, @moment())
   if @speed > 0 { @seconds_seen.add(@moment() / 1000) }
+  @start_if_due(now)
+}
+
+fn Friend.start_if_due(edit self, now: Int) {
   if @until is some(until) and @clock(now) >= until {
     @speed = 1000
     @until = none
@@ -150,6 +155,8 @@ fn Friend.obey(edit self, status: Status, now: Int) {
       @jumps.push(@moment() - status.moment)
     }
   }
+
+  @start_if_due(now)
 }
 
 type Message = report(seq: Int, report: Report) | status(Status)
@@ -175,15 +182,17 @@ fn Evening.join(edit self, take friend: Friend) {
   edition = Edition.of(friend.length(), friend.inserts) else panic("it's valid")
   _ = @party.join(friend.name, friend.name, friend.name, edition)
   friend.stamp = @party.now
-  friend.heard_at = friend.clock(@party.now)
+  friend.heard_at = friend.clock(@party.now + friend.line_delay)
+  friend.silent_until = @party.now + friend.line_delay
   @friends.push(friend)
 }
 
 // Of every 20 datagrams, one is doubled, and usually one is lost.
 fn Evening.send(edit self, friend: Int, message: Message) {
   if @party.now < @friends[friend].silent_until { return }
+  leaves = @party.now + @friends[friend].line_delay
   edit rng = @rng else {
-    @network.push(Packet { arrives: @party.now + tick, friend, message })
+    @network.push(Packet { arrives: leaves + tick, friend, message })
     return
   }
 
@@ -195,7 +204,7 @@ fn Evening.send(edit self, friend: Int, message: Message) {
 
   for _ in 0..copies {
     delay = 20 + rng.below(if rng.chance(0.1) { 500 } else { 60 })
-    @network.push(Packet { arrives: @party.now + delay, friend, message })
+    @network.push(Packet { arrives: leaves + delay, friend, message })
   }
 }
 
@@ -457,6 +466,19 @@ test "any player within the limit is back 35 s after any setback, and stays" (se
   var evening = just_after(each(Setback.all), player, edit rng)
   evening.run_for(35_000)
   evening.expect_back(30_000)
+}
+
+test "the slowest player is back in 35 s with a round trip of 1.5 s, ten minutes into a film" {
+  longer_by = 3_600_000 - story
+  var evening = Evening { party: Party(3_600_000, opened_by: :v4(1), now: 0), rng: none }
+  evening.join(Friend { ..ann(), longer_by })
+  evening.party.act("ann", 1, :skip(Skip { by: 595_000, seen: 0 }))
+  evening.party.act("ann", 2, :play)
+  _ = evening.run_until_ann_reaches(600_000)
+
+  evening.join(Friend { ..bob_with(2000, 6400, 1250), longer_by, line_delay: 750 - tick })
+  evening.run_for(35_000)
+  evening.expect_back(120_000)
 }
 
 test "a clock that's set during the film disturbs nobody" {
