@@ -1,5 +1,8 @@
 #!/usr/bin/env python3
 """Tries the pretend player on a line that drops."""
+import random
+import time
+
 from rig import paused_party, report_for, report_until, run_side_by_side, running_server
 
 
@@ -18,8 +21,40 @@ def a_skip_in_an_outage_makes_one_skip(outage, does_ann_skip):
         assert bob.shown.count("! overtaken") == does_ann_skip, bob.shown
 
 
+def every_press_is_sent_as_it_was_when_typed(seed):
+    rng = random.Random(seed)
+    commands = ["skip -10", "seek 50", "say tea?", "play", "pause", "skip ten", "dance"]
+    typed = rng.choices(commands, k=rng.randrange(4)) + [commands[seed % 3]]
+    with paused_party() as (ann, bob, line):
+        ann.command("play")
+        report_until(ann, lambda _: line.statuses()[-1]["order"]["do"] == "play")
+        line.cut(only_replies=rng.random() < 0.5)
+        start = ann.position() - time.monotonic() * 1000
+        presses = []
+        for command in typed:
+            report_for(ann, rng.uniform(0.3, 1))
+            bob.type(command)
+            if command not in ("skip ten", "dance"):
+                presses.append((command.split()[0], start + time.monotonic() * 1000))
+        stamp = line.statuses()[-1]["stamp"]
+        report_for(ann, rng.uniform(2, 4))
+        line.mend()
+
+        def sent():
+            return {it["seq"]: it for it in line.requests if it["type"] not in ("join", "report")}
+
+        report_until(ann, lambda _: len(sent()) == len(presses))
+        for (verb, position), request in zip(presses, sent().values()):
+            assert request["type"] == verb.replace("say", "react"), (typed, request)
+            if verb in ("skip", "seek"):
+                assert request["seen"] == stamp, (typed, stamp, request)
+            if verb == "say":
+                assert abs(request["position"] - position) < 1000, (typed, position, request)
+
+
 with running_server():
     run_side_by_side([
         (a_skip_in_an_outage_makes_one_skip, 1.75, True),
         (a_skip_in_an_outage_makes_one_skip, 1.75, False),
+        *((every_press_is_sent_as_it_was_when_typed, seed) for seed in range(9)),
     ])
