@@ -10,7 +10,7 @@ a restart ends them.
 
 To try it, start two pretend players in other terminals. The first prints the party's code. Then
 type `play`, `skip -10`, `say wow` or `stall 5` in either. A player that can't join says why in one
-line, and exits with 1.
+line, and exits with 1. A press counts from when it's typed, even if the line is down then.
 
     python3 demo/player.py 127.0.0.1:9000 Ann
     python3 demo/player.py 127.0.0.1:9000 Bob CODE --ads

@@ -4,6 +4,7 @@
 Type: play, pause, skip SECONDS, seek SECONDS, say TEXT, stall SECONDS or quit.
 """
 import argparse
+import collections
 import json
 import queue
 import random
@@ -30,6 +31,7 @@ class Link:
         self.socket.settimeout(REPORT_INTERVAL)
         self.cookie = ""
         self.reply_size = 0
+        self.after_each_try = lambda: None
 
     def ask(self, request):
         for _ in range(40):
@@ -38,6 +40,8 @@ class Link:
                 reply = self.receive(request.get("seq"))
             except socket.timeout:
                 continue
+            finally:
+                self.after_each_try()
             if reply["type"] == "retry":
                 self.cookie = reply["cookie"]
             elif reply["type"] in ("refused", "invalid"):
@@ -123,7 +127,7 @@ class Player:
         # If an early break has ended since the report, the order was for that and not for the story.
         if self.early_end == early_end:
             self.obey(status["order"], showing)
-        if is_stalled:
+        if self.clock() < self.stalled_until:
             self.speed = 0
         return status
 
@@ -137,36 +141,60 @@ class Player:
             self.start, self.speed = order["from"], 1000
             self.early_end, self.left_at = order["to"], showing
 
-    def command(self, line):
+    def press(self, line):
+        """Returns the kind and fields of the request that a line stands for now, if it needs one."""
         verb, _, rest = line.strip().partition(" ")
         if verb in ("play", "pause"):
-            self.ask(verb)
-        elif verb == "skip":
-            self.ask("skip", by=int(rest) * 1000, seen=self.stamp)
-        elif verb == "seek":
-            self.ask("seek", position=int(rest) * 1000, seen=self.stamp)
-        elif verb == "say":
-            self.ask("react", position=self.position(), text=rest)
-        elif verb == "stall":
-            self.stall(int(rest) * 1000)
-        else:
-            raise ValueError(__doc__.splitlines()[-1])
+            return verb, {}
+        if verb == "skip":
+            return "skip", {"by": int(rest) * 1000, "seen": self.stamp}
+        if verb == "seek":
+            return "seek", {"position": int(rest) * 1000, "seen": self.stamp}
+        if verb == "say":
+            return "react", {"position": self.position(), "text": rest}
+        if verb == "stall":
+            return self.stall(int(rest) * 1000)
+        if verb == "quit" and not rest:
+            return "leave", {}
+        raise ValueError(__doc__.splitlines()[-1])
+
+    def command(self, line):
+        if press := self.press(line):
+            self.ask(press[0], **press[1])
+
+
+class Keyboard:
+    """Keeps each press as it was when it was typed, however long it has to wait to be sent."""
+
+    def __init__(self, player):
+        self.player, self.lines, self.presses = player, queue.Queue(), collections.deque()
+        threading.Thread(target=lambda: [*map(self.lines.put, sys.stdin), self.lines.put("quit")],
+                         daemon=True).start()
+
+    def read(self):
+        """Call this before the player takes in a reply, which has a later stamp."""
+        while not self.lines.empty():
+            try:
+                if press := self.player.press(self.lines.get()):
+                    self.presses.append(press)
+            except ValueError as problem:
+                print("!", problem, flush=True)
 
 
 def watch(player):
-    lines = queue.Queue()
-    threading.Thread(target=lambda: [*map(lines.put, sys.stdin), lines.put("quit")],
-                     daemon=True).start()
+    keyboard = Keyboard(player)
+    player.link.after_each_try = keyboard.read
     shown = None
     while True:
         try:
-            while not lines.empty():
-                line = lines.get()
-                if line.strip() == "quit":
-                    return player.ask("leave")
-                player.command(line)
+            keyboard.read()
+            while keyboard.presses:
+                kind, fields = keyboard.presses.popleft()
+                player.ask(kind, **fields)
+                if kind == "leave":
+                    return
             status = player.report()
-        except (Refused, ValueError) as problem:
+        except Refused as problem:
             print("!", problem, flush=True)
             if str(problem) in ("not_joined", "no_such_party"):
                 return
