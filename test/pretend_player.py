@@ -1,9 +1,11 @@
 #!/usr/bin/env python3
 """Tries the pretend player on a line that drops."""
+import contextlib
 import random
 import time
 
-from rig import paused_party, report_for, report_until, run_side_by_side, running_server
+from rig import (NO_ANSWER, SERVER, Terminal, paused_party, report_for, report_until,
+                 report_until_playing, run_side_by_side, running_server)
 
 
 def a_skip_in_an_outage_makes_one_skip(outage, does_ann_skip):
@@ -27,7 +29,7 @@ def every_press_is_sent_as_it_was_when_typed(seed):
     typed = rng.choices(commands, k=rng.randrange(4)) + [commands[seed % 3]]
     with paused_party() as (ann, bob, line):
         ann.command("play")
-        report_until(ann, lambda _: line.statuses()[-1]["order"]["do"] == "play")
+        report_until_playing(ann, line)
         line.cut(only_replies=rng.random() < 0.5)
         start = ann.position() - time.monotonic() * 1000
         presses = []
@@ -52,9 +54,56 @@ def every_press_is_sent_as_it_was_when_typed(seed):
                 assert abs(request["position"] - position) < 1000, (typed, position, request)
 
 
+def it_goes_on_after_an_outage():
+    with paused_party() as (ann, bob, line):
+        ann.command("play")
+        report_until_playing(ann, line)
+        line.cut()
+        assert report_for(ann, 12)["waiting_for"] == "Bob"
+        assert bob.complaints() == [NO_ANSWER], bob.shown
+        line.mend()
+        report_until_playing(ann, line)
+        assert bob.complaints() == [NO_ANSWER], bob.shown
+        assert len({it["token"] for it in line.requests if "token" in it}) == 1
+
+
+def it_says_that_the_party_is_gone_after_a_restart():
+    address = (SERVER[0], SERVER[1] + 1)
+    with contextlib.ExitStack() as later:
+        with running_server(address):
+            bob = later.enter_context(Terminal(address))
+            bob.wait_for_lines(2)
+        bob.wait_for_lines(3)
+        with running_server(address):
+            assert bob.exit_code(within=10) == 1
+        assert bob.complaints() == [NO_ANSWER, "the party is gone (no_such_party)"], bob.shown
+
+
+def it_says_that_its_seat_is_gone():
+    with paused_party() as (ann, bob, line):
+        token = line.requests[-1]["token"]
+        ann.link.ask({"type": "leave", "party": ann.party, "token": token, "seq": 1})
+        assert bob.exit_code(within=10) == 1
+        assert bob.complaints() == ["my seat is gone (not_joined)"], bob.shown
+
+
+def quit_ends_it_without_a_line():
+    with paused_party() as (ann, bob, line):
+        line.cut()
+        report_for(ann, 0.5)
+        bob.type("skip -10")
+        bob.type("quit")
+        assert bob.exit_code(within=5) == 0
+        assert bob.complaints() in ([], [NO_ANSWER]), bob.shown
+
+
 with running_server():
     run_side_by_side([
-        (a_skip_in_an_outage_makes_one_skip, 1.75, True),
-        (a_skip_in_an_outage_makes_one_skip, 1.75, False),
+        *((a_skip_in_an_outage_makes_one_skip, outage, does_ann_skip)
+          for outage in (1.75, 15) for does_ann_skip in (True, False)),
         *((every_press_is_sent_as_it_was_when_typed, seed) for seed in range(9)),
+        (it_goes_on_after_an_outage,),
+        (it_says_that_the_party_is_gone_after_a_restart,),
+        (it_says_that_its_seat_is_gone,),
+        (quit_ends_it_without_a_line,),
     ])

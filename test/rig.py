@@ -16,6 +16,7 @@ from player import Link, Player
 
 SERVER = ("127.0.0.1", int(os.environ["PORT"]))
 HOUR = 3_600_000
+NO_ANSWER = "! no answer from the server, still trying"
 
 
 @contextlib.contextmanager
@@ -84,6 +85,21 @@ class Terminal:
     def type(self, line):
         print(line, file=self.process.stdin, flush=True)
 
+    def wait_for_lines(self, count):
+        deadline = time.monotonic() + 30
+        while len(self.shown) < count:
+            assert time.monotonic() < deadline, self.shown
+            time.sleep(0.05)
+
+    def complaints(self):
+        """All that it has shown but the party's code and where the group is."""
+        return [line for line in self.shown[1:] if ", told to " not in line]
+
+    def exit_code(self, within):
+        code = self.process.wait(within)
+        self.reader.join()
+        return code
+
     def __enter__(self):
         return self
 
@@ -117,6 +133,17 @@ def paused_party():
     with Terminal(line.address, ann.party) as bob:
         report_until(ann, lambda _: sum(it["stamp"] > settled for it in line.statuses()) > 1)
         yield ann, bob, line
+
+
+def report_until_playing(ann, line):
+    """Waits for Bob to be told, from now on, to play with a playing group."""
+    since = ann.report()["stamp"]
+
+    def is_playing(status):
+        return (status["stamp"] > since and status["group"] == "playing"
+                and status["order"]["do"] == "play")
+
+    report_until(ann, lambda _: is_playing(line.statuses()[-1]))
 
 
 def run_side_by_side(checks):
