@@ -67,6 +67,31 @@ def it_goes_on_after_an_outage():
         assert len({it["token"] for it in line.requests if "token" in it}) == 1
 
 
+def any_outage_is_mentioned_once_and_survived(seed):
+    """It may begin in a report or in a press, and lose requests or replies, or give errors."""
+    rng = random.Random(seed)
+    with paused_party() as (ann, bob, line):
+        outages = [line.cut, lambda: line.cut(only_replies=True), line.close_port]
+        moment = 100_000
+        for count, seconds in enumerate(rng.sample([3.5, 11], k=2), start=1):
+            presses = rng.randrange(3)
+            outages[(seed + count) % 3]()
+            for _ in range(presses):
+                bob.type("skip 1")
+            moment += 1000 * presses
+            report_for(ann, seconds)
+            line.mend()
+            since = ann.report()["stamp"]
+            report_until(ann, lambda _: line.statuses()[-1]["stamp"] > since + 1000)
+            assert ann.report()["moment"] == moment
+            assert bob.complaints() == [NO_ANSWER] * count, bob.shown
+
+        rng.choice(outages)()
+        bob.type("quit")
+        assert bob.exit_code(within=5) == 0
+        assert set(bob.complaints()) == {NO_ANSWER}, bob.shown
+
+
 def it_says_that_the_party_is_gone_after_a_restart():
     address = (SERVER[0], SERVER[1] + 1)
     with contextlib.ExitStack() as later:
@@ -103,6 +128,7 @@ with running_server():
           for outage in (1.75, 15) for does_ann_skip in (True, False)),
         *((every_press_is_sent_as_it_was_when_typed, seed) for seed in range(9)),
         (it_goes_on_after_an_outage,),
+        *((any_outage_is_mentioned_once_and_survived, seed) for seed in range(6)),
         (it_says_that_the_party_is_gone_after_a_restart,),
         (it_says_that_its_seat_is_gone,),
         (quit_ends_it_without_a_line,),

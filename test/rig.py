@@ -46,21 +46,28 @@ class Line:
     def run(self):
         while True:
             ready, _, _ = select.select([self.near, self.far], [], [])
-            if self.near in ready:
-                datagram, player = self.near.recvfrom(65536)
-                self.requests.append(json.loads(datagram))
-                if self.carries_requests:
-                    self.far.send(datagram)
-            if self.far in ready:
-                datagram = self.far.recv(65536)
-                if self.carries_replies:
-                    self.replies.append(json.loads(datagram))
-                    self.near.sendto(datagram, player)
+            with contextlib.suppress(ConnectionRefusedError):  # The player has exited.
+                if self.near in ready:
+                    datagram, self.player = self.near.recvfrom(65536)
+                    self.requests.append(json.loads(datagram))
+                    if self.carries_requests:
+                        self.far.send(datagram)
+                if self.far in ready:
+                    datagram = self.far.recv(65536)
+                    if self.carries_replies:
+                        self.replies.append(json.loads(datagram))
+                        self.near.sendto(datagram, self.player)
 
     def cut(self, only_replies=False):
         self.carries_requests, self.carries_replies = only_replies, False
 
+    def close_port(self):
+        """The player's socket then gets errors, as it does when a server has stopped."""
+        self.cut()
+        self.near.connect(self.address)
+
     def mend(self):
+        self.near.connect(self.player)
         self.carries_requests = self.carries_replies = True
 
     def statuses(self):
