@@ -10,10 +10,15 @@ a restart ends them.
 
 To try it, start two pretend players in other terminals. The first prints the party's code. Then
 type `play`, `skip -10`, `say wow` or `stall 5` in either. A player that can't join says why in one
-line, and exits with 1. A press counts from when it's typed, even if the line is down then.
+line, and exits with 1.
 
     python3 demo/player.py 127.0.0.1:9000 Ann
     python3 demo/player.py 127.0.0.1:9000 Bob CODE --ads
+
+Once it has joined, a player that gets no answer for 2 s says so once, keeps trying, and goes on
+when the line is back. A press counts from when it's typed, however long it waits to be sent. After
+2 minutes without an answer, or if its seat or its party is gone, the player says why in one line
+and exits with 1. `quit` ends it even without a line, within about 2 s, and drops any unsent press.
 
 To see breaks taken together, add a third before you type `play`. `--movable 60` gives it a movable
 15 s break a minute into the story. When Bob's break stops the film at 20 s, Cat takes hers, and at

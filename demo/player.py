@@ -5,6 +5,7 @@ Type: play, pause, skip SECONDS, seek SECONDS, say TEXT, stall SECONDS or quit.
 """
 import argparse
 import collections
+import contextlib
 import json
 import queue
 import random
@@ -14,6 +15,11 @@ import threading
 import time
 
 REPORT_INTERVAL = 0.25
+
+# How many seconds without an answer it takes to say so, to give up joining, and to lose a seat.
+SHORT_SILENCE, JOIN_SILENCE, MAX_SILENCE = 2, 10, 120
+
+GONE = {"no_such_party": "the party is gone", "not_joined": "my seat is gone"}
 
 
 class Refused(Exception):
@@ -28,34 +34,62 @@ class Link:
         if source:
             self.socket.bind((source, 0))
         self.socket.connect(server)
-        self.socket.settimeout(REPORT_INTERVAL)
         self.cookie = ""
         self.reply_size = 0
-        self.after_each_try = lambda: None
+        self.silent_since = time.monotonic()
+        self.after_each_try = self.give_up_soon  # It's given the socket's error, if there was one.
+
+    def silence(self):
+        return time.monotonic() - self.silent_since
+
+    def give_up_soon(self, error):
+        if error:
+            raise error
+        if self.silence() >= JOIN_SILENCE:
+            raise TimeoutError("the server doesn't answer")
 
     def ask(self, request):
-        for _ in range(40):
-            self.socket.send(json.dumps({"cookie": self.cookie, **request}).encode())
+        return self.ask_afresh(lambda: request)
+
+    def ask_afresh(self, next_request):
+        """Makes a request for each try, and returns the first answer to any of them."""
+        self.silent_since, seqs = time.monotonic(), set()
+        while True:
+            request, deadline = next_request(), time.monotonic() + REPORT_INTERVAL
+            seqs.add(request.get("seq"))
+            reply, error = None, None
             try:
-                reply = self.receive(request.get("seq"))
-            except socket.timeout:
+                self.send(request)
+                reply = self.receive(seqs, deadline)
+            except OSError as problem:
+                error = problem
+                time.sleep(max(deadline - time.monotonic(), 0))
+            self.after_each_try(error)
+            if not reply:
                 continue
-            finally:
-                self.after_each_try()
             if reply["type"] == "retry":
                 self.cookie = reply["cookie"]
             elif reply["type"] in ("refused", "invalid"):
                 raise Refused(reply.get("reason") or reply["detail"])
             else:
                 return reply
-        raise TimeoutError("the server doesn't answer")
 
-    def receive(self, seq):
-        while True:
-            datagram = self.socket.recv(65536)
+    def send(self, request):
+        self.socket.send(json.dumps({"cookie": self.cookie, **request}).encode())
+
+    def receive(self, seqs, deadline):
+        """Returns None if no reply comes in time."""
+        while (left := deadline - time.monotonic()) > 0:
+            self.socket.settimeout(left)
+            try:
+                datagram = self.socket.recv(65536)
+            except socket.timeout:
+                break
             self.reply_size = len(datagram)
             reply = json.loads(datagram)
-            if reply["type"] in ("retry", "invalid") or reply.get("seq") == seq:
+            if reply["type"] != "retry":
+                self.silent_since = time.monotonic()
+            if reply["type"] in ("retry", "invalid") or reply.get("seq") in seqs:
                 return reply
 
 
@@ -96,36 +130,49 @@ class Player:
         self.start, self.speed, self.early_end = self.left_at, 0, None
         return self.start
 
-    def ask(self, kind, **fields):
+    def request(self, kind, **fields):
         self.seq += 1
-        return self.link.ask({"type": kind, "party": self.party, "token": self.token,
-                              "seq": self.seq, **fields})
+        return {"type": kind, "party": self.party, "token": self.token, "seq": self.seq, **fields}
+
+    def ask(self, kind, **fields):
+        return self.link.ask(self.request(kind, **fields))
 
     def stall(self, milliseconds):
         self.start, self.speed = self.finish_breaks(), 0
         self.stalled_until = self.clock() + milliseconds
 
+    def next_report(self):
+        clock, showing = self.clock(), self.finish_breaks()
+        buffered = min(30_000, (self.early_end or self.length) - showing)
+        return self.request("report", clock=clock,
+                            position=self.left_at if self.early_end else showing,
+                            early=showing if self.early_end else None, watched=sorted(self.watched),
+                            speed=self.speed if clock >= self.since else 0,
+                            buffered=0 if clock < self.stalled_until else buffered,
+                            stamp=self.stamp, heard_at=self.heard_at, got=self.got)
+
     def report(self):
         """Reports once and obeys. Returns the status, less any reactions that it already had."""
-        clock, showing = self.clock(), self.finish_breaks()
-        early_end, watched = self.early_end, sorted(self.watched)
-        self.reported = self.left_at if early_end else showing
-        buffered = min(30_000, (early_end or self.length) - showing)
-        is_stalled = clock < self.stalled_until
-        status = self.ask("report", clock=clock, position=self.reported,
-                          early=showing if early_end else None, watched=watched,
-                          speed=self.speed if clock >= self.since else 0,
-                          buffered=0 if is_stalled else buffered,
-                          stamp=self.stamp, heard_at=self.heard_at, got=self.got)
+        sent = {}
+
+        # A report is never repeated. After an outage it would be out of date, or refused as stale.
+        def send_another():
+            report = self.next_report()
+            sent[report["seq"]] = report
+            return report
+
+        status = self.link.ask_afresh(send_another)
+        answered = sent[status["seq"]]
+        self.reported = answered["position"]
         self.stamp, self.heard_at = status["stamp"], self.clock()
         self.got = [reaction["id"] for reaction in status["reactions"]]
         status["reactions"] = [r for r in status["reactions"] if r["id"] not in self.reactions]
         self.reactions.update((reaction["id"], reaction) for reaction in status["reactions"])
 
         showing = self.finish_breaks()
-        self.watched.difference_update(watched)
+        self.watched.difference_update(answered["watched"])
         # If an early break has ended since the report, the order was for that and not for the story.
-        if self.early_end == early_end:
+        if answered["early"] is None or self.early_end:
             self.obey(status["order"], showing)
         if self.clock() < self.stalled_until:
             self.speed = 0
@@ -168,6 +215,7 @@ class Keyboard:
 
     def __init__(self, player):
         self.player, self.lines, self.presses = player, queue.Queue(), collections.deque()
+        self.quit_at = None
         threading.Thread(target=lambda: [*map(self.lines.put, sys.stdin), self.lines.put("quit")],
                          daemon=True).start()
 
@@ -177,27 +225,47 @@ class Keyboard:
             try:
                 if press := self.player.press(self.lines.get()):
                     self.presses.append(press)
+                    if press[0] == "leave" and not self.quit_at:
+                        self.quit_at = time.monotonic()
             except ValueError as problem:
                 print("!", problem, flush=True)
 
 
 def watch(player):
-    keyboard = Keyboard(player)
-    player.link.after_each_try = keyboard.read
+    keyboard, link = Keyboard(player), player.link
     shown = None
+
+    def keep_trying(_error):
+        nonlocal shown
+        keyboard.read()
+        if link.silence() < SHORT_SILENCE:
+            return
+        if keyboard.quit_at and time.monotonic() - keyboard.quit_at >= SHORT_SILENCE:
+            with contextlib.suppress(OSError):
+                link.send(player.request("leave"))  # It may be only the replies that are lost.
+            sys.exit()
+        if link.silence() >= MAX_SILENCE:
+            sys.exit("no answer from the server for 2 minutes")
+        if shown != "silence":
+            print("! no answer from the server, still trying", flush=True)
+        shown = "silence"
+
+    link.after_each_try = keep_trying
     while True:
         try:
             keyboard.read()
             while keyboard.presses:
                 kind, fields = keyboard.presses.popleft()
-                player.ask(kind, **fields)
                 if kind == "leave":
+                    with contextlib.suppress(Refused):  # as its repeat is, if the answer was lost
+                        player.ask(kind)
                     return
+                player.ask(kind, **fields)
             status = player.report()
-        except Refused as problem:
-            print("!", problem, flush=True)
-            if str(problem) in ("not_joined", "no_such_party"):
-                return
+        except Refused as refusal:
+            if str(refusal) in GONE:
+                sys.exit(f"{GONE[str(refusal)]} ({refusal})")
+            print("!", refusal, flush=True)
             continue
         for reaction in status["reactions"]:
             print(f"{reaction['from']} at {reaction['moment'] / 1000:.1f}: {reaction['text']}")
