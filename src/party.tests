@@ -305,6 +305,16 @@ test "a line that dies during a break holds the group for 20 s, like any other s
   expect lost == 20_000
 }
 
+test "a player that slept in its break is told to play it, if its clock kept running" {
+  var party = party_of(["ann"])
+  party.join_with("bob", hour + 15_000, [Insert { from: 2000, to: 17_000, skippable: false }])
+  party.act_next("ann", :play)
+  _ = party.watch(5000, it => { _ = it.bob_plays(max(it.now - 500, 0)) })
+  before = party.reading(4519)
+  _ = party.watch(18_000, _ => {})
+  expect party.report_next("bob", Report { ..before, clock: party.now }).order == play_on
+}
+
 // The group has just got to Bob's 30 s break at moment 3,000. The clock reads 3,500.
 fn party_at_bobs_break() -> Party {
   var party = party_of(["ann", "cat"])
