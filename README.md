@@ -68,6 +68,11 @@ once. Ids aren't consecutive, and may need 40 bits and a sign. Each order replac
 Ignore a status that's older than one you've obeyed, or that answers a report from before your last
 jump. Beginning or ending an early break counts as a jump.
 
+**A player's `clock` must keep running while it sleeps,** as `CLOCK_BOOTTIME` and the time of day do,
+and a monotonic clock often doesn't. Otherwise its first report on waking looks as if it had been on
+its way all that time, and the player is taken to have played on. It may then be told to jump out of
+a break that can't be skipped, or to play the story far behind the group until its next status.
+
 ## How long the group waits
 Each viewer has 20 s for stalls and 4 minutes for breaks, renewed after each 5 minutes of watching
 along. A pause uses none, nor does the end. A viewer is stalled from 2 s after their latest report,
@@ -242,6 +247,7 @@ Also only tested: that simulated players with drifting clocks, on a network that
 datagrams, stay within 80 ms of each other; that slow ones are back in 35 s, and stay (for a round
 trip of 1.5 s, just the slowest); that one stop serves several movable breaks, and each is played
 through once; the limits on parties and on requests a second; how the JSON is spelled; which
-characters a name or a reaction may have; and, on real sockets, the largest party, the fullest server
-and the refusal when memory is low. Arithmetic and indexes are checked at run time, and a failure
-there loses just that datagram.
+characters a name or a reaction may have; and, on real sockets, the largest party, the fullest
+server, the refusal when memory is low, and the pretend player in outages and in sleep (the 2-minute
+outages are in slow/, which is run by hand). Arithmetic and indexes are checked at run time, and a
+failure there loses just that datagram.

@@ -22,6 +22,11 @@ SHORT_SILENCE, JOIN_SILENCE, MAX_SILENCE = 2, 10, 120
 GONE = {"no_such_party": "the party is gone", "not_joined": "my seat is gone"}
 
 
+def time_awake():
+    """The picture goes by this, in milliseconds, since nothing plays while the computer sleeps."""
+    return int(time.monotonic() * 1000)
+
+
 class Refused(Exception):
     pass
 
@@ -98,7 +103,7 @@ class Player:
         self.link, self.length, self.inserts = link, length, inserts
         self.clock_ahead = random.randrange(10**9)  # so that no two players' clocks agree
         self.seq, self.got, self.reactions, self.stalled_until = 0, [], {}, 0
-        # It plays from `start` at `speed`, once its clock reads `since`.
+        # It plays from `start` at `speed`, once `time_awake` reads `since`.
         self.start, self.speed, self.since = 0, 0, 0
         self.reported = 0
         self.movable = [it for it in inserts if it.get("movable") and not it["skippable"]]
@@ -111,11 +116,14 @@ class Player:
         self.stamp, self.heard_at = welcome["stamp"], self.clock()
 
     def clock(self):
-        return int(time.monotonic() * 1000) + self.clock_ahead
+        """This has to keep running while the computer sleeps, which a monotonic clock may not."""
+        has_boot_time = hasattr(time, "CLOCK_BOOTTIME")
+        seconds = time.clock_gettime(time.CLOCK_BOOTTIME) if has_boot_time else time.time()
+        return int(seconds * 1000) + self.clock_ahead
 
     def showing(self):
         """What's on the screen, which may be an early break."""
-        played = max(self.clock() - self.since, 0) * self.speed // 1000
+        played = max(time_awake() - self.since, 0) * self.speed // 1000
         return min(self.start + played, self.early_end or self.length)
 
     def position(self):
@@ -139,16 +147,16 @@ class Player:
 
     def stall(self, milliseconds):
         self.start, self.speed = self.finish_breaks(), 0
-        self.stalled_until = self.clock() + milliseconds
+        self.stalled_until = time_awake() + milliseconds
 
     def next_report(self):
-        clock, showing = self.clock(), self.finish_breaks()
+        clock, awake, showing = self.clock(), time_awake(), self.finish_breaks()
         buffered = min(30_000, (self.early_end or self.length) - showing)
         return self.request("report", clock=clock,
                             position=self.left_at if self.early_end else showing,
                             early=showing if self.early_end else None, watched=sorted(self.watched),
-                            speed=self.speed if clock >= self.since else 0,
-                            buffered=0 if clock < self.stalled_until else buffered,
+                            speed=self.speed if awake >= self.since else 0,
+                            buffered=0 if awake < self.stalled_until else buffered,
                             stamp=self.stamp, heard_at=self.heard_at, got=self.got)
 
     def report(self):
@@ -174,14 +182,14 @@ class Player:
         # If an early break has ended since the report, the order was for that and not for the story.
         if answered["early"] is None or self.early_end:
             self.obey(status["order"], showing)
-        if self.clock() < self.stalled_until:
+        if time_awake() < self.stalled_until:
             self.speed = 0
         return status
 
     def obey(self, order, showing):
         self.start = order["to"] if order["do"] == "jump" else showing
         self.speed = order.get("speed", 1000 if "until" in order else 0)
-        self.since = max(order.get("until", 0), self.clock())
+        self.since = time_awake() + max(order.get("until", 0) - self.clock(), 0)
         # If it has played into an insert since its report, it can't leave from there, and waits.
         is_in_insert = any(it["from"] <= showing < it["to"] for it in self.inserts)
         if order["do"] == "break" and not is_in_insert:
