@@ -219,7 +219,6 @@ fn Party.step_to(edit self, now: Size) {
     any was in aged { identical(viewer, was) }
   }
 
-  prove every i, was in old @viewers { aged[i].token == was.token }
   @now = now
 }
 
@@ -902,7 +901,15 @@ pub fn Party.report(edit self, token: Str, seq: Seq, report: Report) -> Status {
   @viewers[seat].acknowledge(report, @reactions)
 
   group = @group()
+  prove identical(as_steered(@viewers[seat]), as_steered(observed))
   order = @viewers[seat].steer(player, group)
+
+  // This is the other half of the claim that reactions play no part.
+  prove identical(
+    after_steering(as_steered(observed), player, group),
+    (as_steered(@viewers[seat]), order),
+  )
+
   viewer = @viewers[seat]
   Status {
     seq,

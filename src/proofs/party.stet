@@ -184,7 +184,6 @@ pub fn hides_what_is_not_reached(
 
     // The viewer is steered alike in both, so both hold for the same person.
     prove identical(as_steered(was_a.viewers[seat]), as_steered(was_b.viewers[seat]))
-    prove was_a.is_in_long_break() == was_b.is_in_long_break()
     same_holds(was_a, was_b)
     prove identical(was_a.group(), was_b.group())
     prove identical(a.viewers[seat].patience, b.viewers[seat].patience)
@@ -194,7 +193,6 @@ pub fn hides_what_is_not_reached(
       viewer.makes_time_for_breaks() == b.viewers[i].makes_time_for_breaks()
     }
 
-    prove a.is_in_long_break() == b.is_in_long_break()
     same_holds(a, b)
     prove identical(a.group(), b.group())
     prove every i, viewer in a.viewers { viewer.name == b.viewers[i].name }
@@ -349,8 +347,4 @@ proof fn same_holds(a: Party, b: Party) {
   require identical(a.playhead, b.playhead), a.viewers.size == b.viewers.size
   require every i, viewer in a.viewers { identical(viewer.patience, b.viewers[i].patience) }
   claim a.hold() == b.hold() and a.group().starts_in == b.group().starts_in
-
-  prove if a.playhead.moment < a.playhead.length {
-    b.outlasts_holds(a.hold()) and a.outlasts_holds(b.hold())
-  }
 }
