@@ -1,11 +1,12 @@
 # Notes
 
 ## Open questions
-- **Should the server change, so that the 35 s hold for every round trip up to 1.5 s?** Today rule 10
-  fails for about 2% of simulated players, mostly quick ones, on round trips from 0.5 s up. Take a
-  latecomer with a round trip of 1.2 s and room for 13 s, who loads from the moment of a jump at
-  2.5 times normal speed. It starts before it has 2 s, is stopped by a late `wait`, falls 1 s behind
-  and jumps, every 3.5 s for good. A cure would change when a viewer is back and who is sent ahead.
+- **Should the server change, so that the 35 s hold for every round trip up to 1.5 s?** Rule 10
+  fails today for about 2% of simulated players, mostly quick ones, on round trips from 0.5 s up.
+  Take a latecomer with a round trip of 1.2 s and room for 13 s, whose player starts loading as it
+  jumps, at 2.5 times normal speed. It starts before it has 2 s, is stopped by a late `wait`, falls
+  1 s behind and jumps again, every 3.5 s. A cure would change when a viewer counts as back, and who
+  is sent ahead.
 
 ## Rules that must always hold
 1. Nobody is sent a reaction to a moment they haven't reached.

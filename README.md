@@ -68,10 +68,10 @@ once. Ids aren't consecutive, and may need 40 bits and a sign. Each order replac
 Ignore a status that's older than one you've obeyed, or that answers a report from before your last
 jump. Beginning or ending an early break counts as a jump.
 
-**A player's `clock` must keep running while it sleeps,** as `CLOCK_BOOTTIME` and the time of day do,
-and a monotonic clock often doesn't. Otherwise its first report on waking looks as if it had been on
-its way all that time, and the player is taken to have played on. It may then be told to jump out of
-a break that can't be skipped, or to play the story far behind the group until its next status.
+**A player's `clock` must keep running while it sleeps,** as `CLOCK_BOOTTIME` and the time of day
+do, and a monotonic clock often doesn't. Otherwise its first report on waking looks as if it had
+been on its way all that time, and the player is taken to have played on. It may then be told to
+jump out of a break that can't be skipped, or to play far behind the group until its next status.
 
 ## How long the group waits
 Each viewer has 20 s for stalls and 4 minutes for breaks, renewed after each 5 minutes of watching
