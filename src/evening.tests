@@ -21,7 +21,8 @@ type Friend {
   download_speed: Int = 3000,  // in thousandths of normal speed
   load_delay: Int = 300,       // after a jump that empties the buffer
   keeps_buffer: Bool = true,   // if a jump lands in it
-  line_delay: Int = 0,         // each way, beyond the network's own
+  delay_out: Int = 0,          // to the server, beyond the network's own
+  delay_back: Int = 0,         // and from it
   micros: Int = 0,             // the position, finely enough for a slight change of speed
   loaded_to: Int = 0,
   loads_from: Int = 0,
@@ -182,15 +183,16 @@ fn Evening.join(edit self, take friend: Friend) {
   edition = Edition.of(friend.length(), friend.inserts) else panic("it's valid")
   _ = @party.join(friend.name, friend.name, friend.name, edition)
   friend.stamp = @party.now
-  friend.heard_at = friend.clock(@party.now + friend.line_delay)
-  friend.silent_until = @party.now + friend.line_delay
+  friend.heard_at = friend.clock(@party.now + friend.delay_back)
+  friend.silent_until = @party.now + friend.delay_back
   @friends.push(friend)
 }
 
 // Of every 20 datagrams, one is doubled, and usually one is lost.
 fn Evening.send(edit self, friend: Int, message: Message) {
-  if @party.now < @friends[friend].silent_until { return }
-  leaves = @party.now + @friends[friend].line_delay
+  Friend { silent_until, delay_out, delay_back, .. } = @friends[friend]
+  if @party.now < silent_until { return }
+  leaves = @party.now + if message is :status(_) { delay_back } else { delay_out }
   edit rng = @rng else {
     @network.push(Packet { arrives: leaves + tick, friend, message })
     return
@@ -468,17 +470,81 @@ test "any player within the limit is back 35 s after any setback, and stays" (se
   evening.expect_back(30_000)
 }
 
-test "the slowest player is back in 35 s with a round trip of 1.5 s, ten minutes into a film" {
-  longer_by = 3_600_000 - story
-  var evening = Evening { party: Party(3_600_000, opened_by: :v4(1), now: 0), rng: none }
-  evening.join(Friend { ..ann(), longer_by })
+const hour = 3_600_000
+
+// Ann is ten minutes into an hour's film, and the latecomer has just joined. A round trip that's an
+// odd number of ticks takes one more on the way to the server.
+fn joined_from_afar(round_trip: Int, latecomer: Friend) -> Evening {
+  var evening = Evening { party: Party(hour, opened_by: :v4(1), now: 0), rng: none }
+  evening.join(Friend { ..ann(), longer_by: hour - story })
   evening.party.act("ann", 1, :skip(Skip { by: 595_000, seen: 0 }))
   evening.party.act("ann", 2, :play)
   _ = evening.run_until_ann_reaches(600_000)
 
-  evening.join(Friend { ..bob_with(2000, 6400, 1250), longer_by, line_delay: 750 - tick })
+  delay_back = round_trip / 2 / tick * tick - tick
+  delay_out = round_trip - delay_back - 2 * tick
+  evening.join(Friend { ..latecomer, longer_by: hour - story, delay_out, delay_back })
+  evening
+}
+
+test "the slowest player is back in 35 s with a round trip of 1.5 s, ten minutes into a film" {
+  var evening = joined_from_afar(1500, bob_with(2000, 6400, 1250))
   evening.run_for(35_000)
   evening.expect_back(120_000)
+}
+
+fn Friend.emptied_by_jumps(self) -> Friend { Friend { ..self, keeps_buffer: false } }
+
+// The latecomer is with Ann after `time`, and until two minutes are up. She never stops.
+fn Evening.expect_settled_in(edit self, time: Int) {
+  for _ in 0..time / tick {
+    @run_for(tick)
+    expect @friends[0].speed > 0
+  }
+
+  @expect_back(120_000 - time)
+  expect (@friends[0].moment() - 720_000).abs() <= 80
+}
+
+test "a quick player on a distant line is with the group in 35 s, and stays" {
+  (round_trip, quick) = each(
+    (450, bob_with(8000, 0, 2250).emptied_by_jumps()),
+    (600, bob_with(8000, 0, 2000).emptied_by_jumps()),
+    (900, bob_with(11_000, 500, 4500).emptied_by_jumps()),
+    (1200, bob_with(13_000, 0, 2500).emptied_by_jumps()),
+    (1500, bob_with(2500, 400, 7000)),
+  )
+
+  var evening = joined_from_afar(round_trip, quick)
+  evening.expect_settled_in(35_000)
+}
+
+test "it's also back 35 s after its line is mended, and after a skip" {
+  var evening = joined_from_afar(900, bob_with(11_000, 500, 4500).emptied_by_jumps())
+  evening.run_for(35_000)
+  evening.expect_back(60_000)
+
+  start = evening.friends[0].moment()
+  evening.cut_line(1, 40_000, is_silent: true)
+  evening.run_for(75_000)
+  expect (evening.friends[0].moment() - start - 55_000).abs() <= 80
+  evening.expect_back(60_000)
+
+  evening.party.act("ann", 3, :skip(Skip { by: 60_000, seen: evening.party.now }))
+  evening.run_for(35_000)
+  evening.expect_back(60_000)
+}
+
+test "on a short line, a quick player needs one short jump" {
+  var evening = joined_from_afar(50, bob_with(8000, 0, 2250).emptied_by_jumps())
+  evening.expect_settled_in(2000)
+  expect evening.friends[1].jumps == [500]
+}
+
+test "a slow player on a distant line is sent 10 s ahead, and stays" {
+  var evening = joined_from_afar(1000, bob_with(2000, 6000, 1250).emptied_by_jumps())
+  evening.expect_settled_in(35_000)
+  expect evening.friends[1].jumps == [500, 10_000]
 }
 
 test "a clock that's set during the film disturbs nobody" {
