@@ -257,10 +257,10 @@ fn Evening.cut_line(edit self, friend: Int, time: Int, is_silent: Bool) {
 // The second friend plays within a second of the first for all this time, and never jumps.
 fn Evening.expect_back(edit self, time: Int) {
   jumps = @friends[1].jumps.size
-  for _ in 0..time / 100 {
+  for _ in 0..time / tick {
     expect @friends[1].speed > 0 and @friends[1].jumps.size == jumps
     expect (@friends[1].moment() - @friends[0].moment()).abs() <= 1000
-    @run_for(100)
+    @run_for(tick)
   }
 }
 
@@ -436,19 +436,23 @@ fn player_within_limit(edit rng: Rng) -> Friend {
   Friend { ..player, keeps_buffer: rng.chance(0.5) }
 }
 
-type Setback = joins_late | skip | dead_line
+type Setback = joins_late | skip | short_skip | dead_line
+
+fn network_seed(edit rng: Rng) -> u8? {
+  if rng.chance(0.5) { u8(rng.below(256)) } else { none }
+}
 
 // The group's patience with the player may be used up, or run out partway through the setback.
-fn just_after(setback: Setback, player: Friend, edit rng: Rng) -> Evening {
-  seed: u8? = if rng.chance(0.5) { u8(rng.below(256)) } else { none }
+fn just_after(setback: Setback, player: Friend, seed: u8?, edit rng: Rng) -> Evening {
   if setback is :joins_late { return joined_late(seed, player) }
 
   var evening = Evening(seed, [ann(), player])
   evening.party.act("ann", 1, :play)
   evening.cut_line(1, draw(edit rng, 0, 20_000), is_silent: false)
   evening.run_for(draw(edit rng, 20_000, 50_000))
-  if setback is :skip {
-    skip = Skip { by: draw(edit rng, -20_000, 20_000), seen: evening.party.now }
+  if setback is :skip | :short_skip {
+    furthest = if setback is :skip { 20_000 } else { 1500 }
+    skip = Skip { by: draw(edit rng, -furthest, furthest), seen: evening.party.now }
     evening.party.act("ann", 2, :skip(skip))
   } else {
     outage = draw(edit rng, 1000, 50_000)
@@ -465,7 +469,30 @@ fn just_after(setback: Setback, player: Friend, edit rng: Rng) -> Evening {
 test "any player within the limit is back 35 s after any setback, and stays" (seed: u32) {
   var rng = random.new(seed)
   player = player_within_limit(edit rng)
-  var evening = just_after(each(Setback.all), player, edit rng)
+  network = network_seed(edit rng)
+  var evening = just_after(each(Setback.all), player, network, edit rng)
+  evening.run_for(35_000)
+  evening.expect_back(30_000)
+}
+
+// No round trip is over 1.5 s, even at the network's slowest. Half of these lines are lopsided.
+fn Friend.on_any_line(self, network: u8?, edit rng: Rng) -> Friend {
+  slowest = if network is none { tick } else { 520 }
+  ticks = draw(edit rng, 0, (1500 - 2 * slowest) / tick)
+  out = if rng.chance(0.5) { ticks / 2 } else { draw(edit rng, 0, ticks) }
+  Friend { ..self, delay_out: out * tick, delay_back: (ticks - out) * tick }
+}
+
+test "that goes for any line within the limit too" (seed: u32) {
+  set_time_limit(120s)
+  var rng = random.new(seed)
+  var player = player_within_limit(edit rng)
+
+  // One that starts loading within a round trip can be playing before its orders catch up.
+  if each(false, true) { player.load_delay = draw(edit rng, 0, 1500) }
+  network = network_seed(edit rng)
+  player = player.on_any_line(network, edit rng)
+  var evening = just_after(each(Setback.all), player, network, edit rng)
   evening.run_for(35_000)
   evening.expect_back(30_000)
 }
@@ -708,7 +735,7 @@ fn expect_back_after_break(seed: u32) {
   slow = Friend { ..player_within_limit(edit rng), inserts: [movable(200_000, 30_000)] }
   stop = draw(edit rng, 8000, 40_000)
   host = Friend { ..ann(), inserts: [movable(60_000, stop)] }
-  var evening = Evening(if rng.chance(0.5) { u8(rng.below(256)) } else { none }, [host, slow])
+  var evening = Evening(network_seed(edit rng), [host, slow])
 
   // This uses up his time for stalls, so the group plays on whenever he's loading.
   evening.party.act("ann", 1, :play)
