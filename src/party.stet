@@ -2,6 +2,7 @@
 part proofs/party
 
 import addr { Addr }
+import ./absence { Absence, Attempt }
 import ./edition { Edition, Position }
 import ./patience { Patience }
 import ./playhead { Playhead, start_notice }
@@ -759,12 +760,17 @@ pub fn Party.report(edit self, token: Str, seq: Seq, report: Report) -> Status {
         == if says_stopped(report, @viewers[asker].edition) { report.position } else { none }
   }
 
-  // It also says whether they're ready, and so how long the group will wait for them.
+  // It also says whether they're ready, and so how long the group will wait for them. But they're
+  // stalled until they've heard of a jump.
   claim if succeeds {
     (old self).find(token) is some(asker)
       and last Viewer.hear returned reckoned
-      and last steering.condition returned found
-      and steering.is_condition(found, @viewers[asker].edition, reckoned, @playhead.moment)
+      and last Viewer.condition returned found
+      and (if report.stamp < ((old @viewers)[asker].absence?.jump_stamp else 0) {
+        found is :stalled
+      } else {
+        steering.is_condition(found, @viewers[asker].edition, reckoned, @playhead.moment)
+      })
       and is_reckoned(reckoned, report, (old @viewers)[asker].edition, @now)
       and @viewers[asker].patience.is_for(found)
   }
@@ -835,25 +841,37 @@ pub fn Party.report(edit self, token: Str, seq: Seq, report: Report) -> Status {
   }
 
   // An absence begins and ends with a stall, but goes on while the player has yet to start from
-  // behind a playing group.
+  // behind a playing group, or to hear of a stop.
   claim if succeeds and (old self).find(token) is some(asker) {
     spec edition = @viewers[asker].edition
     spec goal = min(@playhead.moment, edition.story_before(edition.length))
     spec is_late = result.group is :playing
       and report.speed == 0
       and edition.story_before(report.position) < goal
-    last steering.condition returned found
-      and (@viewers[asker].absence is not none)
-        == (found is :stalled or (is_late and (old @viewers)[asker].absence is not none))
+    spec goes_on =
+      (old @viewers)[asker].absence is some(away) and (is_late or report.stamp < away.stop_stamp)
+    last Viewer.condition returned found
+      and (@viewers[asker].absence is not none) == (found is :stalled or goes_on)
   }
 
-  // It remembers when it began, and the first jump that was ordered since.
+  // It remembers when it began, the first jump that was ordered since, and the latest stop and
+  // jump. One that's ordered while another is on its way doesn't count.
   claim if succeeds and (old self).find(token) is some(asker) {
     spec (was, viewer) = ((old @viewers)[asker], @viewers[asker])
-    spec ordered: Int? = if result.order is :jump(jump) { jump.to } else { none }
+    spec earlier = was.absence else Absence(@playhead.moment)
+    spec ordered: Attempt? = if result.order is :jump(jump) {
+      Attempt { to: jump.to, stamp: result.stamp }
+    } else {
+      none
+    }
+
+    spec jumps = ordered is not none and report.stamp >= earlier.jump_stamp
+    spec stops = result.order is :wait(wait) and wait.until is none and viewer.patience.is_stalled
     if viewer.absence is some(away) {
-      away.first_jump == (was.absence?.first_jump else ordered)
-        and away.since == (was.absence?.since else @playhead.moment)
+      away.first_jump == (earlier.first_jump else ordered)
+        and away.since == earlier.since
+        and away.jump_stamp == (if jumps { result.stamp } else { earlier.jump_stamp })
+        and away.stop_stamp == (if stops { result.stamp } else { earlier.stop_stamp })
     }
   }
 
@@ -861,7 +879,7 @@ pub fn Party.report(edit self, token: Str, seq: Seq, report: Report) -> Status {
   claim if succeeds and (old self).find(token) is some(asker) {
     spec is_sent = result.order is :jump(jump)
       and @viewers[asker].edition.story_before(jump.to) > @playhead.moment + 1000
-    last steering.condition returned found
+    last Viewer.condition returned found
       and @viewers[asker].is_sent_ahead()
         == (is_sent or (found is :stalled and (old @viewers)[asker].is_sent_ahead()))
   }

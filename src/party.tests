@@ -834,6 +834,62 @@ test "a failed jump is forgotten once the player is back, but not if it has yet 
   expect party.lead_from(41_000) == lead
 }
 
+// Bob reports that he's playing here, and the latest status that he has is from `stamp`.
+fn Party.bob_plays_on(edit self, position: Position, stamp: Int) -> Status {
+  @report_next("bob", Report { ..@reading(position), stamp, heard_at: stamp })
+}
+
+test "nor if it has yet to hear that it was told to stop" {
+  var party = party_with_latecomer()
+  party.advance_to(20_750)
+  expect party.lead_from(20_500) is none
+  party.advance_to(21_250)
+  (stamp, lead) = each((20_750, 500), (20_500, 10_000))
+  expect party.bob_plays_on(20_750, stamp).order is :play(_)
+  party.advance_to(40_000)
+  expect party.lead_from(21_000) == lead
+}
+
+test "in a pause, a player that's ready is back, though it's always a few orders behind" {
+  var party = party_in_the_middle()
+  expect party.lead_from(0) == 0
+  for (buffered, stamp) in [(0, 5000), (2000, 5000), (2000, 5250)] {
+    party.advance_to(party.now + 250)
+    _ = party.report_next("bob", Report { ..party.reading(100_000, 0, buffered), stamp })
+    expect (party.viewers[1].absence is none) == (stamp == 5250)
+  }
+}
+
+test "a report from before a player was sent ahead doesn't bring it back" {
+  var party = party_with_latecomer()
+  party.advance_to(31_500)
+  expect party.lead_from(29_990) == 10_000
+  party.advance_to(31_750)
+  _ = party.bob_plays_on(30_255, stamp: 31_250)
+  party.advance_to(33_500)
+  status = party.bob_stands_ahead()
+  expect status.group == :playing and status.order == wait(41_500)
+}
+
+test "a player that plays on to where it was sent hasn't jumped, unless it has heard the order" {
+  var party = party_with_latecomer()
+  party.advance_to(31_500)
+  (stamp, to) = each((20_499, 31_500), (20_500, 41_000))
+  expect party.bob_plays_on(29_000, stamp).order == jump(to, to + 500)
+}
+
+test "the group goes on holding for a player that has yet to hear of its jump" {
+  var party = party_of(["ann", "bob"])
+  party.act_next("ann", :play)
+  party.advance_to(20_500)
+  expect party.bob_plays_on(18_900, stamp: 20_250).order == jump(20_000, 40_500)
+  party.advance_to(20_550)
+  expect party.bob_plays_on(18_950, stamp: 20_250).order == jump(20_000, 40_500)
+  party.advance_to(20_750)
+  expect party.bob_plays_on(19_150, stamp: 20_250).waiting_for == "bob"
+  expect party.bob_plays_on(20_000, stamp: 20_500).waiting_for is none
+}
+
 type Offset = Int where -1001 <= it <= 1001  // from the group's moment
 
 type Doing =

@@ -32,6 +32,7 @@ pub data Player {
   buffered: Size,
   is_moving: Bool,
   clock: Int,
+  stamp: Size = 0,  // of the latest status that it had when it reported
 }
 
 // The group will move on from `moment` in `starts_in`, which is none in a pause.
@@ -143,7 +144,8 @@ pub fn absence_now(
 
   // One that stands just behind a playing group may be too far behind by the time it starts.
   is_late = group.is_playing() and not player.is_moving and gap(edition, player, group) < 0
-  if is_late { was?.when_near() } else { none }
+  absence = try was
+  if is_late or absence.is_about_to_stop(player.stamp) { absence.when_near() } else { none }
 }
 
 pub fn Jump.is_far_ahead(self, edition: Edition, group: Group) -> Bool {
@@ -182,7 +184,8 @@ fn jump_ahead(lead: Int, edition: Edition, player: Player, group: Group) -> Jump
 fn rejoin(edition: Edition, player: Player, group: Group, absence: Absence?) -> Order {
   lag = -gap(edition, player, group)
   is_left_behind = group.is_playing() and lag > 0
-  if is_left_behind and absence?.needs_head_start(player.position, group.moment) == true {
+  if is_left_behind
+      and absence?.needs_head_start(player.position, player.stamp, group.moment) == true {
     return :jump(jump_ahead(head_start, edition, player, group))
   }
 
@@ -307,7 +310,8 @@ pub fn steer(
     and not group.has_ended()
     and distance < -1000
     and absence?.first_jump is some(tried)
-    and player.position >= tried - 1000
+    and player.stamp >= tried.stamp
+    and player.position >= tried.to - 1000
   claim if result is :jump(jump) and edition.story_before(jump.to) - moment > 1000 { has_failed }
 
   // Once such a player has been away for 10 s, it gets all the time to load that there is.

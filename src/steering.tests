@@ -1,3 +1,4 @@
+import ./absence { Attempt }
 import ./edition { Insert }
 
 // The story is 600 s long, with a 30 s recap before it and a 60 s break after its first 100 s.
@@ -81,7 +82,7 @@ test "a jump stops at the story's end, even if the copy is a few frames longer" 
 // The player was sent to moment 50,000 as its absence began, and has loaded nothing since.
 fn after_failed_jump(position: Position, moment: Size, starts_in: Size?) -> Order {
   var absence = Absence(since: 49_500)
-  absence.note_jump(80_000, is_far_ahead: false)
+  absence.note_jump(Attempt { to: 80_000, stamp: 0 }, heard: 0, is_far_ahead: false)
   player = Player { position, buffered: 0, is_moving: false, clock: 7000 }
   steer(
     broadcast(),

@@ -1,10 +1,10 @@
 // What the server knows about one person and their player.
-import ./absence { Absence }
+import ./absence { Absence, Attempt }
 import ./clock_offset { ClockOffset, Exchange }
 import ./edition { Edition, Position }
-import ./patience { Patience }
+import ./patience { Condition, Patience }
 import ./reactions { Reactions, Received }
-import ./steering { Group, Order, Player }
+import ./steering { Group, Order, Player, Wait }
 import ./wire { Name, React, Refusal, Report, Seq }
 
 const max_silence = 2000
@@ -156,6 +156,7 @@ pub spec fn is_reckoned(player: Player, report: Report, edition: Edition, now: I
   played = report.buffered - player.buffered
   0 <= played <= (now - report.stamp) * report.speed / 1000
     and player.is_moving == (report.speed > 0)
+    and player.stamp == report.stamp
     and if report.early is some(early) {
       player.position == report.position
         and player.early_left is some(left)
@@ -220,19 +221,30 @@ pub fn Viewer.hear(edit self, seq: Seq, report: Report, now: Size) -> Player {
     buffered: report.buffered - played,
     is_moving: report.speed > 0,
     clock: clock.to_player(now),
+    stamp: report.stamp,
   }
 }
 
+// However well a player is doing, a jump that's on its way will stop it and may empty its buffer.
+pub fn Viewer.condition(self, player: Player, group: Group) -> Condition {
+  if @absence?.is_about_to_jump(player.stamp) == true { return :stalled }
+  steering.condition(@edition, player, group)
+}
+
 pub fn Viewer.observe(edit self, player: Player, group: Group) {
-  condition = steering.condition(@edition, player, group)
+  condition = @condition(player, group)
   @patience.observe(condition)
   @absence = steering.absence_now(@absence, condition, @edition, player, group)
 }
 
 pub fn Viewer.steer(edit self, player: Player, group: Group) -> Order {
   order = steering.steer(@edition, player, group, @absence, @patience.longest_break())
-  if order is :jump(jump) and edit @absence is some(away) {
-    away.note_jump(jump.to, jump.is_far_ahead(@edition, group))
+  edit away = @absence else return order
+  if order is :jump(jump) {
+    attempt = Attempt { to: jump.to, stamp: @last_heard }
+    away.note_jump(attempt, player.stamp, jump.is_far_ahead(@edition, group))
+  } else if order is :wait(Wait { until: none }) and @patience.is_stalled {
+    away.note_stop(@last_heard)
   }
 
   order
