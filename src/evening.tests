@@ -23,7 +23,8 @@ type Friend {
   keeps_buffer: Bool = true,   // if a jump lands in it
   delay_out: Int = 0,          // to the server, beyond the network's own
   delay_back: Int = 0,         // and from it
-  micros: Int = 0,             // the position, finely enough for a slight change of speed
+  report_interval: Int = 250,
+  micros: Int = 0,  // the position, finely enough for a slight change of speed
   loaded_to: Int = 0,
   loads_from: Int = 0,
   silent_until: Int = 0,
@@ -231,7 +232,7 @@ fn Evening.run_for(edit self, time: Int) {
     for packet in arrived { @deliver(packet) }
 
     for i in 0..@friends.size {
-      if (now + i * 70) % 250 != 0 { continue }
+      if (now + i * 70) % @friends[i].report_interval != 0 { continue }
       report = @friends[i].report(now)
       @send(i, :report(@friends[i].seq, report))
     }
@@ -487,6 +488,7 @@ test "that goes for any line within the limit too" (seed: u32) {
   set_time_limit(120s)
   var rng = random.new(seed)
   var player = player_within_limit(edit rng)
+  player.report_interval = draw(edit rng, 24, 26) * tick
 
   // One that starts loading within a round trip can be playing before its orders catch up.
   if each(false, true) { player.load_delay = draw(edit rng, 0, 1500) }
@@ -515,7 +517,8 @@ fn joined_from_afar(round_trip: Int, latecomer: Friend) -> Evening {
 }
 
 test "the slowest player is back in 35 s with a round trip of 1.5 s, ten minutes into a film" {
-  var evening = joined_from_afar(1500, bob_with(2000, 6400, 1250))
+  slowest = Friend { ..bob_with(2000, 6400, 1250), report_interval: each(240, 250, 260) }
+  var evening = joined_from_afar(1500, slowest)
   evening.run_for(35_000)
   evening.expect_back(120_000)
 }
@@ -557,7 +560,49 @@ test "it's also back 35 s after its line is mended, and after a skip" {
   expect (evening.friends[0].moment() - start - 55_000).abs() <= 80
   evening.expect_back(60_000)
 
-  evening.party.act("ann", 3, :skip(Skip { by: 60_000, seen: evening.party.now }))
+  evening.skip(60_000)
+  evening.run_for(35_000)
+  evening.expect_back(60_000)
+}
+
+// Bob has a round trip of 1.5 s, and has watched for long enough to be waited for.
+fn settled_far_away(player: Friend) -> Evening {
+  var evening = joined_from_afar(1500, player)
+  evening.expect_settled_in(35_000)
+  evening
+}
+
+fn Evening.skip(edit self, by: Int) { @party.act("ann", 3, :skip(Skip { by, seen: @party.now })) }
+
+test "a distant player that's a little early is brought back to the group" {
+  var evening = settled_far_away(bob_with(8000, 0, 10_000))
+  evening.skip(-200)
+  evening.run_for(35_000)
+  evening.expect_together()
+}
+
+test "a distant player that we held for needs no second jump, even if its start is lost" {
+  var evening = settled_far_away(Friend { ..bob_with(8000, 3000, 2000), report_interval: 240 })
+  jumps = evening.friends[1].jumps.size
+  evening.skip(60_000)
+  evening.run_for(3000)
+  while not evening.network.any(starts_bob) { evening.run_for(tick) }
+  evening.network.retain(packet => not starts_bob(packet))
+  evening.run_for(2000)
+  evening.expect_back(60_000)
+  expect evening.friends[1].jumps.size == jumps + 1
+}
+
+fn starts_bob(packet: Packet) -> Bool {
+  packet.friend == 1 and packet.message is :status(status) and status.waiting_for is none
+}
+
+test "a slow, distant player is back in 35 s even if we hold for most of its 20 s meanwhile" {
+  var evening = settled_far_away(bob_with(2000, 6400, 1250).emptied_by_jumps())
+  outage = each(2000, 2500, 3000, 3500, 4000)
+  evening.cut_line(1, outage, is_silent: true)
+  evening.run_for(outage)
+  evening.cut_line(1, 6400, is_silent: false)
   evening.run_for(35_000)
   evening.expect_back(60_000)
 }
