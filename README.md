@@ -129,8 +129,9 @@ take longer, or never settle. NOTES.md has an example.
 
 A jump usually aims half a second ahead of a playing group. If that has failed, and the group has
 played for 10 s without the viewer, the next aims 10 s ahead, or at the story's end. The player
-stands there, loads, and starts when the group arrives. **Its viewer sees a still from a later
-scene, and is sent the reactions up to it.** A pause, seek or skip brings it back to the group.
+stands there and loads, and each `wait` has the `until` at which the group arrives, however little
+is loaded. **Its viewer sees a still from a later scene, and is sent the reactions up to it.** A
+pause, seek or skip brings it back to the group.
 
 ## A reaction's moment
 A reaction's own moment is the last that its author has been shown, and it's usually attached there.

@@ -325,9 +325,11 @@ pub fn steer(
   }
 
   // A player that's over a second ahead stays there if it was sent ahead, and otherwise comes back.
+  // If it stays, it's told when to start, however little it has loaded.
   claim if distance > 1000 and not is_in_break {
     if absence?.is_sent_ahead == true and distance <= 10_000 and edition.is_story(player.position) {
-      result is :wait(_)
+      result is :wait(wait)
+        and (wait.until is none) == (group.starts_in is none or group.has_ended())
     } else {
       result is :jump(_)
     }
@@ -377,7 +379,9 @@ pub fn steer(
   }
 
   if insert is not none { return skip_insert(edition, player, group) }
-  if not can_play_from(player.position, edition, player) { return stop }
+
+  // One that was sent ahead may have loaded only just in time, too late for a report and an answer.
+  if not is_waiting_ahead and not can_play_from(player.position, edition, player) { return stop }
   if group.has_ended() and ahead >= 0 { return stop }
 
   lead = ahead + (group.starts_in else return stop)
