@@ -60,6 +60,8 @@
 - The half second after a break is part of the hold for it, and so uses nobody else's time.
 - `waiting_for` compares what's left of a break with what's left of a stalled viewer's own 20 s.
 - Someone who joins outside a pause isn't waited for until they've watched for 30 s.
+- A moving player that's early is slowed. It's stopped if it's early by over 250 ms and over its
+  round trip, or by over 1 s.
 - A viewer who is left behind jumps to the group, and misses what's between.
 - If the group has no time left for a viewer, it plays on through their inserts and early breaks. A
   slow player's 35 s to get back then count from the end of the insert or the early break.

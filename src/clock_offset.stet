@@ -48,6 +48,8 @@ pub fn ClockOffset.refined(self, exchange: Exchange) -> ClockOffset {
   if low > high { fresh } else { ClockOffset { low, high, updated: exchange.received } }
 }
 
+pub fn ClockOffset.round_trip(self) -> Int { @high - @low }
+
 fn ClockOffset.estimate(self) -> Int { @low + (@high - @low) / 2 }
 
 pub fn ClockOffset.to_server(self, player_time: Int) -> Int { player_time + @estimate() }

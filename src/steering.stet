@@ -9,7 +9,7 @@ const normal_speed = 1000
 const max_speed_change = 50
 const ignored_gap = 20      // A smaller gap may be only an error in the clocks.
 const catch_up_time = 4000  // A change of speed aims to close the gap in this time.
-const max_lead = 250        // A player that's further ahead stops for a moment.
+const max_lead = 250        // On a short line, a player that's further ahead stops for a moment.
 const max_gap = 1000        // A player that's further away jumps.
 const jump_time = 500       // A jump aims this far ahead of a moving group.
 const head_start = 10_000   // Or this far, for a player that takes longer to load.
@@ -33,6 +33,7 @@ pub data Player {
   is_moving: Bool,
   clock: Int,
   stamp: Size = 0,  // of the latest status that it had when it reported
+  round_trip: Int = 0,  // of its line, at its quickest
 }
 
 // The group will move on from `moment` in `starts_in`, which is none in a pause.
@@ -156,6 +157,12 @@ pub fn Jump.is_far_ahead(self, edition: Edition, group: Group) -> Bool {
 fn speed_for(lead: Int) -> Int {
   if lead.abs() <= ignored_gap { return normal_speed }
   normal_speed - (lead * normal_speed / catch_up_time).clamp(-max_speed_change, max_speed_change)
+}
+
+// A moving player can't be stopped for less than a round trip. Its `until` would pass on the way, or
+// be put off by the reports that it made meanwhile. So it's slowed instead.
+fn allowed_lead(player: Player) -> Int {
+  if player.is_moving { player.round_trip.clamp(max_lead, max_gap) } else { 0 }
 }
 
 // What the player's clock will read when the group gets to `moment`.
@@ -385,7 +392,7 @@ pub fn steer(
   if group.has_ended() and ahead >= 0 { return stop }
 
   lead = ahead + (group.starts_in else return stop)
-  if lead > if player.is_moving { max_lead } else { 0 } {
+  if lead > allowed_lead(player) {
     if early_break(edition, player, group, longest_break) is some(next) { return :take_break(next) }
     return :wait(Wait { until: player.clock + lead })
   }

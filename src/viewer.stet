@@ -222,6 +222,7 @@ pub fn Viewer.hear(edit self, seq: Seq, report: Report, now: Size) -> Player {
     is_moving: report.speed > 0,
     clock: clock.to_player(now),
     stamp: report.stamp,
+    round_trip: clock.round_trip(),
   }
 }
 
