@@ -62,6 +62,8 @@
 - Someone who joins outside a pause isn't waited for until they've watched for 30 s.
 - A moving player that's early is slowed. It's stopped if it's early by over 250 ms and over its
   round trip, or by over 1 s.
+- If half a player's round trip is over 0.5 s, a short jump aims further by the difference, up to
+  another 0.5 s. That goes for a hold too, but not for a pause.
 - A viewer who is left behind jumps to the group, and misses what's between.
 - If the group has no time left for a viewer, it plays on through their inserts and early breaks. A
   slow player's 35 s to get back then count from the end of the insert or the early break.

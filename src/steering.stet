@@ -4,6 +4,7 @@ import json { Json }
 import ./absence { Absence }
 import ./edition { Edition, Insert, Position }
 import ./patience { Condition }
+import ./playhead { start_notice }
 
 const normal_speed = 1000
 const max_speed_change = 50
@@ -11,7 +12,7 @@ const ignored_gap = 20      // A smaller gap may be only an error in the clocks.
 const catch_up_time = 4000  // A change of speed aims to close the gap in this time.
 const max_lead = 250        // On a short line, a player that's further ahead stops for a moment.
 const max_gap = 1000        // A player that's further away jumps.
-const jump_time = 500       // A jump aims this far ahead of a moving group.
+const jump_time = 500       // A jump aims at least this far ahead of a moving group.
 const head_start = 10_000   // Or this far, for a player that takes longer to load.
 
 // A jump empties the buffer. So a player that's at most this far behind a playing group first loads
@@ -188,6 +189,12 @@ fn jump_ahead(lead: Int, edition: Edition, player: Player, group: Group) -> Jump
   Jump { to: edition.position_of(target), until: arrival(target, edition, player, group) }
 }
 
+// How far the group may get before the player can start. A hold may end with only its notice.
+fn short_lead(player: Player, group: Group) -> Int {
+  delay = group.starts_in else return 0
+  (player.round_trip / 2).clamp(jump_time, max_gap) - min(delay, start_notice)
+}
+
 fn rejoin(edition: Edition, player: Player, group: Group, absence: Absence?) -> Order {
   lag = -gap(edition, player, group)
   is_left_behind = group.is_playing() and lag > 0
@@ -196,8 +203,7 @@ fn rejoin(edition: Edition, player: Player, group: Group, absence: Absence?) -> 
     return :jump(jump_ahead(head_start, edition, player, group))
   }
 
-  lead = max(jump_time - (group.starts_in else jump_time), 0)
-  jump = jump_ahead(lead, edition, player, group)
+  jump = jump_ahead(short_lead(player, group), edition, player, group)
   if is_left_behind
       and lag <= max_lag_while_loading
       and not can_play_from(jump.to, edition, player) {
