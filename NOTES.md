@@ -1,12 +1,7 @@
 # Notes
 
 ## Open questions
-- **Should the server change, so that the 35 s hold for every round trip up to 1.5 s?** Rule 10
-  fails today for about 2% of simulated players, mostly quick ones, on round trips from 0.5 s up.
-  Take a latecomer with a round trip of 1.2 s and room for 13 s, whose player starts loading as it
-  jumps, at 2.5 times normal speed. It starts before it has 2 s, is stopped by a late `wait`, falls
-  1 s behind and jumps again, every 3.5 s. A cure would change when a viewer counts as back, and who
-  is sent ahead.
+None.
 
 ## Rules that must always hold
 1. Nobody is sent a reaction to a moment they haven't reached.
@@ -24,13 +19,16 @@
 8. A reply gives away nothing about a reaction that its viewer hasn't reached, not even that there
    is one. The exceptions are the refusals when a party has 8,000 reactions, or memory is low.
 9. Skipping a recap never takes a player past a break that can't be skipped, or past any story.
-10. A friend who is left behind gets back to us, if their player is within README.md's limit.
+10. If my player and my line are within README.md's limit, I get back to my friends and stay with
+    them.
 11. I'm sent to a break early only while we're already stopped for someone's break, and only if I
     have time left for all of mine.
 12. Once I've watched a movable break, the group never holds for me to watch it again.
 13. Taking a break early shows me nothing from later in the story, and no reaction to it.
 14. The group waits for me just as long, whether or not anyone else's line is up.
 15. My time for stalls isn't used while we're holding for someone else's break.
+16. I'm sent over a second ahead only after an earlier jump has failed, and the group doesn't wait
+    for me there.
 
 ## Other rules
 - There are no accounts, and nothing is encrypted. Anyone who can reach the port may open a party,
@@ -64,7 +62,8 @@
   round trip, or by over 1 s.
 - If half a player's round trip is over 0.5 s, a short jump aims further by the difference, up to
   another 0.5 s. That goes for a hold too, but not for a pause.
-- A viewer who is left behind jumps to the group, and misses what's between.
+- A viewer who is left behind jumps to the group, and misses what's between. Up to 10 s behind, they
+  first load that, unless they've been away for long enough to be sent ahead.
 - If the group has no time left for a viewer, it plays on through their inserts and early breaks. A
   slow player's 35 s to get back then count from the end of the insert or the early break.
 - A viewer is away from their first report that's stalled, and back at the next that isn't, unless

@@ -115,7 +115,8 @@ in an insert. So if a player has played into an insert by the time `break` arriv
 
 ## Slow players
 A player is playing with the group within 35 s of joining, of a seek or skip, or of its line coming
-back, and then stays with it, so long as:
+back, and then stays with it, without stopping or jumping. That holds whether or not a jump empties
+its buffer, so long as:
 
 - it has room for 2 s, and has that loaded within 8 s of any jump;
 - it loads at least 1.25 times as fast as it plays;
@@ -124,11 +125,16 @@ back, and then stays with it, so long as:
 
 Nothing is promised for a slower player or line. An insert in its own copy, or an early break, can
 leave it behind again, if the group has no time left to wait for it. The 35 s then start when that
-ends. **There's a known gap:** with a round trip of 0.5 s or more, a few players within this limit
-take longer, or never settle. NOTES.md has an example.
+ends.
 
-A jump usually aims half a second ahead of a playing group. If that has failed, and the group has
-played for 10 s without the viewer, the next aims 10 s ahead, or at the story's end. The player
+A jump usually aims half a second ahead of a playing group, or half the player's round trip if
+that's more, up to 1 s. It has *failed* if the player, having made it, is over 1 s behind again
+before it's back. It's *back* once it reports from within 1 s of the group, with enough loaded, and
+isn't standing behind a playing group. A report counts for neither if its `stamp` shows that the
+jump was still on its way, and doesn't bring a player back if an order to stop and load was.
+
+If a jump has failed, the next aims 10 s ahead, or at the story's end, once the group has played for
+10 s without the viewer, or the player has a `stamp` from over 10 s after its first jump. The player
 stands there and loads, and each `wait` has the `until` at which the group arrives, however little
 is loaded. **Its viewer sees a still from a later scene, and is sent the reactions up to it.** A
 pause, seek or skip brings it back to the group.

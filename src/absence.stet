@@ -3,8 +3,8 @@
 // On a long line, several reports arrive that were made before the player heard an order. They say
 // nothing of how it turned out, and their stamps show which they are.
 
-// For this much of the story, a player gets only short jumps, and loads what it missed. That's the
-// quickest way back for one with a fast line or a large buffer.
+// For this long, a player gets only short jumps, and loads what it missed. That's the quickest way
+// back for one with a fast line or a large buffer.
 const time_for_short_jumps = 10_000
 
 // A player may land on a frame a little before the position that it was given.
@@ -41,10 +41,14 @@ pub fn Absence.note_stop(edit self, stamp: Size) { @stop_stamp = stamp }
 // A player that has got near the group is no longer waiting ahead of it.
 pub fn Absence.when_near(self) -> Absence { Absence { ..self, is_sent_ahead: false } }
 
-// Ask this of a player that's behind the group. If it hasn't heard of its jump, or hasn't got to
-// where it was sent, the order is still on its way or was lost, and so hasn't failed.
-pub fn Absence.needs_head_start(self, position: Size, heard: Size, group_moment: Size) -> Bool {
-  jump = @first_jump else return false
-  has_jumped = heard >= jump.stamp and position + max_landing_error >= jump.to
-  has_jumped and group_moment - @since > time_for_short_jumps
+// If the player hasn't heard of its first jump, or hasn't got to where it was sent, the order is
+// still on its way or was lost.
+pub fn Absence.has_jumped(self, position: Size, heard: Size) -> Bool {
+  @first_jump is some(jump) and heard >= jump.stamp and position + max_landing_error >= jump.to
+}
+
+// Once the player has jumped, the time in a hold counts too.
+pub fn Absence.is_overdue(self, heard: Size, group_moment: Size) -> Bool {
+  group_moment - @since > time_for_short_jumps
+    or @first_jump is some(jump) and heard - jump.stamp > time_for_short_jumps
 }

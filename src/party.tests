@@ -819,6 +819,17 @@ test "a jump that never reached the player hasn't failed" {
   expect party.lead_from(0) == 500
 }
 
+test "a player that has been away for 10 s jumps, however little it has missed" {
+  var party = party_of(["ann"])
+  party.act_next("ann", :play)
+  party.advance_to(20_500)
+  party.join_with("bob", hour, [])
+  expect party.lead_from(20_000) is none
+  (now, lead) = each((30_500, none), (30_501, some(500)))
+  party.advance_to(now)
+  expect party.lead_from(28_000) == lead
+}
+
 test "a head start that was lost, or wasn't enough, is given again" {
   var party = party_with_bob_ahead()
   party.advance_to(43_000)

@@ -33,7 +33,7 @@ pub data Player {
   buffered: Size,
   is_moving: Bool,
   clock: Int,
-  stamp: Size = 0,  // of the latest status that it had when it reported
+  stamp: Size = 0,      // of the latest status that it had when it reported
   round_trip: Int = 0,  // of its line, at its quickest
 }
 
@@ -160,8 +160,8 @@ fn speed_for(lead: Int) -> Int {
   normal_speed - (lead * normal_speed / catch_up_time).clamp(-max_speed_change, max_speed_change)
 }
 
-// A moving player can't be stopped for less than a round trip. Its `until` would pass on the way, or
-// be put off by the reports that it made meanwhile. So it's slowed instead.
+// A moving player can't be stopped for less than a round trip. Its `until` would pass on the way,
+// or be put off by the reports that it made meanwhile. So it's slowed instead.
 fn allowed_lead(player: Player) -> Int {
   if player.is_moving { player.round_trip.clamp(max_lead, max_gap) } else { 0 }
 }
@@ -198,13 +198,13 @@ fn short_lead(player: Player, group: Group) -> Int {
 fn rejoin(edition: Edition, player: Player, group: Group, absence: Absence?) -> Order {
   lag = -gap(edition, player, group)
   is_left_behind = group.is_playing() and lag > 0
-  if is_left_behind
-      and absence?.needs_head_start(player.position, player.stamp, group.moment) == true {
-    return :jump(jump_ahead(head_start, edition, player, group))
-  }
+  is_overdue = absence?.is_overdue(player.stamp, group.moment) == true
+  has_failed = is_left_behind and absence?.has_jumped(player.position, player.stamp) == true
+  if has_failed and is_overdue { return :jump(jump_ahead(head_start, edition, player, group)) }
 
   jump = jump_ahead(short_lead(player, group), edition, player, group)
   if is_left_behind
+      and not is_overdue
       and lag <= max_lag_while_loading
       and not can_play_from(jump.to, edition, player) {
     return :wait(Wait { until: none })
@@ -327,12 +327,13 @@ pub fn steer(
     and player.position >= tried.to - 1000
   claim if result is :jump(jump) and edition.story_before(jump.to) - moment > 1000 { has_failed }
 
-  // Once such a player has been away for 10 s, it gets all the time to load that there is.
+  // After 10 s of story away, or 10 s since that jump, it gets all the time to load that there is.
   spec is_in_break = is_early or edition.break_left(player.position) is not none
   claim if has_failed
       and not is_in_break
       and absence is some(away)
-      and group.moment - away.since > 10_000 {
+      and away.first_jump is some(first)
+      and max(group.moment - away.since, player.stamp - first.stamp) > 10_000 {
     spec end = min(group.story_end, edition.story_before(edition.length))
     result is :jump(jump) and edition.story_before(jump.to) == min(moment + 10_000, end)
   }
