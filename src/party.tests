@@ -882,6 +882,20 @@ test "a report from before a player was sent ahead doesn't bring it back" {
   expect status.group == :playing and status.order == wait(41_500)
 }
 
+test "nor does it if the first such order was lost" {
+  var party = party_with_latecomer()
+  party.advance_to(31_250)
+  reports = [(29_990, 31_000), (30_255, 31_250), (30_490, 31_250), (30_755, 31_750)]
+  for (position, stamp) in reports {
+    party.advance_to(party.now + 250)
+    status = party.bob_plays_on(position, stamp)
+    expect (status.order is :jump(_)) == (status.moment - position > 1000)
+  }
+
+  party.advance_to(33_500)
+  expect party.stand_at("bob", 41_500).order == wait(42_000)
+}
+
 test "a player that plays on to where it was sent hasn't jumped, unless it has heard the order" {
   var party = party_with_latecomer()
   party.advance_to(31_500)
