@@ -67,8 +67,8 @@ None.
 - If the group has no time left for a viewer, it plays on through their inserts and early breaks. A
   slow player's 35 s to get back then count from the end of the insert or the early break.
 - A viewer is away from their first report that's stalled, and back at the next that isn't, unless
-  they're standing behind a playing group, or have yet to hear a `wait` with no `until` that they
-  were given while stalled. Being back, or anyone's pause, seek or skip, forgets it.
+  they're standing behind a playing group, or have yet to hear a jump, or a `wait` with no `until`
+  that they were given while stalled. Being back, or anyone's pause, seek or skip, forgets it.
 - A viewer who is away, and has been told to jump, is stalled until they've heard that.
 - A jump has failed once its player has heard of it, and reports from no more than 1 s before where
   it was sent, and over 1 s behind the group. So an order that's lost on its way to a straggler

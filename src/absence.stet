@@ -16,8 +16,8 @@ pub data Attempt { to: Int, stamp: Size }
 pub type Absence {
   pub readonly since: Size,  // the group's moment when it began
   pub readonly first_jump: Attempt? = none,
-  pub readonly jump_stamp: Size = 0,         // when its latest jump was first ordered
-  pub readonly stop_stamp: Size = 0,         // when it was last stopped while stalled
+  pub readonly jump_stamp: Size = 0,         // when its latest jump was ordered
+  pub readonly stop_stamp: Size = 0,         // when it was last told to jump, or stop and load
   pub readonly is_sent_ahead: Bool = false,  // to wait for the group
 }
 
@@ -29,11 +29,12 @@ pub fn Absence.is_about_to_jump(self, heard: Size) -> Bool { heard < @jump_stamp
 pub fn Absence.is_about_to_stop(self, heard: Size) -> Bool { heard < @stop_stamp }
 
 // A player ignores the answers to reports from before its jump. So a second order that's given
-// meanwhile isn't another jump, and undoes nothing.
+// meanwhile undoes nothing, and mustn't prolong a hold. But it's obeyed if the first was lost.
 pub fn Absence.note_jump(edit self, jump: Attempt, heard: Size, is_far_ahead: Bool) {
   if @first_jump is none { @first_jump = jump }
-  if not @is_about_to_jump(heard) { @jump_stamp = jump.stamp }
+  if is_far_ahead or not @is_about_to_jump(heard) { @jump_stamp = jump.stamp }
   if is_far_ahead { @is_sent_ahead = true }
+  @note_stop(jump.stamp)
 }
 
 pub fn Absence.note_stop(edit self, stamp: Size) { @stop_stamp = stamp }

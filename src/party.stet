@@ -855,7 +855,7 @@ pub fn Party.report(edit self, token: Str, seq: Seq, report: Report) -> Status {
   }
 
   // It remembers when it began, the first jump that was ordered since, and the latest stop and
-  // jump. One that's ordered while another is on its way doesn't count.
+  // jump. A short jump that's ordered while another is on its way counts only as a stop.
   claim if succeeds and (old self).find(token) is some(asker) {
     spec (was, viewer) = ((old @viewers)[asker], @viewers[asker])
     spec earlier = was.absence else Absence(@playhead.moment)
@@ -865,8 +865,11 @@ pub fn Party.report(edit self, token: Str, seq: Seq, report: Report) -> Status {
       none
     }
 
-    spec jumps = ordered is not none and report.stamp >= earlier.jump_stamp
-    spec stops = result.order is :wait(wait) and wait.until is none and viewer.patience.is_stalled
+    spec jumps = ordered is some(attempt)
+      and (report.stamp >= earlier.jump_stamp
+        or viewer.edition.story_before(attempt.to) > @playhead.moment + 1000)
+    spec stops = ordered is not none
+      or result.order is :wait(wait) and wait.until is none and viewer.patience.is_stalled
     if viewer.absence is some(away) {
       away.first_jump == (earlier.first_jump else ordered)
         and away.since == earlier.since
