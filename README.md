@@ -129,9 +129,9 @@ ends.
 
 A jump usually aims half a second ahead of a playing group, or half the player's round trip if
 that's more, up to 1 s. It has *failed* if the player, having made it, is over 1 s behind again
-before it's back. It's *back* once it reports from within 1 s of the group, with enough loaded, and
-isn't standing behind a playing group. A report counts for neither if its `stamp` shows that the
-jump was still on its way, and doesn't bring a player back if an order to stop and load was.
+before it's back. It's *back* at a report that isn't stalled, unless it's standing behind a playing
+group, or its `stamp` shows that an order to jump, or to stop and load, was still on its way. **So a
+report must carry the latest `stamp`.**
 
 If a jump has failed, the next aims 10 s ahead, or at the story's end, once the group has played for
 10 s without the viewer, or the player has a `stamp` from over 10 s after its first jump. The player
@@ -169,7 +169,7 @@ by these rules, and that the one datagram sent back is the JSON of the result.
 
 Players are taken at their word. Reactions go by the position that's reported. Orders and holds go
 by where the player is *reckoned* to be: that position, plus some or all of what it can have played
-since. How much to add, and what the player's clock reads, are only tested.
+since. How much to add, what the player's clock reads, and its round trip, are only tested.
 
 - **No spoilers.** Each reaction in a status is attached to a moment that the player's report has
   reached. What follows a break isn't reached during the break. But a moment that was jumped over
@@ -196,7 +196,8 @@ since. How much to add, and what the player's clock reads, are only tested.
   while they were ready. Nobody is charged in a pause or after the end.
   - *Ready* means that their latest report is under 2 s old, and put them within 1 s of the group,
     with enough loaded, and outside any break that can't be skipped, early or not. A player that has
-    run out of buffer is stalled, even in a break.
+    run out of buffer is stalled, even in a break. So is one that's told to jump before it's back,
+    until its `stamp` shows that it has heard.
   - Someone who leaves and joins again is a new viewer, with no time at first if the film is playing.
     Pauses and seeks aren't limited.
 - **I'm waited for, whoever else is silent.** From one request to the next, the story stands still
@@ -214,9 +215,12 @@ since. How much to add, and what the player's clock reads, are only tested.
   player stands, or is now for a jump to a break.
 - **Sent ahead only when needed.** A jump lands at most 1 s behind the group and 10 s ahead. It's
   over 1 s ahead only if the group is playing, and the player is over 1 s behind despite an earlier
-  jump, ordered since it was last back and since the last pause, seek or skip. After 10 s away, such
-  a player is sent the full 10 s ahead, or to the end, unless it's in a break. The group doesn't
-  hold for it there, and it's told to wait. After a pause, seek or skip, it's told to jump back.
+  jump, ordered since it was last back and since the last pause, seek or skip, and no later than its
+  report's `stamp`. After the 10 s above, such a player is sent the full 10 s ahead, or to the end,
+  unless it's in a break. The group doesn't hold for it there, and it's told to wait until the group
+  arrives. After a pause, seek or skip, it's told to jump back.
+- **A failed jump isn't forgotten.** It's remembered until the player is back, as above, or someone
+  pauses, seeks or skips. That the player does get back is only tested.
 - **Skipping a recap skips nothing else.** A player in a skippable insert, within a second of the
   group, jumps to the next position that isn't in one. So it passes no story, and no break that
   can't be skipped. Any other jump may pass both, but lands in the story, and not past its end.
@@ -251,10 +255,10 @@ an HMAC, that a change is given the server's time, and that a party's reason for
 that's sent.
 
 Also only tested: that simulated players with drifting clocks, on a network that loses and delays
-datagrams, stay within 80 ms of each other; that slow ones are back in 35 s, and stay (for a round
-trip of 1.5 s, just the slowest); that one stop serves several movable breaks, and each is played
-through once; the limits on parties and on requests a second; how the JSON is spelled; which
-characters a name or a reaction may have; and, on real sockets, the largest party, the fullest
-server, the refusal when memory is low, and the pretend player in outages and in sleep (the 2-minute
-outages are in slow/, which is run by hand). Arithmetic and indexes are checked at run time, and a
-failure there loses just that datagram.
+datagrams, stay within 80 ms of each other; that any player within the limit, on any line within it,
+is back in 35 s, and stays; that one stop serves several movable breaks, and each is played through
+once; the limits on parties and on requests a second; how the JSON is spelled; which characters a
+name or a reaction may have; and, on real sockets, the largest party, the fullest server, the
+refusal when memory is low, and the pretend player in outages and in sleep (the 2-minute outages are
+in slow/, which is run by hand). Arithmetic and indexes are checked at run time, and a failure there
+loses just that datagram.

@@ -912,6 +912,7 @@ pub fn Party.report(edit self, token: Str, seq: Seq, report: Report) -> Status {
   seat = @find(token) else fail Refusal.not_joined
   before = @group()
   player = @viewers[seat].hear(seq, report, @now)
+  spec condition = @viewers[seat].condition(player, before)
   @viewers[seat].observe(player, before)
   spec observed = @viewers[seat]
   proof hears_alike((old @viewers)[seat], seq, report, @now, before)
@@ -923,6 +924,15 @@ pub fn Party.report(edit self, token: Str, seq: Seq, report: Report) -> Status {
 
   group = @group()
   prove identical(as_steered(@viewers[seat]), as_steered(observed))
+  proof steering.steers_alike(
+    (old @viewers)[seat].absence,
+    condition,
+    observed.edition,
+    player,
+    before,
+    group,
+    observed.patience.longest_break(),
+  )
   order = @viewers[seat].steer(player, group)
 
   // This is the other half of the claim that reactions play no part.

@@ -150,6 +150,24 @@ pub fn absence_now(
   if is_late or absence.is_about_to_stop(player.stamp) { absence.when_near() } else { none }
 }
 
+// What a report does to an absence makes no difference to that report's own order.
+pub proof fn steers_alike(
+  was: Absence?,
+  found: Condition,
+  edition: Edition,
+  player: Player,
+  before: Group,
+  group: Group,
+  longest_break: Int,
+) {
+  require before.moment == group.moment
+  require found is :stalled or is_condition(found, edition, player, group.moment)
+
+  spec absence = absence_now(was, found, edition, player, before)
+  claim steer(edition, player, group, absence, longest_break)
+    == steer(edition, player, group, was, longest_break)
+}
+
 pub fn Jump.is_far_ahead(self, edition: Edition, group: Group) -> Bool {
   edition.moment_at(@to) - group.moment > max_gap
 }
